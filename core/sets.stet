@@ -51,3 +51,17 @@ pub fn largest(sets: [FieldSet]) -> List<FieldSet> {
 
   kept
 }
+
+pub spec fn agreement<T: Exact>(a: [T], b: [T]) -> [Bool] {
+  claim result.size == a.size
+  claim every field in 0..a.size { result[field] == (field < b.size and a[field] == b[field]) }
+
+  range_list(0, a.size).map(field => field < b.size and a[field] == b[field])
+}
+
+pub fn agreed_fields<T: Equal>(a: [T], b: [T]) -> FieldSet {
+  require a.size == b.size
+  claim result == agreement(a, b)
+
+  List.filled_by(a.size, field => a[field] == b[field])
+}

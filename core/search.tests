@@ -1,0 +1,28 @@
+import ./gaps as gap_finder
+
+type Position = Int where 0 <= it < 5
+
+fn pattern_for(count: Size, dependencies: [Dependency]) -> Pattern {
+  build(count, dependencies, gap_finder.find(count, dependencies))
+}
+
+test "one dependency takes three rows" {
+  built = pattern_for(2, [Dependency { given: [0], target: 1 }])
+  expect built.rows == [[0, 0], [1, 0], [2, 1]]
+  expect built.used == [3, 2]
+}
+
+test "a pattern obeys its dependencies and shows each gap" (drawn: [(List<Position>, Position)]) {
+  dependencies =
+    drawn.map(((given, target)) => Dependency { given: given.map(field => Size(field)), target })
+  rows = pattern_for(5, dependencies).rows
+  agreements = rows.flat_map(a => rows.map(b => List.filled_by(5, field => a[field] == b[field])))
+
+  for same in agreements {
+    expect dependencies.all(each => same[each.target] or each.given.any(field => not same[field]))
+  }
+
+  gaps = gap_finder.find(5, dependencies)
+  expect gaps.all(gap => agreements.has(gap))
+  expect rows.size <= gaps.size + 1
+}
