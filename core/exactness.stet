@@ -1,0 +1,121 @@
+// The proof that a table which obeys the declared rules, and shows every gap, is an Armstrong
+// table. Nothing here runs.
+import ./dependency { all_permit }
+import ./gaps { cover, separates }
+import ./naming { all_mean_the_same, are_named }
+import ./pattern { Pattern, shows }
+import ./rule {
+  Pair, Rule, agree_on, all_allow, allows, are_distinct, follows, holds, is_armstrong, is_whole,
+}
+import ./sets { FieldSet, agreement, has, within }
+
+// Whether each two rows agree in the same fields as they do in the pattern.
+pub spec fn is_alike(rows: [List<Text>], pattern: Pattern) -> Bool {
+  rows.size == pattern.rows.size
+    and (every row in rows { row.size == pattern.used.size })
+    and every i in 0..rows.size {
+      every j in 0..rows.size {
+        agreement(rows[i], rows[j]) == agreement(pattern.rows[i], pattern.rows[j])
+      }
+    }
+}
+
+pub proof fn is_exact(
+  names: [Text],
+  rules: [Rule],
+  pattern: Pattern,
+  wanted: [FieldSet],
+  rows: [List<Text>],
+) {
+  require are_distinct(names), are_named(names, pattern.dependencies, rules)
+  require is_alike(rows, pattern), pattern.used.size == names.size
+  require every field in 0..names.size { cover(wanted, names.size, pattern.dependencies, field) }
+  require every gap in wanted { shows(pattern.rows, gap) }
+  claim is_armstrong(names, rules, rows)
+
+  // Each pair of rows obeys the declared rules, and so whatever follows from them.
+  prove every i in 0..rows.size {
+    every j in 0..rows.size {
+      all_allow(names, rules, Pair { first: rows[i], second: rows[j] })
+    }
+  } by {
+    all_mean_the_same(names, pattern.dependencies, rules, Pair { first: rows[i], second: rows[j] })
+  }
+
+  prove every rule: Rule {
+    if follows(names, rule, rules) { holds(names, rule, rows) }
+  } by {
+    what_follows_holds(names, rules, rows, rule)
+  }
+
+  // If any permitted pair breaks a rule, then so does the pair of rows that shows its gap.
+  prove every pair: Pair {
+    if is_whole(names, pair) and all_allow(names, rules, pair) { is_mirrored(rows, pair) }
+  } by {
+    all_mean_the_same(names, pattern.dependencies, rules, pair)
+    gaps_mirror(pattern, wanted, rows, pair)
+  }
+
+  prove every rule: Rule {
+    if holds(names, rule, rows) { follows(names, rule, rules) }
+  } by {
+    prove every pair: Pair {
+      if is_whole(names, pair) and all_allow(names, rules, pair) {
+        allows(names, rule, pair.first, pair.second)
+      }
+    } by {
+      mirror_allows(names, rows, rule, pair)
+    }
+  }
+}
+
+// Wherever the pair differs, two of the rows differ too, and agree on all that the pair does.
+spec fn is_mirrored(rows: [List<Text>], pair: Pair) -> Bool {
+  same = agreement(pair.first, pair.second)
+  every field in 0..same.size {
+    same[field] or any a in rows {
+      any b in rows {
+        within(same, agreement(a, b)) and not has(agreement(a, b), field)
+      }
+    }
+  }
+}
+
+proof fn what_follows_holds(names: [Text], rules: [Rule], rows: [List<Text>], rule: Rule) {
+  require follows(names, rule, rules), every row in rows { row.size == names.size }
+  require every i in 0..rows.size {
+    every j in 0..rows.size {
+      all_allow(names, rules, Pair { first: rows[i], second: rows[j] })
+    }
+  }
+
+  claim holds(names, rule, rows)
+}
+
+proof fn gaps_mirror(pattern: Pattern, wanted: [FieldSet], rows: [List<Text>], pair: Pair) {
+  require is_alike(rows, pattern), pair.first.size == pattern.used.size
+  require all_permit(pattern.dependencies, agreement(pair.first, pair.second))
+  require every field in 0..pattern.used.size {
+    cover(wanted, pattern.used.size, pattern.dependencies, field)
+  }
+
+  require every gap in wanted { shows(pattern.rows, gap) }
+  claim is_mirrored(rows, pair)
+
+  prove every gap in wanted {
+    any a in rows {
+      any b in rows { agreement(a, b) == gap }
+    }
+  }
+
+  prove every field in 0..pair.first.size {
+    has(agreement(pair.first, pair.second), field)
+      or separates(wanted, agreement(pair.first, pair.second), field)
+  }
+}
+
+proof fn mirror_allows(names: [Text], rows: [List<Text>], rule: Rule, pair: Pair) {
+  require are_distinct(names), is_whole(names, pair), every row in rows { row.size == names.size }
+  require is_mirrored(rows, pair), holds(names, rule, rows)
+  claim allows(names, rule, pair.first, pair.second)
+}

@@ -1,0 +1,26 @@
+// The reasons for which a request is refused.
+
+// A field that has too few distinct samples.
+pub data Shortage { field: Text, has: Size, needs: Size }
+
+pub type Problem =
+  | duplicate_field(Text)
+  | unknown_field(Text)
+  // Giving each of these fields what it needs is enough to build the table.
+  | too_few_samples(List<Shortage>)
+
+Shortage is Shown {
+  fn text(self) -> Text {
+    "{@field} needs {@needs.with_noun("sample value", "sample values")} but has {@has}"
+  }
+}
+
+Problem is Shown {
+  fn text(self) -> Text {
+    match self {
+      :duplicate_field(name) => "two fields are named \"{name}\""
+      :unknown_field(name) => "no field is named \"{name}\""
+      :too_few_samples(shortages) => shortages.map(shortage => "{shortage}").join("; ")
+    }
+  }
+}

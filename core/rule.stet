@@ -1,0 +1,66 @@
+// Rules and pairs of rows as the designer writes them, and what they mean. `names` is always the
+// design's field names, in the order of the table's columns.
+
+// Two rows that agree on all the `given` fields have to agree on the field that they determine.
+// If none are given, that field has the same value in every row.
+pub data Rule { given: List<Text>, determines: Text }
+
+Rule is Shown {
+  fn text(self) -> Text {
+    given = if @given.is_empty() { "(nothing)" } else { @given.join(", ") }
+    "{given} -> {@determines}"
+  }
+}
+
+// Two rows, each with a value for every field.
+pub data Pair { first: List<Text>, second: List<Text> }
+
+// The package's claims are written in terms of these definitions.
+
+pub spec fn are_distinct(texts: [Text]) -> Bool {
+  every i in 0..texts.size {
+    every j in 0..i { texts[i] != texts[j] }
+  }
+}
+
+pub spec fn is_known(names: [Text], rule: Rule) -> Bool {
+  names.has(rule.determines) and every name in rule.given { names.has(name) }
+}
+
+pub spec fn is_whole(names: [Text], pair: Pair) -> Bool {
+  pair.first.size == names.size and pair.second.size == names.size
+}
+
+pub spec fn agree_on(names: [Text], name: Text, a: [Text], b: [Text]) -> Bool {
+  every at in 0..names.size {
+    if names[at] == name { at < a.size and at < b.size and a[at] == b[at] }
+  }
+}
+
+pub spec fn allows(names: [Text], rule: Rule, a: [Text], b: [Text]) -> Bool {
+  agree_on(names, rule.determines, a, b)
+    or any name in rule.given { not agree_on(names, name, a, b) }
+}
+
+pub spec fn all_allow(names: [Text], rules: [Rule], pair: Pair) -> Bool {
+  every rule in rules { allows(names, rule, pair.first, pair.second) }
+}
+
+pub spec fn holds(names: [Text], rule: Rule, rows: [List<Text>]) -> Bool {
+  every a in rows {
+    every b in rows { allows(names, rule, a, b) }
+  }
+}
+
+// A rule follows if no two rows, whatever their values, can break it and obey the declared ones.
+pub spec fn follows(names: [Text], rule: Rule, declared: [Rule]) -> Bool {
+  every pair: Pair {
+    if is_whole(names, pair) and all_allow(names, declared, pair) {
+      allows(names, rule, pair.first, pair.second)
+    }
+  }
+}
+
+pub spec fn is_armstrong(names: [Text], declared: [Rule], rows: [List<Text>]) -> Bool {
+  every rule: Rule { holds(names, rule, rows) == follows(names, rule, declared) }
+}

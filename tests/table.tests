@@ -1,0 +1,77 @@
+import armstrong { Design, Field, Shortage }
+import ./model { Drawn, field, rule, rule_of }
+
+test "a building has two rooms, but no room is in two buildings" {
+  fields = [
+    Field { name: "room", samples: ["101", "102", "201"] },
+    Field { name: "building", samples: ["North", "South"] },
+  ]
+
+  design = Design.new(fields, [rule("room", "building")])
+  expect design.rows == [["101", "North"], ["102", "North"], ["201", "South"]]
+}
+
+test "a rule holds exactly when it follows" (drawn: [Drawn]) {
+  rules = drawn.map(each => rule_of(each))
+  design = Design.new(model.ample_fields(), rules)
+  for asked in model.every_rule() {
+    expect model.holds(asked, design.rows) == model.follows(asked, rules)
+  }
+}
+
+test "every shortage is reported at once" {
+  expect Design.new(
+    [field("room", 2), field("building", 1)],
+    [rule("room", "building")],
+  ) fails :too_few_samples([
+    Shortage { field: "room", has: 2, needs: 3 },
+    Shortage { field: "building", has: 1, needs: 2 },
+  ])
+}
+
+test "a repeated sample counts once" {
+  expect Design.new([Field { name: "a", samples: ["x", "x"] }], []) fails :too_few_samples([
+    Shortage { field: "a", has: 1, needs: 2 },
+  ])
+  expect Design.new([Field { name: "a", samples: ["x", "x", ""] }], []).rows == [["x"], [""]]
+}
+
+test "a constant field needs one sample" {
+  expect Design.new([field("a", 1)], [rule("", "a")]).rows == [["a0"]]
+  expect Design.new([field("a", 0)], [rule("", "a")]) fails :too_few_samples([
+    Shortage { field: "a", has: 0, needs: 1 },
+  ])
+}
+
+type Count = Int where 0 <= it <= 5
+
+test "supplying what a shortage asks for, or more, is enough" (
+  drawn: [Drawn],
+  counts: [Count; 5],
+  extra: [Count; 5],
+) {
+  rules = drawn.map(each => rule_of(each))
+  var fields = List.filled_by(5, at => field(model.names[at], counts[at]))
+  _ = Design.new(fields, rules) catch :too_few_samples(shortages) {
+    expect not shortages.is_empty()
+    for shortage in shortages {
+      at = model.names.find(shortage.field) else panic("a shortage names a field")
+      expect shortage.has == counts[at] and shortage.has < shortage.needs
+      fields[at] = field(shortage.field, shortage.needs)
+    }
+  }
+
+  _ = Design.new(fields, rules)
+  _ = Design.new(
+    List.filled_by(5, at => field(fields[at].name, fields[at].samples.size + extra[at])),
+    rules,
+  )
+}
+
+test "names have to be distinct, and rules have to use them" {
+  expect Design.new([field("a", 2), field("b", 2), field("a", 2)], []) fails :duplicate_field("a")
+  expect Design.new([field("a", 2)], [rule("a", "A")]) fails :unknown_field("A")
+  expect Design.new([field("a", 2)], [rule("a z", "a")]) fails :unknown_field("z")
+}
+
+test "no fields make one empty row" { expect Design.new([], []).rows == [[]] }
