@@ -3,16 +3,22 @@
 
 pub module
 
+import unicode
+import ./core/naming
 import ./core/problem
-import ./core/rule { are_distinct, is_armstrong, is_known }
+import ./core/rule { allows, are_distinct, follows, holds, is_armstrong, is_known }
 import ./core/table { is_drawn_from }
 
 pub type Rule = rule.Rule
+pub type Pair = rule.Pair
 pub type Problem = problem.Problem
 pub type Shortage = problem.Shortage
 
 // A column, and the values that may appear in it. A sample that's repeated counts once.
 pub data Field { name: Text, samples: List<Text> }
+
+// Two rows of the table, with their positions and the names of the fields in which they agree.
+pub data Example { positions: (Size, Size), pair: Pair, shared: List<Text> }
 
 pub type Design {
   // The fields' names and samples, in the order of the table's columns.
@@ -47,6 +53,62 @@ pub fn Design.new(fields: [Field], rules: [Rule]) -> Design fails Problem {
 
   samples = fields.map(field => distinct(field.samples))
   Design { names, samples, rules, rows: table.build(names, samples, rules) }
+}
+
+// Returns the rows at two positions, counting from 0, or none if the table lacks either.
+pub fn Design.example(self, first: Int, second: Int) -> Example? {
+  claim (result is not none) == (0 <= first < @rows.size and 0 <= second < @rows.size)
+  claim if result is some(found) {
+    @is_in_table(found) and found.positions.0 == first and found.positions.1 == second
+  }
+
+  pair = Pair { first: try @rows.get(first), second: try @rows.get(second) }
+  var shared = List<Text>()
+  for at, name in @names {
+    if pair.first[at] == pair.second[at] { shared.push(name) }
+  }
+
+  Example { positions: (first, second), pair, shared }
+}
+
+// Returns two rows that break a rule, or none if the rule follows from those declared.
+pub fn Design.counterexample(self, asked: Rule) -> Example? fails Problem {
+  claim succeeds == is_known(@names, asked)
+  claim if succeeds { (result is none) == follows(@names, asked, @rules) }
+  claim if succeeds and result is some(found) {
+    @is_in_table(found) and not allows(@names, asked, found.pair.first, found.pair.second)
+  }
+
+  _ = naming.numbered(@names, asked)
+  for first, a in @rows {
+    invariant every done in @rows[..first] {
+      every b in @rows { allows(@names, asked, done, b) }
+    }
+
+    if @rows.find_where(b => asked.forbids(@names, a, b)) is some(second) {
+      return @example(first, second)
+    }
+  }
+
+  prove holds(@names, asked, @rows)
+  none
+}
+
+pub spec fn Design.is_in_table(self, example: Example) -> Bool {
+  (first, second) = example.positions
+  first < @rows.size
+    and second < @rows.size
+    and example.pair.first == @rows[first]
+    and example.pair.second == @rows[second]
+}
+
+// Prints the table in columns, with each row's position before it.
+Design is Shown {
+  fn text(self) -> Text {
+    var lines: List<List<Text>> = [["#"] + @names]
+    for at, row in @rows { lines.push(["{at}"] + row) }
+    unicode.format_table(lines, [:right])
+  }
 }
 
 fn distinct(values: [Text]) -> List<Text> {

@@ -64,3 +64,22 @@ pub spec fn follows(names: [Text], rule: Rule, declared: [Rule]) -> Bool {
 pub spec fn is_armstrong(names: [Text], declared: [Rule], rows: [List<Text>]) -> Bool {
   every rule: Rule { holds(names, rule, rows) == follows(names, rule, declared) }
 }
+
+pub fn Rule.forbids(self, names: [Text], first: [Text], second: [Text]) -> Bool {
+  proved require first.size == names.size and second.size == names.size
+  claim result == not allows(names, self, first, second)
+
+  differ_in(names, @determines, first, second)
+    and not @given.any(name => differ_in(names, name, first, second))
+}
+
+fn differ_in(names: [Text], name: Text, a: [Text], b: [Text]) -> Bool {
+  proved require a.size == names.size and b.size == names.size
+  claim result == not agree_on(names, name, a, b)
+
+  for at, each in names {
+    if each == name and a[at] != b[at] { return true }
+  }
+
+  false
+}

@@ -1,0 +1,55 @@
+import armstrong { Design, Example, Field, Pair }
+import ./model { Drawn, rule, rule_of }
+
+fn rooms() -> Design {
+  fields = [
+    Field { name: "room", samples: ["101", "102", "201"] },
+    Field { name: "building", samples: ["North", "South"] },
+  ]
+
+  Design.new(fields, [rule("room", "building")])
+}
+
+test "two rows show that the building doesn't determine the room" {
+  expect rooms().counterexample(rule("building", "room")) == Example {
+    positions: (0, 1),
+    pair: Pair { first: ["101", "North"], second: ["102", "North"] },
+    shared: ["building"],
+  }
+
+  expect rooms().counterexample(rule("room", "building")) is none
+  expect rooms().counterexample(rule("room", "floor")) fails :unknown_field("floor")
+}
+
+test "a rule has a counterexample unless it follows" (drawn: [Drawn], question: Drawn) {
+  rules = drawn.map(each => rule_of(each))
+  asked = rule_of(question)
+  design = Design.new(model.ample_fields(), rules)
+  found = design.counterexample(asked)
+  expect (found is none) == model.follows(asked, rules)
+  if found is some(example) {
+    expect model.breaks(asked, design.rows[example.positions.0], design.rows[example.positions.1])
+    expect example.shared.has(asked.determines) == false
+    expect asked.given.all(name => example.shared.has(name))
+  }
+}
+
+test "rows are picked by their positions" {
+  expect rooms().example(2, 0)?.pair == Pair { first: ["201", "South"], second: ["101", "North"] }
+  expect rooms().example(0, each(-1, 3)) is none
+}
+
+test "the table prints in columns" {
+  expect "{rooms()}" == "#  room  building\n0  101   North\n1  102   North\n2  201   South\n"
+}
+
+test "rules and problems print as words" {
+  expect "{rule("room slot", "course")}" == "room, slot -> course"
+  expect "{rule("", "campus")}" == "(nothing) -> campus"
+  _ = Design.new([model.field("a", 1), model.field("b", 0)], [rule("", "b")]) catch e {
+    expect "{e}" == "a needs 2 sample values but has 1; b needs 1 sample value but has 0"
+    return
+  }
+
+  panic("the samples were too few")
+}
