@@ -6,7 +6,9 @@ pub module
 import unicode
 import ./core/naming
 import ./core/problem
-import ./core/rule { allows, are_distinct, follows, holds, is_armstrong, is_known }
+import ./core/rule {
+  all_allow, allows, is_whole, are_distinct, follows, holds, is_armstrong, is_known,
+}
 import ./core/table { is_drawn_from }
 
 pub type Rule = rule.Rule
@@ -27,9 +29,12 @@ pub type Design {
   pub readonly rules: List<Rule>,
   // The Armstrong table for those rules.
   pub readonly rows: List<List<Text>>,
+  pub readonly approved: List<Pair> = [],
 }
   // A rule holds in the table exactly when it follows from those declared.
   claim is_armstrong(@names, @rules, @rows)
+  // No rule forbids a pair that was approved.
+  claim every pair in @approved { is_whole(@names, pair) and all_allow(@names, @rules, pair) }
   claim every row in @rows { is_drawn_from(@samples, row) }
   claim are_distinct(@names) and @samples.size == @names.size
   claim every values in @samples { are_distinct(values) }
@@ -92,6 +97,92 @@ pub fn Design.counterexample(self, asked: Rule) -> Example? fails Problem {
 
   prove holds(@names, asked, @rows)
   none
+}
+
+// Records that two rows could exist together, so that no later rule may forbid them. They may be
+// from this table, an earlier one or real data.
+pub fn Design.approve(edit self, pair: Pair) fails Problem {
+  claim succeeds == (is_whole(@names, pair) and all_allow(@names, @rules, pair))
+  claim if succeeds {
+    @approved.any(each => each.is_same_as(pair))
+  } else {
+    identical(self, old self)
+  }
+
+  claim every earlier in old @approved { @approved.has(earlier) }
+  claim identical(self, Design { ..old self, approved: @approved })
+
+  @check_is_possible(pair)
+  if not @approved.any(each => each.is_same_as(pair)) { @approved.push(pair) }
+}
+
+// Takes back an approval, and returns false if the pair hadn't been approved.
+pub fn Design.withdraw(edit self, pair: Pair) -> Bool {
+  claim result == (old @approved).any(each => each.is_same_as(pair))
+  claim @approved == (old @approved).filter(each => not each.is_same_as(pair))
+  claim identical(self, Design { ..old self, approved: @approved })
+
+  was_approved = @approved.any(each => each.is_same_as(pair))
+  @approved.retain(each => not each.is_same_as(pair))
+  was_approved
+}
+
+// Declares another rule, and rebuilds the table.
+pub fn Design.adopt(edit self, added: Rule) fails Problem {
+  claim if succeeds {
+    @rules == old @rules + [added]
+      and identical(self, Design { ..old self, rules: @rules, rows: @rows })
+  } else {
+    identical(self, old self)
+  }
+
+  // Only a shortage can stop a rule that allows every approved pair.
+  claim if is_known(@names, added) and @allows_approved(added) {
+    succeeds or fails :too_few_samples(_)
+  }
+
+  _ = naming.numbered(@names, added)
+  if @approved.first_where(pair => added.forbids(@names, pair.first, pair.second)) is some(pair) {
+    fail :forbids_approved(pair)
+  }
+
+  rules = @rules + [added]
+  @rows = table.build(@names, @samples, rules)
+  @rules = rules
+}
+
+// Gives a field more samples, for the next time that the table is rebuilt.
+pub fn Design.add_samples(edit self, name: Text, values: [Text]) fails Problem {
+  claim succeeds == @names.has(name)
+  claim if fails { identical(self, old self) }
+  claim every at, each in @names {
+    every value: Text {
+      @samples[at].has(value)
+        == ((old @samples)[at].has(value) or (each == name and values.has(value)))
+    }
+  }
+
+  claim identical(self, Design { ..old self, samples: @samples })
+
+  at = naming.position(@names, name)
+  combined = @samples[at] + values
+  @samples[at] = distinct(combined)
+}
+
+fn Design.check_is_possible(self, pair: Pair) fails Problem {
+  claim succeeds == (is_whole(@names, pair) and all_allow(@names, @rules, pair))
+
+  if pair.first.size != @names.size or pair.second.size != @names.size {
+    fail :wrong_width(@names.size)
+  }
+
+  if @rules.first_where(each => each.forbids(@names, pair.first, pair.second)) is some(broken) {
+    fail :already_forbidden(broken)
+  }
+}
+
+pub spec fn Design.allows_approved(self, asked: Rule) -> Bool {
+  every pair in @approved { allows(@names, asked, pair.first, pair.second) }
 }
 
 pub spec fn Design.is_in_table(self, example: Example) -> Bool {

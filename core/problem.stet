@@ -1,4 +1,5 @@
 // The reasons for which a request is refused.
+import ./rule { Pair, Rule }
 
 // A field that has too few distinct samples.
 pub data Shortage { field: Text, has: Size, needs: Size }
@@ -8,6 +9,12 @@ pub type Problem =
   | unknown_field(Text)
   // Giving each of these fields what it needs is enough to build the table.
   | too_few_samples(List<Shortage>)
+  // A row of the pair doesn't have one value for each of this many fields.
+  | wrong_width(Size)
+  // The pair breaks this declared rule.
+  | already_forbidden(Rule)
+  // The rule forbids this approved pair.
+  | forbids_approved(Pair)
 
 Shortage is Shown {
   fn text(self) -> Text {
@@ -21,6 +28,9 @@ Problem is Shown {
       :duplicate_field(name) => "two fields are named \"{name}\""
       :unknown_field(name) => "no field is named \"{name}\""
       :too_few_samples(shortages) => shortages.map(shortage => "{shortage}").join("; ")
+      :wrong_width(count) => "each row has to have {count.with_noun("value", "values")}"
+      :already_forbidden(rule) => "the pair already breaks the rule {rule}"
+      :forbids_approved(pair) => "the rule forbids the approved pair {pair}"
     }
   }
 }

@@ -15,6 +15,15 @@ Rule is Shown {
 // Two rows, each with a value for every field.
 pub data Pair { first: List<Text>, second: List<Text> }
 
+Pair is Shown {
+  fn text(self) -> Text { "({@first.join(", ")}) and ({@second.join(", ")})" }
+}
+
+// Whether two pairs have the same rows, in either order.
+pub fn Pair.is_same_as(self, other: Pair) -> Bool {
+  self == other or (@first == other.second and @second == other.first)
+}
+
 // The package's claims are written in terms of these definitions.
 
 pub spec fn are_distinct(texts: [Text]) -> Bool {

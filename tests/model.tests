@@ -1,5 +1,5 @@
 // A slow, plain account of the spec over five fields, which calls nothing of the package's.
-import armstrong { Field, Rule }
+import armstrong { Field, Pair, Rule }
 
 pub type Name = a | b | c | d | e
 
@@ -14,6 +14,13 @@ pub const names: List<Text> = ["a", "b", "c", "d", "e"]
 
 pub fn rule(given: Str, determines: Str) -> Rule {
   Rule { given: given.words().map(word => copy word), determines }
+}
+
+pub fn pair(first: Str, second: Str) -> Pair {
+  Pair {
+    first: first.words().map(word => copy word),
+    second: second.words().map(word => copy word),
+  }
 }
 
 pub fn rule_of(drawn: Drawn) -> Rule {

@@ -1,0 +1,55 @@
+import armstrong { Design, Shortage }
+import ./model { field, pair, rule }
+
+fn rooms(rules: [armstrong.Rule]) -> Design {
+  Design.new([field("room", 2), field("building", 2)], rules)
+}
+
+test "adopting a rule rebuilds the table, once there are samples enough" {
+  var design = rooms([])
+  before = design.rows
+  expect design.adopt(rule("room", "building")) fails :too_few_samples([
+    Shortage { field: "room", has: 2, needs: 3 },
+  ])
+  expect design.rules.is_empty() and design.rows == before
+
+  design.add_samples("room", ["room0", "attic"])
+  design.adopt(rule("room", "building"))
+  expect design.rules == [rule("room", "building")]
+  expect design.rows == [["room0", "building0"], ["room1", "building0"], ["attic", "building1"]]
+}
+
+test "a rule can't forbid an approved pair until the approval is withdrawn" {
+  var design = rooms([rule("building", "building")])
+  design.add_samples("room", ["attic"])
+  design.approve(pair("101 North", "101 South"))
+  expect design.adopt(rule("room", "building")) fails :forbids_approved(
+    pair("101 North", "101 South")
+  )
+
+  expect design.withdraw(pair("101 South", "101 North"))
+  expect not design.withdraw(pair("101 South", "101 North"))
+  design.adopt(rule("room", "building"))
+}
+
+test "a pair is approved once, whichever row comes first" {
+  var design = rooms([])
+  design.approve(pair("101 North", "102 North"))
+  design.approve(pair("102 North", "101 North"))
+  expect design.approved == [pair("101 North", "102 North")]
+}
+
+test "a pair that couldn't exist can't be approved" {
+  var design = rooms([rule("", "building")])
+  expect design.approve(pair("101 North", "102 South")) fails :already_forbidden(
+    rule("", "building")
+  )
+  expect design.approve(pair("101 North", each("102", "102 North 3"))) fails :wrong_width(2)
+  expect design.approved.is_empty()
+}
+
+test "changes have to name fields that exist" {
+  var design = rooms([])
+  expect design.adopt(rule("floor", "room")) fails :unknown_field("floor")
+  expect design.add_samples("floor", ["1"]) fails :unknown_field("floor")
+}
