@@ -3,8 +3,13 @@
 
 pub module
 
+part proofs/objections
+
 import unicode
-import ./core/naming
+import ./core/dependency { Dependency, all_permit, permits }
+import ./core/naming { are_named }
+import ./core/proposals
+import ./core/sets { agreed_fields, agreement, is_within }
 import ./core/problem
 import ./core/rule {
   all_allow, allows, is_whole, are_distinct, follows, holds, is_armstrong, is_known,
@@ -22,11 +27,16 @@ pub data Field { name: Text, samples: List<Text> }
 // Two rows of the table, with their positions and the names of the fields in which they agree.
 pub data Example { positions: (Size, Size), pair: Pair, shared: List<Text> }
 
+// A rule that would forbid a rejected pair. A cautious one forbids the least: it's true if any rule
+// that determines the same field is to blame. The others are bolder, and may need fewer rounds.
+pub data Proposal { rule: Rule, is_cautious: Bool }
+
 pub type Design {
   // The fields' names and samples, in the order of the table's columns.
   pub readonly names: List<Text>,
   pub readonly samples: List<List<Text>>,
   pub readonly rules: List<Rule>,
+  dependencies: List<Dependency>,
   // The Armstrong table for those rules.
   pub readonly rows: List<List<Text>>,
   pub readonly approved: List<Pair> = [],
@@ -38,7 +48,7 @@ pub type Design {
   claim every row in @rows { is_drawn_from(@samples, row) }
   claim are_distinct(@names) and @samples.size == @names.size
   claim every values in @samples { are_distinct(values) }
-  claim every declared in @rules { is_known(@names, declared) }
+  claim are_named(@names, @dependencies, @rules)
 
 pub fn Design.new(fields: [Field], rules: [Rule]) -> Design fails Problem {
   claim if succeeds {
@@ -57,7 +67,9 @@ pub fn Design.new(fields: [Field], rules: [Rule]) -> Design fails Problem {
   }
 
   samples = fields.map(field => distinct(field.samples))
-  Design { names, samples, rules, rows: table.build(names, samples, rules) }
+  dependencies = naming.all_numbered(names, rules)
+  rows = table.build(names, samples, dependencies)
+  Design { names, samples, rules, dependencies, rows }
 }
 
 // Returns the rows at two positions, counting from 0, or none if the table lacks either.
@@ -127,11 +139,59 @@ pub fn Design.withdraw(edit self, pair: Pair) -> Bool {
   was_approved
 }
 
+// Proposes rules that would forbid a pair. Nothing changes until one of them is adopted.
+pub fn Design.object_to(self, pair: Pair) -> List<Proposal> fails Problem {
+  // Every proposal forbids the pair, and allows all that were approved.
+  claim if succeeds {
+    not result.is_empty() and every proposal in result { @is_remedy(proposal.rule, pair) }
+  }
+
+  // If any rule could do that, then one that determines the same field is proposed.
+  claim if is_whole(@names, pair) and all_allow(@names, @rules, pair) {
+    every remedy: Rule {
+      if @is_remedy(remedy, pair) {
+        succeeds and any proposal in result { proposal.rule.determines == remedy.determines }
+      }
+    }
+  }
+
+  @check_is_possible(pair)
+  rejected = agreed_fields(pair.first, pair.second)
+  approved = @approved.map(each => agreed_fields(each.first, each.second))
+  proof approved_are_permitted(self, approved)
+  candidates = proposals.find(@dependencies, rejected, approved)
+  proof remedies_are_found(self, pair, approved, candidates)
+  if candidates.is_empty() {
+    fail :cannot_forbid(@approved.filter(each => stands_in_the_way(each, rejected)))
+  }
+
+  rules = candidates.map(each => naming.named(@names, each.dependency))
+  prove every at, each in rules { @is_remedy(each, pair) } by {
+    fair_is_remedy(self, pair, approved, candidates[at].dependency, each)
+  }
+
+  List.filled_by(rules.size, at => Proposal {
+    rule: rules[at],
+    is_cautious: candidates[at].is_cautious,
+  })
+}
+
+// Whether an approved pair agrees wherever the rejected one does, and so shields it from the rules
+// for some field in which both differ.
+fn stands_in_the_way(approved: Pair, rejected: [Bool]) -> Bool {
+  approved.first != approved.second
+    and is_within(rejected, agreed_fields(approved.first, approved.second))
+}
+
 // Declares another rule, and rebuilds the table.
 pub fn Design.adopt(edit self, added: Rule) fails Problem {
   claim if succeeds {
-    @rules == old @rules + [added]
-      and identical(self, Design { ..old self, rules: @rules, rows: @rows })
+    @rules == old @rules + [added] and identical(self, Design {
+      ..old self,
+      rules: @rules,
+      dependencies: @dependencies,
+      rows: @rows,
+    })
   } else {
     identical(self, old self)
   }
@@ -141,14 +201,14 @@ pub fn Design.adopt(edit self, added: Rule) fails Problem {
     succeeds or fails :too_few_samples(_)
   }
 
-  _ = naming.numbered(@names, added)
+  dependencies = @dependencies + [naming.numbered(@names, added)]
   if @approved.first_where(pair => added.forbids(@names, pair.first, pair.second)) is some(pair) {
     fail :forbids_approved(pair)
   }
 
-  rules = @rules + [added]
-  @rows = table.build(@names, @samples, rules)
-  @rules = rules
+  @rows = table.build(@names, @samples, dependencies)
+  @dependencies = dependencies
+  @rules.push(added)
 }
 
 // Gives a field more samples, for the next time that the table is rebuilt.
@@ -165,8 +225,8 @@ pub fn Design.add_samples(edit self, name: Text, values: [Text]) fails Problem {
   claim identical(self, Design { ..old self, samples: @samples })
 
   at = naming.position(@names, name)
-  combined = @samples[at] + values
-  @samples[at] = distinct(combined)
+  edit own = @samples[at]
+  own = distinct(copy own + values)
 }
 
 fn Design.check_is_possible(self, pair: Pair) fails Problem {
@@ -183,6 +243,12 @@ fn Design.check_is_possible(self, pair: Pair) fails Problem {
 
 pub spec fn Design.allows_approved(self, asked: Rule) -> Bool {
   every pair in @approved { allows(@names, asked, pair.first, pair.second) }
+}
+
+pub spec fn Design.is_remedy(self, asked: Rule, rejected: Pair) -> Bool {
+  is_known(@names, asked)
+    and not allows(@names, asked, rejected.first, rejected.second)
+    and @allows_approved(asked)
 }
 
 pub spec fn Design.is_in_table(self, example: Example) -> Bool {

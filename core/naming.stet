@@ -49,6 +49,13 @@ pub fn all_numbered(names: [Text], rules: [Rule]) -> List<Dependency> fails Prob
   rules.map(rule => numbered(names, rule))
 }
 
+pub fn named(names: [Text], dependency: Dependency) -> Rule {
+  proved require is_about(dependency, names.size)
+  claim is_named(names, dependency, result)
+
+  Rule { given: dependency.given.map(field => names[field]), determines: names[dependency.target] }
+}
+
 pub proof fn means_the_same(
   names: [Text],
   dependency: Dependency,

@@ -15,6 +15,9 @@ pub type Problem =
   | already_forbidden(Rule)
   // The rule forbids this approved pair.
   | forbids_approved(Pair)
+  // Any rule that forbade the pair would forbid one of these approved pairs too. If there are none,
+  // then its two rows are the same.
+  | cannot_forbid(List<Pair>)
 
 Shortage is Shown {
   fn text(self) -> Text {
@@ -31,6 +34,11 @@ Problem is Shown {
       :wrong_width(count) => "each row has to have {count.with_noun("value", "values")}"
       :already_forbidden(rule) => "the pair already breaks the rule {rule}"
       :forbids_approved(pair) => "the rule forbids the approved pair {pair}"
+      :cannot_forbid([]) => "no rule can forbid two rows that are the same"
+      :cannot_forbid(pairs) => {
+        listed = pairs.map(pair => "{pair}").join("; ")
+        "no rule can forbid the pair and still allow these approved ones: {listed}"
+      }
     }
   }
 }

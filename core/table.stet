@@ -1,37 +1,45 @@
 // Builds an Armstrong table out of the designer's sample values.
+import ./dependency { Dependency, is_about }
 import ./exactness { is_alike, is_exact }
 import ./gaps
-import ./naming { all_numbered }
+import ./naming { are_named }
 import ./pattern { Pattern }
 import ./problem { Problem, Shortage }
-import ./rule { Rule, are_distinct, is_armstrong, is_known }
+import ./rule { Rule, are_distinct, is_armstrong }
 import ./search
 
 pub spec fn is_drawn_from(samples: [List<Text>], row: [Text]) -> Bool {
   row.size == samples.size and every field, value in row { samples[field].has(value) }
 }
 
-pub fn build(names: [Text], samples: [List<Text>], rules: [Rule]) -> List<List<Text>>
+pub fn build(names: [Text], samples: [List<Text>], dependencies: [Dependency]) -> List<List<Text>>
     fails Problem {
   proved require are_distinct(names) and samples.size == names.size
   proved require every values in samples { are_distinct(values) }
-  claim if succeeds { is_armstrong(names, rules, result) }
+  proved require every dependency in dependencies { is_about(dependency, names.size) }
+  claim succeeds or fails :too_few_samples(_)
+  claim if succeeds {
+    every rules: List<Rule> {
+      if are_named(names, dependencies, rules) { is_armstrong(names, rules, result) }
+    }
+  }
+
   claim if succeeds {
     every row in result { is_drawn_from(samples, row) }
   }
 
-  claim if succeeds {
-    every rule in rules { is_known(names, rule) }
-  }
-
-  dependencies = all_numbered(names, rules)
   wanted = gaps.find(names.size, dependencies)
   pattern = search.build(names.size, dependencies, wanted)
   lacking = shortages(names, samples, pattern.used)
   if not lacking.is_empty() { fail :too_few_samples(lacking) }
 
   rows = filled(pattern, samples)
-  proof is_exact(names, rules, pattern, wanted, rows)
+  prove every rules: List<Rule> {
+    if are_named(names, dependencies, rules) { is_armstrong(names, rules, rows) }
+  } by {
+    is_exact(names, rules, pattern, wanted, rows)
+  }
+
   rows
 }
 

@@ -1,0 +1,189 @@
+// Finds dependencies that would forbid a rejected pair, and permit the approved ones. Each pair is
+// given as the set of fields in which its rows agree.
+import ./dependency { Dependency, all_permit, is_about, permits }
+import ./sets { FieldSet, has, is_within, within }
+
+pub data Candidate { dependency: Dependency, is_cautious: Bool }
+
+pub spec fn is_fair(dependency: Dependency, rejected: [Bool], approved: [FieldSet]) -> Bool {
+  is_about(dependency, rejected.size)
+    and not permits(dependency, rejected)
+    and every same in approved { permits(dependency, same) }
+}
+
+// Whether some fair dependency has this target. One does unless an approved pair also differs
+// there, while agreeing wherever the rejected pair does.
+pub spec fn is_open(target: Int, rejected: [Bool], approved: [FieldSet]) -> Bool {
+  not has(rejected, target)
+    and every same in approved { has(same, target) or not within(rejected, same) }
+}
+
+// Returns a cautious candidate for each open target, and then the bold ones, shortest first.
+pub fn find(declared: [Dependency], rejected: FieldSet, approved: [FieldSet]) -> List<Candidate> {
+  proved require every dependency in declared { is_about(dependency, rejected.size) }
+  proved require every same in approved {
+    same.size == rejected.size and all_permit(declared, same)
+  }
+
+  claim every candidate in result { is_fair(candidate.dependency, rejected, approved) }
+  claim every target in 0..rejected.size {
+    if is_open(target, rejected, approved) {
+      any candidate in result { candidate.dependency.target == target }
+    }
+  }
+
+  shared = members(rejected)
+  essential = without_implied(declared, shared, rejected.size)
+  constant = closure(declared, [], rejected.size)
+  varying = shared.filter(field => not constant[field])
+
+  var cautious = List<Candidate>(), bold = List<Candidate>()
+  for target in 0..rejected.size {
+    invariant every candidate in cautious { is_fair(candidate.dependency, rejected, approved) }
+    invariant every candidate in bold { is_fair(candidate.dependency, rejected, approved) }
+    invariant every done in 0..target {
+      if is_open(done, rejected, approved) {
+        any candidate in cautious { candidate.dependency.target == done }
+      }
+    }
+
+    if rejected[target] { continue }
+    differing = approved.filter(same => not same[target])
+    if differing.any(same => is_within(rejected, same)) { continue }
+
+    cautious.push(Candidate {
+      dependency: Dependency { given: essential, target },
+      is_cautious: true,
+    })
+
+    for given in smallest_escapes(varying, differing) {
+      invariant every candidate in bold { is_fair(candidate.dependency, rejected, approved) }
+
+      if given != essential {
+        bold.push(Candidate { dependency: Dependency { given, target }, is_cautious: false })
+      }
+    }
+  }
+
+  bold.sort_by(candidate => candidate.dependency.given.size)
+  cautious + bold
+}
+
+fn members(set: [Bool]) -> List<Size> {
+  claim every field in result { has(set, field) }
+  claim every field in 0..set.size {
+    if set[field] { result.has(field) }
+  }
+
+  var found = List<Size>()
+  for field, is_in in set {
+    if is_in { found.push(field) }
+  }
+
+  found
+}
+
+spec fn escapes(given: [Size], same: [Bool]) -> Bool {
+  any field in given { not has(same, field) }
+}
+
+// Returns the fields that `given` determines, including its own.
+fn closure(declared: [Dependency], given: [Size], count: Size) -> FieldSet {
+  proved require every dependency in declared { is_about(dependency, count) }
+  claim result.size == count
+  claim every same: FieldSet {
+    if all_permit(declared, same) and not escapes(given, same) { within(result, same) }
+  }
+
+  var known = List.filled_by(count, field => given.has(field))
+  while declared.first_where(dependency => dependency.forbids(known)) is some(broken) {
+    invariant known.size == count
+    invariant every same: FieldSet {
+      if all_permit(declared, same) and not escapes(given, same) { within(known, same) }
+    }
+
+    decreases known.count(is_known => not is_known)
+
+    known[broken.target] = true
+  }
+
+  known
+}
+
+// Drops each field that the rest determine, so that "room, building" becomes "room".
+fn without_implied(declared: [Dependency], fields: [Size], count: Size) -> List<Size> {
+  proved require every dependency in declared { is_about(dependency, count) }
+  proved require every field in fields { field < count }
+  claim every field in result { fields.has(field) }
+  claim every same: FieldSet {
+    if all_permit(declared, same) and escapes(fields, same) { escapes(result, same) }
+  }
+
+  // Of two fields that determine each other, this keeps the one that was listed first.
+  var kept = copy fields
+  for field in reverse fields {
+    invariant every each in kept { fields.has(each) }
+    invariant every same: FieldSet {
+      if all_permit(declared, same) and escapes(fields, same) { escapes(kept, same) }
+    }
+
+    rest = kept.filter(each => each != field)
+    if closure(declared, rest, count)[field] { kept = rest }
+  }
+
+  kept
+}
+
+// Returns each least choice of one or more `fields` that's inside none of the `sets`.
+fn smallest_escapes(fields: [Size], sets: [FieldSet]) -> List<List<Size>> {
+  proved require every same in sets {
+    every field in fields { field < same.size }
+  }
+
+  claim every given in result {
+    (every field in given { fields.has(field) }) and every same in sets { escapes(given, same) }
+  }
+
+  var choices: List<List<Size>> = fields.map(field => [field])
+  for at, same in sets {
+    invariant every given in choices {
+      (every field in given { fields.has(field) })
+        and every done in sets[..at] { escapes(given, done) }
+    }
+
+    choices = widened(choices, fields, same)
+  }
+
+  choices.sorted()
+}
+
+// Adds one of `fields` to each choice that's inside `same`, in every way that gets it out.
+fn widened(choices: [List<Size>], fields: [Size], same: [Bool]) -> List<List<Size>> {
+  proved require every field in fields { field < same.size }
+  proved require every given in choices {
+    every field in given { fields.has(field) }
+  }
+
+  claim every given in result { escapes(given, same) and is_grown(given, choices, fields) }
+
+  escaped = choices.filter(given => given.any(field => not same[field]))
+  var grown = List<List<Size>>()
+  for given in choices.filter(each => each.all(field => same[field])) {
+    invariant every each in grown { escapes(each, same) and is_grown(each, choices, fields) }
+
+    for added in fields.filter(field => not same[field]) {
+      invariant every each in grown { escapes(each, same) and is_grown(each, choices, fields) }
+
+      wider = (given + [added]).sorted()
+      if not escaped.any(smaller => smaller.all(field => wider.has(field))) { grown.push(wider) }
+    }
+  }
+
+  escaped + grown
+}
+
+spec fn is_grown(given: [Size], choices: [List<Size>], fields: [Size]) -> Bool {
+  (every field in given { fields.has(field) }) and any choice in choices {
+    every field in choice { given.has(field) }
+  }
+}

@@ -1,0 +1,87 @@
+// Lemmas that carry the claims about proposals from numbered fields over to named ones.
+part of armstrong
+
+spec fn are_agreements(sets: [List<Bool>], pairs: [Pair]) -> Bool {
+  sets.size == pairs.size
+    and every at, pair in pairs { sets[at] == agreement(pair.first, pair.second) }
+}
+
+proof fn approved_are_permitted(design: Design, approved: [List<Bool>]) {
+  require are_agreements(approved, design.approved)
+  claim every same in approved {
+    same.size == design.names.size and all_permit(design.dependencies, same)
+  }
+
+  prove every at, same in approved { all_permit(design.dependencies, same) } by {
+    naming.all_mean_the_same(design.names, design.dependencies, design.rules, design.approved[at])
+  }
+}
+
+proof fn fair_is_remedy(
+  design: Design,
+  pair: Pair,
+  approved: [List<Bool>],
+  numbered: Dependency,
+  named: Rule,
+) {
+  require are_agreements(approved, design.approved), is_whole(design.names, pair)
+  require naming.is_named(design.names, numbered, named)
+  require proposals.is_fair(numbered, agreement(pair.first, pair.second), approved)
+  claim design.is_remedy(named, pair)
+
+  naming.means_the_same(design.names, numbered, named, pair.first, pair.second)
+  prove every at, each in design.approved {
+    allows(design.names, named, each.first, each.second)
+  } by {
+    naming.means_the_same(design.names, numbered, named, each.first, each.second)
+    prove permits(numbered, approved[at])
+  }
+}
+
+proof fn remedies_are_found(
+  design: Design,
+  pair: Pair,
+  approved: [List<Bool>],
+  candidates: [proposals.Candidate],
+) {
+  require are_agreements(approved, design.approved), is_whole(design.names, pair)
+  require every target in 0..design.names.size {
+    if proposals.is_open(target, agreement(pair.first, pair.second), approved) {
+      any candidate in candidates { candidate.dependency.target == target }
+    }
+  }
+
+  claim every remedy: Rule {
+    if design.is_remedy(remedy, pair) {
+      any candidate in candidates {
+        design.names.get(candidate.dependency.target) == remedy.determines
+      }
+    }
+  }
+
+  prove every remedy: Rule {
+    if design.is_remedy(remedy, pair) {
+      any candidate in candidates {
+        design.names.get(candidate.dependency.target) == remedy.determines
+      }
+    }
+  } by {
+    if design.names.find(remedy.determines) is some(target) {
+      remedy_is_open(design, pair, approved, remedy, target)
+    }
+  }
+}
+
+proof fn remedy_is_open(
+  design: Design,
+  pair: Pair,
+  approved: [List<Bool>],
+  remedy: Rule,
+  target: Size,
+) {
+  require are_agreements(approved, design.approved), is_whole(design.names, pair)
+  require design.is_remedy(remedy, pair),
+    target < design.names.size,
+    design.names[target] == remedy.determines
+  claim proposals.is_open(target, agreement(pair.first, pair.second), approved)
+}

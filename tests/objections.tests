@@ -1,0 +1,104 @@
+import armstrong { Design, Pair, Rule }
+import ./model { Drawn, field, pair, rule, rule_of }
+
+fn design_of(names: Str, rules: [Rule]) -> Design {
+  Design.new(names.words().map(name => field(name, 9)), rules)
+}
+
+// A cautious proposal is marked with a star.
+fn proposed(design: Design, rejected: Pair) -> List<Text> {
+  design.object_to(rejected).map(each => "{each.rule}{if each.is_cautious { " *" } else { "" }}")
+}
+
+test "the cautious rule leaves out a field that the others determine" {
+  design = design_of("room building seats", [rule("room", "building")])
+  expect proposed(design, pair("101 North 30", "101 North 80"))
+    == ["room -> seats *", "building -> seats"]
+}
+
+test "approvals rule out the bolder rules" {
+  var design = design_of("room slot day course", [])
+  rejected = pair("101 9am Mon Art", "101 9am Mon Law")
+  expect proposed(design, rejected)
+    == ["room, slot, day -> course *", "room -> course", "slot -> course", "day -> course"]
+
+  design.approve(pair("101 9am Mon Art", "102 9am Mon Law"))
+  design.approve(pair("101 9am Mon Art", "101 2pm Tue Law"))
+  expect proposed(design, rejected)
+    == ["room, slot, day -> course *", "room, slot -> course", "room, day -> course"]
+}
+
+test "rows with nothing in common can only be forbidden by making a field constant" {
+  expect proposed(design_of("a b", []), pair("1 1", "2 2"))
+    == ["(nothing) -> a *", "(nothing) -> b *"]
+  expect proposed(design_of("a b", [rule("", "a")]), pair("1 1", "1 2")) == ["(nothing) -> b *"]
+}
+
+test "approved pairs that shield a pair between them are named" {
+  var design = design_of("a b c", [])
+  shields: List<Pair> = [pair("1 1 1", "1 1 2"), pair("1 1 1", "1 2 1")]
+  for each in shields + [pair("1 1 1", "2 1 1"), pair("1 1 1", "1 1 1")] { design.approve(each) }
+  expect design.object_to(pair("7 7 7", "7 8 8")) fails :cannot_forbid(shields)
+  expect design.object_to(pair("7 7 7", "7 7 7")) fails :cannot_forbid([])
+}
+
+test "a pair that couldn't exist needs no objection" {
+  design = design_of("a b", [rule("a", "b")])
+  expect design.object_to(pair("1 1", "1 2")) fails :already_forbidden(rule("a", "b"))
+  expect design.object_to(pair("1 1", "1")) fails :wrong_width(2)
+}
+
+// Returns a pair that agrees on the flagged fields, and on whatever those determine.
+fn possible_pair(flags: [Bool; 5], rules: [Rule]) -> Pair {
+  given = model.names.filter(name => flags[name[0] - 'a'])
+  Pair {
+    first: model.names.map(_ => "x"),
+    second: model.names.map(name => if model.follows(Rule { given, determines: name }, rules) {
+      "x"
+    } else {
+      "y"
+    }),
+  }
+}
+
+test "proposals agree with trying every rule" (
+  drawn: [Drawn],
+  approvals: [[Bool; 5]],
+  objection: [Bool; 5],
+) {
+  // Only a few rules are declared, so that many different pairs are possible.
+  rules = drawn.first_items(3).map(each => rule_of(each))
+  var design = Design.new(model.ample_fields(), rules)
+  for flags in approvals { design.approve(possible_pair(flags, rules)) }
+  rejected = possible_pair(objection, rules)
+  remedies = model.every_rule().filter(
+    each => model.breaks(each, rejected.first, rejected.second)
+      and design.approved.all(kept => not model.breaks(each, kept.first, kept.second))
+  )
+
+  if remedies.is_empty() {
+    expect design.object_to(rejected) fails :cannot_forbid(_)
+    return
+  }
+
+  found = design.object_to(rejected)
+  expect found.all(each => remedies.has(each.rule))
+  expect Set.of(found.map(each => each.rule)).size == found.size
+  for remedy in remedies {
+    rivals = found.filter(each => each.rule.determines == remedy.determines)
+
+    // Whichever remedy is the true one, the cautious proposal is true too.
+    expect rivals.count(each => each.is_cautious and model.follows(each.rule, rules + [remedy]))
+      == 1
+
+    // Some proposal is at least as bold, unless the remedy makes its field constant.
+    expect rivals.any(each => model.follows(remedy, rules + [each.rule]))
+      or model.follows(rule("", remedy.determines), rules + [remedy])
+  }
+
+  for proposal in found {
+    var changed = copy design
+    changed.adopt(proposal.rule)
+    expect model.holds(proposal.rule, changed.rows)
+  }
+}
