@@ -7,6 +7,7 @@ part proofs/objections
 
 import unicode
 import ./core/dependency { Dependency, all_permit, permits }
+import ./core/gaps
 import ./core/naming { are_named }
 import ./core/proposals
 import ./core/sets { agreed_fields, agreement, is_within }
@@ -79,7 +80,18 @@ pub fn Design.example(self, first: Int, second: Int) -> Example? {
     @is_in_table(found) and found.positions.0 == first and found.positions.1 == second
   }
 
-  pair = Pair { first: try @rows.get(first), second: try @rows.get(second) }
+  if 0 <= first < @rows.size and 0 <= second < @rows.size {
+    @example_at(first, second)
+  } else {
+    none
+  }
+}
+
+fn Design.example_at(self, first: Size, second: Size) -> Example {
+  proved require first < @rows.size and second < @rows.size
+  claim @is_in_table(result) and result.positions == (first, second)
+
+  pair = Pair { first: @rows[first], second: @rows[second] }
   var shared = List<Text>()
   for at, name in @names {
     if pair.first[at] == pair.second[at] { shared.push(name) }
@@ -103,12 +115,32 @@ pub fn Design.counterexample(self, asked: Rule) -> Example? fails Problem {
     }
 
     if @rows.find_where(b => asked.forbids(@names, a, b)) is some(second) {
-      return @example(first, second)
+      return @example_at(first, second)
     }
   }
 
   prove holds(@names, asked, @rows)
   none
+}
+
+// Returns the pairs that still need the designer's verdict. Each rule that could be missing is
+// broken by one of them, so when there are none left, the design is complete.
+pub fn Design.unreviewed(self) -> List<Example> {
+  claim every example in result { @is_in_table(example) }
+
+  var open = Set.of(gaps.find(@names.size, @dependencies))
+  for pair in @approved { _ = open.swap_remove(agreed_fields(pair.first, pair.second)) }
+
+  var examples = List<Example>()
+  for first, a in @rows {
+    for second in first + 1..@rows.size {
+      if open.swap_remove(agreed_fields(a, @rows[second])) {
+        examples.push(@example_at(first, second))
+      }
+    }
+  }
+
+  examples
 }
 
 // Records that two rows could exist together, so that no later rule may forbid them. They may be
