@@ -1,5 +1,5 @@
 // Dependencies between fields that are known by their positions.
-import ./sets { has }
+import ./sets { FieldSet, has, within }
 
 // Two rows that agree on all of `given` have to agree on `target`.
 pub data Dependency { given: List<Size>, target: Size }
@@ -21,4 +21,32 @@ pub fn Dependency.forbids(self, same: [Bool]) -> Bool {
   claim result == not permits(self, same)
 
   not same[@target] and @given.all(field => same[field])
+}
+
+// Whether any of the `given` fields is outside `same`.
+pub spec fn escapes(given: [Size], same: [Bool]) -> Bool {
+  any field in given { not has(same, field) }
+}
+
+// Returns the fields that `given` determines, including its own.
+pub fn closure(declared: [Dependency], given: [Size], count: Size) -> FieldSet {
+  proved require every dependency in declared { is_about(dependency, count) }
+  claim result.size == count and all_permit(declared, result)
+  claim every same: FieldSet {
+    if all_permit(declared, same) and not escapes(given, same) { within(result, same) }
+  }
+
+  var known = List.filled_by(count, field => given.has(field))
+  while declared.first_where(dependency => dependency.forbids(known)) is some(broken) {
+    invariant known.size == count
+    invariant every same: FieldSet {
+      if all_permit(declared, same) and not escapes(given, same) { within(known, same) }
+    }
+
+    decreases known.count(is_known => not is_known)
+
+    known[broken.target] = true
+  }
+
+  known
 }

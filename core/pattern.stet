@@ -52,6 +52,16 @@ pub fn Pattern.fresh_row(self, partner: Row, gap: FieldSet) -> Row {
   List.filled_by(gap.size, field => if gap[field] { partner[field] } else { @used[field] })
 }
 
+pub fn Pattern.can_take(self, row: [Size]) -> Bool {
+  proved require row.size == @used.size
+  claim result == @admits(row)
+
+  @rows.all(other => {
+    same = agreed_fields(row, other)
+    not @dependencies.any(dependency => dependency.forbids(same))
+  })
+}
+
 pub fn Pattern.push(edit self, take row: Row) {
   proved require @admits(row)
   claim @rows == old @rows + [old row]

@@ -1,6 +1,6 @@
 // Finds dependencies that would forbid a rejected pair, and permit the approved ones. Each pair is
 // given as the set of fields in which its rows agree.
-import ./dependency { Dependency, all_permit, is_about, permits }
+import ./dependency { Dependency, all_permit, closure, escapes, is_about, permits }
 import ./sets { FieldSet, has, is_within, within }
 
 pub data Candidate { dependency: Dependency, is_cautious: Bool }
@@ -81,33 +81,6 @@ fn members(set: [Bool]) -> List<Size> {
   }
 
   found
-}
-
-spec fn escapes(given: [Size], same: [Bool]) -> Bool {
-  any field in given { not has(same, field) }
-}
-
-// Returns the fields that `given` determines, including its own.
-fn closure(declared: [Dependency], given: [Size], count: Size) -> FieldSet {
-  proved require every dependency in declared { is_about(dependency, count) }
-  claim result.size == count
-  claim every same: FieldSet {
-    if all_permit(declared, same) and not escapes(given, same) { within(result, same) }
-  }
-
-  var known = List.filled_by(count, field => given.has(field))
-  while declared.first_where(dependency => dependency.forbids(known)) is some(broken) {
-    invariant known.size == count
-    invariant every same: FieldSet {
-      if all_permit(declared, same) and not escapes(given, same) { within(known, same) }
-    }
-
-    decreases known.count(is_known => not is_known)
-
-    known[broken.target] = true
-  }
-
-  known
 }
 
 // Drops each field that the rest determine, so that "room, building" becomes "room".

@@ -26,3 +26,17 @@ test "a pattern obeys its dependencies and shows each gap" (drawn: [(List<Positi
   expect gaps.all(gap => agreements.has(gap))
   expect rows.size <= gaps.size + 1
 }
+
+test "rows other than the first can show a gap, which saves a row and three values" {
+  built = pattern_for(3, [Dependency { given: [0, 1], target: 2 }])
+  expect built.rows.size == 4 and built.used == [2, 2, 2]
+}
+
+test "a field that determines nothing needs only two values" (drawn: [(List<Position>, Position)]) {
+  dependencies = drawn.map(((given, target)) => Dependency {
+    given: given.filter(field => field != 4).map(field => Size(field)),
+    target,
+  })
+
+  expect pattern_for(5, dependencies).used[4] <= 2
+}
