@@ -3,26 +3,30 @@
 // Each gap that no two rows show yet gets a new row, which agrees on just that gap with a partner
 // among the earlier rows. The new row starts out with new values, which is always safe, and then
 // trades them for old ones wherever that breaks no dependency.
+import random
 import ./dependency { Dependency, all_permit, closure, is_about }
 import ./gaps { are_permitted }
 import ./pattern { Pattern, Row, shows }
+import ./plan { Plan }
 import ./sets { FieldSet, agreed_fields, agreement }
 
-// How many of a field's old values are tried in a new row. Like `partner_count`, this only limits
-// how hard the search looks for savings.
+// How many of a field's old values are tried in a new row. This only bounds the search for savings.
 const max_trades = 16
 
 // A pattern, and the gaps that it has yet to show.
 type Draft { pattern: Pattern, open: List<FieldSet> }
 
-pub fn build(count: Size, dependencies: [Dependency], gaps: [FieldSet]) -> Pattern {
+pub fn build(count: Size, dependencies: [Dependency], gaps: [FieldSet], plan: Plan) -> Pattern {
   proved require every dependency in dependencies { is_about(dependency, count) }
   proved require are_permitted(gaps, count, dependencies)
   claim result.used.size == count and result.dependencies == dependencies
   claim every gap in gaps { shows(result.rows, gap) }
 
   // Rows that are nearly alike go first, since they often show the smaller gaps between them.
-  open = gaps.sorted_by(gap => gap.count(is_in => not is_in))
+  var open = gaps.sorted_by(gap => gap.count(is_in => not is_in))
+  var rng = random.new(plan.seed else 0)
+  if plan.seed is not none { rng.shuffle(edit open) }
+
   var draft = Draft { pattern: Pattern.new(count, dependencies), open }
   while draft.open.first() is some(gap) {
     invariant draft.pattern.used.size == count and draft.pattern.dependencies == dependencies
@@ -30,18 +34,12 @@ pub fn build(count: Size, dependencies: [Dependency], gaps: [FieldSet]) -> Patte
     invariant every each in gaps { draft.open.has(each) or shows(draft.pattern.rows, each) }
     decreases draft.open.size
 
-    draft = draft.best_showing(gap, partner_count(gaps.size))
+    var partners = copy draft.pattern.rows
+    if plan.seed is not none { rng.shuffle(edit partners) }
+    draft = draft.best_showing(gap, partners.first_items(plan.partners), plan)
   }
 
   draft.pattern
-}
-
-// Trying a partner takes time for each row, and there's a row for each gap, so a large table gets
-// fewer.
-fn partner_count(gap_count: Size) -> Size {
-  claim result >= 1
-
-  if gap_count <= 64 { 32 } else if gap_count <= 256 { 4 } else { 1 }
 }
 
 // Whether `after` is `before` with more rows, and has only closed gaps that it shows.
@@ -58,45 +56,73 @@ spec fn Draft.can_show(self, gap: FieldSet) -> Bool {
   @open.has(gap) and gap.size == @pattern.used.size and all_permit(@pattern.dependencies, gap)
 }
 
-fn Draft.best_showing(self, gap: FieldSet, partners: Size) -> Draft {
-  proved require @can_show(gap) and partners >= 1
+fn Draft.best_showing(self, gap: FieldSet, partners: [Row], plan: Plan) -> Draft {
+  proved require @can_show(gap)
+  proved require partners.size > 0 and every partner in partners { @pattern.rows.has(partner) }
   claim extends(result, self) and result.open.size < @open.size
 
-  options = @pattern.rows.first_items(partners).map(partner => @showing(gap, partner))
-  options.min_by(option => (option.open.size, option.pattern.used.sum()))
-    else panic("a pattern has at least one row")
+  var options = partners.map(partner => @showing(gap, partner, plan))
+  if not plan.spared.is_empty() and @showing_apart(gap, partners[0], plan) is some(option) {
+    options.push(option)
+  }
+
+  options.min_by(option => option.cost(plan)) else panic("there's an option for each partner")
 }
 
-fn Draft.showing(self, gap: FieldSet, partner: Row) -> Draft {
+fn Draft.cost(self, plan: Plan) -> (Int, Int, Int, Int) {
+  (
+    plan.spared.sum(field => @pattern.used[field]),
+    @pattern.rows.size,
+    @open.size,
+    @pattern.used.sum(),
+  )
+}
+
+fn Draft.showing(self, gap: FieldSet, partner: Row, plan: Plan) -> Draft {
   proved require @can_show(gap) and @pattern.rows.has(partner)
   claim extends(result, self) and result.open.size < @open.size
 
-  @with_row(thrifty_row(@pattern, partner, gap))
+  @with_row(thrifty_row(@pattern, partner, gap, plan.traded))
+}
+
+// Shows a gap with two new rows. The first has nothing in common with `opposite` but the constant
+// fields, and that can leave the second free to reuse a value that no earlier partner would allow.
+fn Draft.showing_apart(self, gap: FieldSet, opposite: Row, plan: Plan) -> Draft? {
+  proved require @can_show(gap) and @pattern.rows.has(opposite)
+  claim if result is some(after) { extends(after, self) and after.open.size < @open.size }
+
+  constant = closure(@pattern.dependencies, [], gap.size)
+  partner = thrifty_row(@pattern, opposite, constant, plan.traded)
+  if @pattern.rows.has(partner) { return none }
+  between = @with_row(partner)
+  if between.open.has(gap) { between.showing(gap, partner, plan) } else { between }
 }
 
 fn Draft.with_row(self, row: Row) -> Draft {
   proved require @pattern.admits(row)
   claim extends(result, self) and result.pattern.rows.has(row)
+  claim every gap in @open { result.open.has(gap) or result.open.size < @open.size }
   claim every other in @pattern.rows {
     if @open.has(agreement(row, other)) { result.open.size < @open.size }
   }
 
   shown = Set.of(@pattern.rows.map(other => agreed_fields(row, other)))
-  var pattern = @pattern
+  var pattern = copy @pattern
   pattern.push(row)
   Draft { pattern, open: @open.filter(gap => not shown.has(gap)) }
 }
 
-// Returns a row that agrees with `partner` on just `gap`, and has as few new values as it can find.
-fn thrifty_row(pattern: Pattern, partner: Row, gap: FieldSet) -> Row {
+// Returns a row that agrees with `partner` on just `gap`, and reuses what it can in `fields`.
+fn thrifty_row(pattern: Pattern, partner: Row, gap: FieldSet, fields: [Size]) -> Row {
   proved require pattern.rows.has(partner)
   proved require gap.size == pattern.used.size and all_permit(pattern.dependencies, gap)
   claim pattern.admits(result) and agreement(result, partner) == gap
 
   var row = pattern.fresh_row(partner, gap)
-  for field, fresh in pattern.used {
+  for field in fields {
     invariant pattern.admits(row) and agreement(row, partner) == gap
 
+    fresh = pattern.used[field]
     if row[field] != fresh { continue }
 
     // An old value brings with it the values that it determines.

@@ -1,9 +1,13 @@
 import ./gaps as gap_finder
+import ./plan as plans
 
 type Position = Int where 0 <= it < 5
 
-fn pattern_for(count: Size, dependencies: [Dependency]) -> Pattern {
-  build(count, dependencies, gap_finder.find(count, dependencies))
+type Attempt = Int where 0 <= it < 70
+
+fn pattern_for(count: Size, dependencies: [Dependency], attempt: Size = 0) -> Pattern {
+  found = gap_finder.find(count, dependencies)
+  build(count, dependencies, found, plans.for_attempt(attempt, count, found.size))
 }
 
 test "one dependency takes three rows" {
@@ -12,10 +16,13 @@ test "one dependency takes three rows" {
   expect built.used == [3, 2]
 }
 
-test "a pattern obeys its dependencies and shows each gap" (drawn: [(List<Position>, Position)]) {
+test "a pattern obeys its dependencies and shows each gap" (
+  drawn: [(List<Position>, Position)],
+  attempt: Attempt,
+) {
   dependencies =
     drawn.map(((given, target)) => Dependency { given: given.map(field => Size(field)), target })
-  rows = pattern_for(5, dependencies).rows
+  rows = pattern_for(5, dependencies, attempt).rows
   agreements = rows.flat_map(a => rows.map(b => List.filled_by(5, field => a[field] == b[field])))
 
   for same in agreements {
@@ -24,7 +31,9 @@ test "a pattern obeys its dependencies and shows each gap" (drawn: [(List<Positi
 
   gaps = gap_finder.find(5, dependencies)
   expect gaps.all(gap => agreements.has(gap))
-  expect rows.size <= gaps.size + 1
+  expect Set.of(rows).size == rows.size
+  expect rows.size <= 2 * gaps.size + 1
+  expect pattern_for(5, dependencies).rows.size <= gaps.size + 1
 }
 
 test "rows other than the first can show a gap, which saves a row and three values" {

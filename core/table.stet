@@ -3,10 +3,12 @@ import ./dependency { Dependency, is_about }
 import ./exactness { is_alike, is_exact }
 import ./gaps
 import ./naming { are_named }
-import ./pattern { Pattern }
+import ./pattern { Pattern, shows }
+import ./plan
 import ./problem { Problem, Shortage }
 import ./rule { Rule, are_distinct, is_armstrong }
 import ./search
+import ./sets { FieldSet }
 
 pub spec fn is_drawn_from(samples: [List<Text>], row: [Text]) -> Bool {
   row.size == samples.size and every field, value in row { samples[field].has(value) }
@@ -29,10 +31,7 @@ pub fn build(names: [Text], samples: [List<Text>], dependencies: [Dependency]) -
   }
 
   wanted = gaps.find(names.size, dependencies)
-  pattern = search.build(names.size, dependencies, wanted)
-  lacking = shortages(names, samples, pattern.used)
-  if not lacking.is_empty() { fail :too_few_samples(lacking) }
-
+  pattern = affordable_pattern(names, samples, dependencies, wanted)
   rows = filled(pattern, samples)
   prove every rules: List<Rule> {
     if are_named(names, dependencies, rules) { is_armstrong(names, rules, rows) }
@@ -41,6 +40,36 @@ pub fn build(names: [Text], samples: [List<Text>], dependencies: [Dependency]) -
   }
 
   rows
+}
+
+// Returns the first attempt that the samples can fill, or fails with what the nearest one lacks.
+fn affordable_pattern(
+  names: [Text],
+  samples: [List<Text>],
+  dependencies: [Dependency],
+  wanted: [FieldSet],
+) -> Pattern fails Problem {
+  proved require samples.size == names.size and gaps.are_permitted(wanted, names.size, dependencies)
+  proved require every dependency in dependencies { is_about(dependency, names.size) }
+  claim succeeds or fails :too_few_samples(_)
+  claim if succeeds {
+    result.used.size == names.size
+      and result.dependencies == dependencies
+      and (every gap in wanted { shows(result.rows, gap) })
+      and every field, values in samples { result.used[field] <= values.size }
+  }
+
+  var misses = List<List<Shortage>>()
+  for attempt in 0..plan.attempt_count(names.size, wanted.size) {
+    chosen = plan.for_attempt(attempt, names.size, wanted.size)
+    pattern = search.build(names.size, dependencies, wanted, chosen)
+    lacking = shortages(names, samples, pattern.used)
+    if lacking.is_empty() { return pattern }
+    misses.push(lacking)
+  }
+
+  nearest = misses.min_by(lacking => (lacking.sum(each => each.needs - each.has), lacking.size))
+  fail :too_few_samples(nearest else panic("there's always a first attempt"))
 }
 
 fn shortages(names: [Text], samples: [List<Text>], used: [Size]) -> List<Shortage> {

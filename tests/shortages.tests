@@ -1,0 +1,78 @@
+// Compares the package's shortages with a search of every table that the samples could make.
+import armstrong { Design, Rule }
+import ./model { field, rule }
+
+const names: List<Text> = ["a", "b", "c"]
+
+fn rules_over_three() -> List<Rule> {
+  model.every_rule().filter(
+    each => names.has(each.determines)
+      and not each.given.has(each.determines)
+      and each.given.all(name => names.has(name))
+  )
+}
+
+// Tries each way to add some of `spare` to `rows` that keeps the true rules and breaks the false.
+fn can_complete(
+  rows: [List<Text>],
+  spare: [List<Text>],
+  true_rules: [Rule],
+  false_rules: [Rule],
+) -> Bool {
+  if false_rules.all(each => not model.holds(each, rows)) { return true }
+  usable = spare.filter(
+    row => rows.all(other => true_rules.all(each => not model.breaks(each, row, other)))
+  )
+  if false_rules.any(each => model.holds(each, rows + usable)) { return false }
+  for at, row in usable {
+    if can_complete(rows + [row], usable[at + 1..], true_rules, false_rules) { return true }
+  }
+
+  false
+}
+
+test "with three fields, a shortage is only reported if no table exists" {
+  set_time_limit(120s)
+  all_rules = rules_over_three()
+  var theories = Set<List<Rule>>()
+  for bits in 0..1 << all_rules.size {
+    var declared = List<Rule>()
+    for at, each in all_rules {
+      if ((bits >> at) & 1) == 1 { declared.push(each) }
+    }
+
+    theories.add(all_rules.filter(each => model.follows(each, declared)))
+  }
+
+  expect theories.size == 61
+  for true_rules in theories {
+    false_rules = all_rules.filter(each => not true_rules.has(each))
+    for counts in 0..64 {
+      fields = [
+        field("a", 1 + counts % 4),
+        field("b", 1 + counts / 4 % 4),
+        field("c", 1 + counts / 16),
+      ]
+      rows: List<List<Text>> = fields[0].samples.flat_map(
+        a => fields[1].samples.flat_map(b => fields[2].samples.map(c => [a, b, c]))
+      )
+
+      // The samples are interchangeable, so any table could start with the first row.
+      if can_complete(rows[..1], rows[1..], true_rules, false_rules) {
+        _ = Design.new(fields, true_rules)
+      } else {
+        expect Design.new(fields, true_rules) fails :too_few_samples(_)
+      }
+    }
+  }
+}
+
+test "a field with two values can be part of a key, if the others have values to spare" {
+  rules = [rule("a b", "c"), rule("a b", "d"), rule("a c", "b"), rule("a e", "b"), rule("c", "e")]
+  var fields = model.ample_fields()
+  expect Set.of(Design.new(fields, rules).rows.map(row => row[0])).size > 2
+
+  fields[0] = field("a", 2)
+  rows = Design.new(fields, rules).rows
+  expect model.every_rule().all(asked => model.holds(asked, rows) == model.follows(asked, rules))
+}
