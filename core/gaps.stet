@@ -39,14 +39,15 @@ pub fn find(count: Size, dependencies: [Dependency]) -> List<FieldSet> {
   claim are_permitted(result, count, dependencies)
   claim every field in 0..count { cover(result, count, dependencies, field) }
 
-  var by_field = List.filled_by(count, field => unconstrained(count, field))
-  for at, next in dependencies {
-    invariant by_field.size == count
-    invariant every field in 0..count {
-      are_gaps(by_field[field], count, dependencies[..at], field)
-    }
+  // A long dependency can multiply the gaps, only for a short one to merge them again.
+  ordered = dependencies.sorted_by(dependency => dependency.given.size)
 
-    by_field = List.filled_by(count, field => narrowed(by_field, field, dependencies[..at], next))
+  var by_field = List.filled_by(count, field => unconstrained(count, field))
+  for at, next in ordered {
+    invariant by_field.size == count
+    invariant every field in 0..count { are_gaps(by_field[field], count, ordered[..at], field) }
+
+    by_field = List.filled_by(count, field => narrowed(by_field, field, ordered[..at], next))
   }
 
   Set.of(by_field.flat_map(gaps => gaps)).keys()

@@ -1,0 +1,28 @@
+import armstrong { Design, Rule }
+import ./model { field, rule }
+
+fn numbered(count: Size, rules: [Rule]) -> Design {
+  Design.new(List.filled_by(count, at => field("f{at}", 2000)), rules)
+}
+
+// Each of `count` pairs of fields determines f0, which then has 2 ^ count gaps.
+fn rival_pairs(count: Size) -> List<Rule> {
+  List.filled_by(count, at => rule("f{2 * at + 1} f{2 * at + 2}", "f0"))
+}
+
+test "rules that later ones make redundant don't slow the search" {
+  rules = rival_pairs(25) + List.filled_by(25, at => rule("f{2 * at + 1}", "f0"))
+  expect numbered(51, rules).unreviewed().size == 51
+}
+
+test "a hundred fields can have one key" {
+  design = numbered(100, List.filled_by(100, at => rule("f0", "f{at}")))
+  expect design.rows.size == 101
+  expect design.counterexample(rule("f0", "f99")) is none
+  expect design.counterexample(rule("f99", "f0")) is not none
+}
+
+test "hundreds of gaps fit in a few dozen rows" {
+  design = numbered(17, rival_pairs(8))
+  expect design.unreviewed().size == 256 + 16 and design.rows.size <= 50
+}
