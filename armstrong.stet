@@ -5,6 +5,8 @@ pub module
 
 part proofs/objections
 
+must only panic explicitly
+
 import unicode
 import ./core/dependency { Dependency, all_permit, permits }
 import ./core/gaps
@@ -211,6 +213,8 @@ pub fn Design.object_to(self, pair: Pair) -> List<Proposal> fails Problem {
 // Whether an approved pair agrees wherever the rejected one does, and so shields it from the rules
 // for some field in which both differ.
 fn stands_in_the_way(approved: Pair, rejected: [Bool]) -> Bool {
+  proved require approved.first.size == approved.second.size
+
   approved.first != approved.second
     and is_within(rejected, agreed_fields(approved.first, approved.second))
 }

@@ -18,6 +18,7 @@ pub spec fn all_permit(dependencies: [Dependency], same: [Bool]) -> Bool {
 }
 
 pub fn Dependency.forbids(self, same: [Bool]) -> Bool {
+  proved require is_about(self, same.size)
   claim result == not permits(self, same)
 
   not same[@target] and @given.all(field => same[field])

@@ -17,6 +17,7 @@ pub type Pattern {
   claim every row in @rows {
     every field in 0..@used.size { row[field] < @used[field] }
   }
+  claim every count in @used { count <= @rows.size }
   claim every a in @rows {
     every b in @rows { all_permit(@dependencies, agreement(a, b)) }
   }
@@ -28,9 +29,10 @@ pub spec fn shows(rows: [Row], gap: [Bool]) -> Bool {
   }
 }
 
-// Whether `row` could join the pattern without breaking a dependency.
+// Whether `row` could join the pattern without breaking a dependency or skipping a value.
 pub spec fn Pattern.admits(self, row: [Size]) -> Bool {
   row.size == @used.size
+    and (every field, value in row { value <= @used[field] })
     and every other in @rows { all_permit(@dependencies, agreement(row, other)) }
 }
 
@@ -53,7 +55,7 @@ pub fn Pattern.fresh_row(self, partner: Row, gap: FieldSet) -> Row {
 }
 
 pub fn Pattern.can_take(self, row: [Size]) -> Bool {
-  proved require row.size == @used.size
+  proved require row.size == @used.size and every field, value in row { value <= @used[field] }
   claim result == @admits(row)
 
   @rows.all(other => {

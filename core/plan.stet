@@ -25,6 +25,11 @@ pub data Plan {
   seed: Int?,
 }
 
+pub spec fn Plan.is_for(self, field_count: Int) -> Bool {
+  (every field in @spared { field < field_count })
+    and every field in @traded { field < field_count }
+}
+
 pub fn attempt_count(field_count: Size, gap_count: Size) -> Int {
   claim result >= 1
 
@@ -34,6 +39,8 @@ pub fn attempt_count(field_count: Size, gap_count: Size) -> Int {
 // The first attempt aims at a small table. Then each field is spared in turn, and then mixes of
 // them.
 pub fn for_attempt(attempt: Size, field_count: Size, gap_count: Size) -> Plan {
+  claim result.is_for(field_count)
+
   var fields: List<Size> = List.filled_by(field_count, field => field)
   if attempt == 0 or field_count == 0 {
     return Plan {

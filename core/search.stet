@@ -18,7 +18,7 @@ type Draft { pattern: Pattern, open: List<FieldSet> }
 
 pub fn build(count: Size, dependencies: [Dependency], gaps: [FieldSet], plan: Plan) -> Pattern {
   proved require every dependency in dependencies { is_about(dependency, count) }
-  proved require are_permitted(gaps, count, dependencies)
+  proved require are_permitted(gaps, count, dependencies) and plan.is_for(count)
   claim result.used.size == count and result.dependencies == dependencies
   claim every gap in gaps { shows(result.rows, gap) }
 
@@ -57,7 +57,7 @@ spec fn Draft.can_show(self, gap: FieldSet) -> Bool {
 }
 
 fn Draft.best_showing(self, gap: FieldSet, partners: [Row], plan: Plan) -> Draft {
-  proved require @can_show(gap)
+  proved require plan.is_for(gap.size) and @can_show(gap)
   proved require partners.size > 0 and every partner in partners { @pattern.rows.has(partner) }
   claim extends(result, self) and result.open.size < @open.size
 
@@ -69,17 +69,19 @@ fn Draft.best_showing(self, gap: FieldSet, partners: [Row], plan: Plan) -> Draft
   options.min_by(option => option.cost(plan)) else panic("there's an option for each partner")
 }
 
-fn Draft.cost(self, plan: Plan) -> (Int, Int, Int, Int) {
+fn Draft.cost(self, plan: Plan) -> (i128, Int, Int, i128) {
+  proved require plan.is_for(@pattern.used.size)
+
   (
-    plan.spared.sum(field => @pattern.used[field]),
+    plan.spared.sum(field => i128(@pattern.used[field])),
     @pattern.rows.size,
     @open.size,
-    @pattern.used.sum(),
+    @pattern.used.sum(count => i128(count)),
   )
 }
 
 fn Draft.showing(self, gap: FieldSet, partner: Row, plan: Plan) -> Draft {
-  proved require @can_show(gap) and @pattern.rows.has(partner)
+  proved require plan.is_for(gap.size) and @can_show(gap) and @pattern.rows.has(partner)
   claim extends(result, self) and result.open.size < @open.size
 
   @with_row(thrifty_row(@pattern, partner, gap, plan.traded))
@@ -88,7 +90,7 @@ fn Draft.showing(self, gap: FieldSet, partner: Row, plan: Plan) -> Draft {
 // Shows a gap with two new rows. The first has nothing in common with `opposite` but the constant
 // fields, and that can leave the second free to reuse a value that no earlier partner would allow.
 fn Draft.showing_apart(self, gap: FieldSet, opposite: Row, plan: Plan) -> Draft? {
-  proved require @can_show(gap) and @pattern.rows.has(opposite)
+  proved require plan.is_for(gap.size) and @can_show(gap) and @pattern.rows.has(opposite)
   claim if result is some(after) { extends(after, self) and after.open.size < @open.size }
 
   constant = closure(@pattern.dependencies, [], gap.size)
@@ -114,7 +116,7 @@ fn Draft.with_row(self, row: Row) -> Draft {
 
 // Returns a row that agrees with `partner` on just `gap`, and reuses what it can in `fields`.
 fn thrifty_row(pattern: Pattern, partner: Row, gap: FieldSet, fields: [Size]) -> Row {
-  proved require pattern.rows.has(partner)
+  proved require pattern.rows.has(partner) and every field in fields { field < gap.size }
   proved require gap.size == pattern.used.size and all_permit(pattern.dependencies, gap)
   claim pattern.admits(result) and agreement(result, partner) == gap
 

@@ -68,7 +68,8 @@ fn affordable_pattern(
     misses.push(lacking)
   }
 
-  nearest = misses.min_by(lacking => (lacking.sum(each => each.needs - each.has), lacking.size))
+  nearest =
+    misses.min_by(lacking => (lacking.sum(each => i128(each.needs - each.has)), lacking.size))
   fail :too_few_samples(nearest else panic("there's always a first attempt"))
 }
 
