@@ -11,13 +11,13 @@ import unicode
 import ./core/dependency { Dependency, all_permit, permits }
 import ./core/gaps
 import ./core/naming { are_named }
-import ./core/proposals
-import ./core/sets { agreed_fields, agreement, is_within }
 import ./core/problem
+import ./core/proposals
 import ./core/rule {
-  all_allow, allows, is_whole, are_distinct, follows, holds, is_armstrong, is_known,
+  all_allow, allows, are_distinct, follows, holds, is_armstrong, is_known, is_whole,
 }
-import ./core/table { is_drawn_from }
+import ./core/sets { agreed_fields, agreement, is_within }
+import ./core/table { are_real, is_drawn_from }
 
 pub type Rule = rule.Rule
 pub type Pair = rule.Pair
@@ -53,6 +53,7 @@ pub type Design {
   claim every values in @samples { are_distinct(values) }
   claim are_named(@names, @dependencies, @rules)
 
+// Declares the fields and the rules, and builds the first table.
 pub fn Design.new(fields: [Field], rules: [Rule]) -> Design fails Problem {
   claim if succeeds {
     result.rules == rules and result.names == fields.map(field => field.name)
@@ -63,6 +64,11 @@ pub fn Design.new(fields: [Field], rules: [Rule]) -> Design fails Problem {
       every value: Text { result.samples[at].has(value) == field.samples.has(value) }
     }
   }
+
+  // Only a shortage can stop fields with distinct names, and rules that use those names.
+  spec listed = fields.map(field => field.name)
+  claim (are_distinct(listed) and every declared in rules { is_known(listed, declared) })
+    == (succeeds or fails :too_few_samples(_))
 
   names = fields.map(field => field.name)
   for at, name in names {
@@ -234,7 +240,7 @@ pub fn Design.adopt(edit self, added: Rule) fails Problem {
 
   // Only a shortage can stop a rule that allows every approved pair.
   claim if is_known(@names, added) and @allows_approved(added) {
-    succeeds or fails :too_few_samples(_)
+    succeeds or (fails :too_few_samples(lacking) and are_real(lacking, @names, @samples))
   }
 
   dependencies = @dependencies + [naming.numbered(@names, added)]

@@ -14,12 +14,20 @@ pub spec fn is_drawn_from(samples: [List<Text>], row: [Text]) -> Bool {
   row.size == samples.size and every field, value in row { samples[field].has(value) }
 }
 
+// Whether some fields are listed, each with the number of samples that it has and a greater need.
+pub spec fn are_real(lacking: [Shortage], names: [Text], samples: [List<Text>]) -> Bool {
+  lacking.size > 0 and every each in lacking {
+    each.has < each.needs
+      and any at, values in samples { names.get(at) == each.field and values.size == each.has }
+  }
+}
+
 pub fn build(names: [Text], samples: [List<Text>], dependencies: [Dependency]) -> List<List<Text>>
     fails Problem {
   proved require are_distinct(names) and samples.size == names.size
   proved require every values in samples { are_distinct(values) }
   proved require every dependency in dependencies { is_about(dependency, names.size) }
-  claim succeeds or fails :too_few_samples(_)
+  claim succeeds or (fails :too_few_samples(lacking) and are_real(lacking, names, samples))
   claim if succeeds {
     every rules: List<Rule> {
       if are_named(names, dependencies, rules) { is_armstrong(names, rules, result) }
@@ -51,7 +59,7 @@ fn affordable_pattern(
 ) -> Pattern fails Problem {
   proved require samples.size == names.size and gaps.are_permitted(wanted, names.size, dependencies)
   proved require every dependency in dependencies { is_about(dependency, names.size) }
-  claim succeeds or fails :too_few_samples(_)
+  claim succeeds or (fails :too_few_samples(lacking) and are_real(lacking, names, samples))
   claim if succeeds {
     result.used.size == names.size
       and result.dependencies == dependencies
@@ -61,6 +69,8 @@ fn affordable_pattern(
 
   var misses = List<List<Shortage>>()
   for attempt in 0..plan.attempt_count(names.size, wanted.size) {
+    invariant every miss in misses { are_real(miss, names, samples) }
+
     chosen = plan.for_attempt(attempt, names.size, wanted.size)
     pattern = search.build(names.size, dependencies, wanted, chosen)
     lacking = shortages(names, samples, pattern.used)
@@ -75,6 +85,7 @@ fn affordable_pattern(
 
 fn shortages(names: [Text], samples: [List<Text>], used: [Size]) -> List<Shortage> {
   proved require samples.size == names.size and used.size == names.size
+  claim result.is_empty() or are_real(result, names, samples)
   claim result.is_empty() == every field in 0..used.size { used[field] <= samples[field].size }
 
   List
