@@ -47,7 +47,9 @@ pub type Design {
   // A rule holds in the table exactly when it follows from those declared.
   claim is_armstrong(@names, @rules, @rows)
   // No rule forbids a pair that was approved.
-  claim every pair in @approved { is_whole(@names, pair) and all_allow(@names, @rules, pair) }
+  claim every pair in @approved {
+    is_whole(@names, pair) and all_allow(@names, @rules, pair.first, pair.second)
+  }
   claim every row in @rows { is_drawn_from(@samples, row) }
   claim are_distinct(@names) and @samples.size == @names.size
   claim every values in @samples { are_distinct(values) }
@@ -154,7 +156,7 @@ pub fn Design.unreviewed(self) -> List<Example> {
 // Records that two rows could exist together, so that no later rule may forbid them. They may be
 // from this table, an earlier one or real data.
 pub fn Design.approve(edit self, pair: Pair) fails Problem {
-  claim succeeds == (is_whole(@names, pair) and all_allow(@names, @rules, pair))
+  claim succeeds == (is_whole(@names, pair) and all_allow(@names, @rules, pair.first, pair.second))
   claim if succeeds {
     @approved.any(each => each.is_same_as(pair))
   } else {
@@ -187,7 +189,7 @@ pub fn Design.object_to(self, pair: Pair) -> List<Proposal> fails Problem {
   }
 
   // If any rule could do that, then one that determines the same field is proposed.
-  claim if is_whole(@names, pair) and all_allow(@names, @rules, pair) {
+  claim if is_whole(@names, pair) and all_allow(@names, @rules, pair.first, pair.second) {
     every remedy: Rule {
       if @is_remedy(remedy, pair) {
         succeeds and any proposal in result { proposal.rule.determines == remedy.determines }
@@ -272,7 +274,7 @@ pub fn Design.add_samples(edit self, name: Text, values: [Text]) fails Problem {
 }
 
 fn Design.check_is_possible(self, pair: Pair) fails Problem {
-  claim succeeds == (is_whole(@names, pair) and all_allow(@names, @rules, pair))
+  claim succeeds == (is_whole(@names, pair) and all_allow(@names, @rules, pair.first, pair.second))
 
   if pair.first.size != @names.size or pair.second.size != @names.size {
     fail :wrong_width(@names.size)

@@ -5,7 +5,7 @@ import ./gaps { cover, separates }
 import ./naming { all_mean_the_same, are_named }
 import ./pattern { Pattern, shows }
 import ./rule {
-  Pair, Rule, agree_on, all_allow, allows, are_distinct, follows, holds, is_armstrong, is_whole,
+  AnyPair, Rule, agree_on, all_allow, allows, are_distinct, follows, holds, is_armstrong,
 }
 import ./sets { FieldSet, agreement, has, within }
 
@@ -35,11 +35,9 @@ pub proof fn is_exact(
 
   // Each pair of rows obeys the declared rules, and so whatever follows from them.
   prove every i in 0..rows.size {
-    every j in 0..rows.size {
-      all_allow(names, rules, Pair { first: rows[i], second: rows[j] })
-    }
+    every j in 0..rows.size { all_allow(names, rules, rows[i], rows[j]) }
   } by {
-    all_mean_the_same(names, pattern.dependencies, rules, Pair { first: rows[i], second: rows[j] })
+    all_mean_the_same(names, pattern.dependencies, rules, rows[i], rows[j])
   }
 
   prove every rule: Rule {
@@ -49,20 +47,18 @@ pub proof fn is_exact(
   }
 
   // If any permitted pair breaks a rule, then so does the pair of rows that shows its gap.
-  prove every pair: Pair {
-    if is_whole(names, pair) and all_allow(names, rules, pair) { is_mirrored(rows, pair) }
+  prove every pair: AnyPair {
+    if pair.obeys(names, rules) { is_mirrored(rows, pair) }
   } by {
-    all_mean_the_same(names, pattern.dependencies, rules, pair)
+    all_mean_the_same(names, pattern.dependencies, rules, pair.first, pair.second)
     gaps_mirror(pattern, wanted, rows, pair)
   }
 
   prove every rule: Rule {
     if holds(names, rule, rows) { follows(names, rule, rules) }
   } by {
-    prove every pair: Pair {
-      if is_whole(names, pair) and all_allow(names, rules, pair) {
-        allows(names, rule, pair.first, pair.second)
-      }
+    prove every pair: AnyPair {
+      if pair.obeys(names, rules) { allows(names, rule, pair.first, pair.second) }
     } by {
       mirror_allows(names, rows, rule, pair)
     }
@@ -70,7 +66,7 @@ pub proof fn is_exact(
 }
 
 // Wherever the pair differs, two of the rows differ too, and agree on all that the pair does.
-spec fn is_mirrored(rows: [List<Text>], pair: Pair) -> Bool {
+spec fn is_mirrored(rows: [List<Text>], pair: AnyPair) -> Bool {
   same = agreement(pair.first, pair.second)
   every field in 0..same.size {
     same[field] or any a in rows {
@@ -84,15 +80,19 @@ spec fn is_mirrored(rows: [List<Text>], pair: Pair) -> Bool {
 proof fn what_follows_holds(names: [Text], rules: [Rule], rows: [List<Text>], rule: Rule) {
   require follows(names, rule, rules), every row in rows { row.size == names.size }
   require every i in 0..rows.size {
-    every j in 0..rows.size {
-      all_allow(names, rules, Pair { first: rows[i], second: rows[j] })
-    }
+    every j in 0..rows.size { all_allow(names, rules, rows[i], rows[j]) }
   }
 
   claim holds(names, rule, rows)
+
+  prove every a in rows {
+    every b in rows { allows(names, rule, a, b) }
+  } by {
+    prove AnyPair { first: a, second: b }.obeys(names, rules)
+  }
 }
 
-proof fn gaps_mirror(pattern: Pattern, wanted: [FieldSet], rows: [List<Text>], pair: Pair) {
+proof fn gaps_mirror(pattern: Pattern, wanted: [FieldSet], rows: [List<Text>], pair: AnyPair) {
   require is_alike(rows, pattern), pair.first.size == pattern.used.size
   require all_permit(pattern.dependencies, agreement(pair.first, pair.second))
   require every field in 0..pattern.used.size {
@@ -114,8 +114,11 @@ proof fn gaps_mirror(pattern: Pattern, wanted: [FieldSet], rows: [List<Text>], p
   }
 }
 
-proof fn mirror_allows(names: [Text], rows: [List<Text>], rule: Rule, pair: Pair) {
-  require are_distinct(names), is_whole(names, pair), every row in rows { row.size == names.size }
+proof fn mirror_allows(names: [Text], rows: [List<Text>], rule: Rule, pair: AnyPair) {
+  require are_distinct(names),
+    pair.first.size == names.size,
+    pair.second.size == names.size,
+    every row in rows { row.size == names.size }
   require is_mirrored(rows, pair), holds(names, rule, rows)
   claim allows(names, rule, pair.first, pair.second)
 }

@@ -1,7 +1,7 @@
 // Translates between rules, which name their fields, and dependencies, which number them.
 import ./dependency { Dependency, all_permit, is_about, permits }
 import ./problem { Problem }
-import ./rule { Pair, Rule, all_allow, allows, are_distinct, is_known }
+import ./rule { Rule, all_allow, allows, are_distinct, is_known }
 import ./sets { agreement }
 
 pub spec fn is_named(names: [Text], dependency: Dependency, rule: Rule) -> Bool {
@@ -71,16 +71,15 @@ pub proof fn all_mean_the_same(
   names: [Text],
   dependencies: [Dependency],
   rules: [Rule],
-  pair: Pair,
+  a: [Text],
+  b: [Text],
 ) {
-  require are_distinct(names), are_named(names, dependencies, rules), pair.first.size == names.size
-  claim all_allow(names, rules, pair)
-    == all_permit(dependencies, agreement(pair.first, pair.second))
+  require are_distinct(names), are_named(names, dependencies, rules), a.size == names.size
+  claim all_allow(names, rules, a, b) == all_permit(dependencies, agreement(a, b))
 
   prove every at in 0..rules.size {
-    allows(names, rules[at], pair.first, pair.second)
-      == permits(dependencies[at], agreement(pair.first, pair.second))
+    allows(names, rules[at], a, b) == permits(dependencies[at], agreement(a, b))
   } by {
-    means_the_same(names, dependencies[at], rules[at], pair.first, pair.second)
+    means_the_same(names, dependencies[at], rules[at], a, b)
   }
 }

@@ -32,10 +32,9 @@ pub fn find(declared: [Dependency], rejected: FieldSet, approved: [FieldSet]) ->
     }
   }
 
-  shared = members(rejected)
-  essential = without_implied(declared, shared, rejected.size)
+  essential = without_implied(declared, members(rejected), rejected.size)
   constant = closure(declared, [], rejected.size)
-  varying = shared.filter(field => not constant[field])
+  varying = members(List.filled_by(rejected.size, field => rejected[field] and not constant[field]))
 
   var cautious = List<Candidate>(), bold = List<Candidate>()
   for target in 0..rejected.size {

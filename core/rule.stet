@@ -51,8 +51,8 @@ pub spec fn allows(names: [Text], rule: Rule, a: [Text], b: [Text]) -> Bool {
     or any name in rule.given { not agree_on(names, name, a, b) }
 }
 
-pub spec fn all_allow(names: [Text], rules: [Rule], pair: Pair) -> Bool {
-  every rule in rules { allows(names, rule, pair.first, pair.second) }
+pub spec fn all_allow(names: [Text], rules: [Rule], a: [Text], b: [Text]) -> Bool {
+  every rule in rules { allows(names, rule, a, b) }
 }
 
 pub spec fn holds(names: [Text], rule: Rule, rows: [List<Text>]) -> Bool {
@@ -61,12 +61,19 @@ pub spec fn holds(names: [Text], rule: Rule, rows: [List<Text>]) -> Bool {
   }
 }
 
+// Like a Pair, but with no limit on its size, so that a proof can make one of any two rows.
+pub spec data AnyPair { first: List<Text>, second: List<Text> }
+
+pub spec fn AnyPair.obeys(self, names: [Text], rules: [Rule]) -> Bool {
+  @first.size == names.size
+    and @second.size == names.size
+    and all_allow(names, rules, @first, @second)
+}
+
 // A rule follows if no two rows, whatever their values, can break it and obey the declared ones.
 pub spec fn follows(names: [Text], rule: Rule, declared: [Rule]) -> Bool {
-  every pair: Pair {
-    if is_whole(names, pair) and all_allow(names, declared, pair) {
-      allows(names, rule, pair.first, pair.second)
-    }
+  every pair: AnyPair {
+    if pair.obeys(names, declared) { allows(names, rule, pair.first, pair.second) }
   }
 }
 

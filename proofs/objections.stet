@@ -13,7 +13,13 @@ proof fn approved_are_permitted(design: Design, approved: [List<Bool>]) {
   }
 
   prove every at, same in approved { all_permit(design.dependencies, same) } by {
-    naming.all_mean_the_same(design.names, design.dependencies, design.rules, design.approved[at])
+    naming.all_mean_the_same(
+      design.names,
+      design.dependencies,
+      design.rules,
+      design.approved[at].first,
+      design.approved[at].second,
+    )
   }
 }
 
