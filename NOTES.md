@@ -16,3 +16,18 @@
 6. The table holds only my sample values. If they're too few, I'm told which fields need how many,
    and supplying those is enough.
 7. A request that's refused changes nothing.
+
+## Other rules
+- Names and values are compared exactly, so "Room" and "room" differ. Two fields can't share a name.
+- A sample that's repeated counts once. Samples are used in the order in which they were given.
+- A table has at least one row, so even a constant field needs a sample.
+- A rule with no given fields makes its field constant. One is proposed only when the rejected rows
+  share nothing but constant fields.
+- A rule that's trivial, repeated or already follows is accepted.
+- The same fields and rules always give the same table. A rebuild may change any row.
+- If the smallest table that was found needs too many samples, a longer one that fits is used. If
+  none fits, the shortage is that of the one which lacks the fewest values.
+- A pair needn't come from the table or use the samples, and the order of its rows doesn't matter.
+  One that already breaks a declared rule can be neither approved nor objected to.
+- An approval outlasts a rebuild, and settles every pair that agrees in just the same fields.
+- An objection isn't remembered. Its pair stays unreviewed until it's approved or a rule forbids it.
