@@ -32,6 +32,7 @@ pub spec fn escapes(given: [Size], same: [Bool]) -> Bool {
 // Returns the fields that `given` determines, including its own.
 pub fn closure(declared: [Dependency], given: [Size], count: Size) -> FieldSet {
   proved require every dependency in declared { is_about(dependency, count) }
+  claim terminates
   claim result.size == count and all_permit(declared, result)
   claim every same: FieldSet {
     if all_permit(declared, same) and not escapes(given, same) { within(result, same) }
