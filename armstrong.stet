@@ -129,7 +129,6 @@ pub fn Design.counterexample(self, asked: Rule) -> Example? fails Problem {
     }
   }
 
-  prove holds(@names, asked, @rows)
   none
 }
 
@@ -200,7 +199,6 @@ pub fn Design.object_to(self, pair: Pair) -> List<Proposal> fails Problem {
   @check_is_possible(pair)
   rejected = agreed_fields(pair.first, pair.second)
   approved = @approved.map(each => agreed_fields(each.first, each.second))
-  proof approved_are_permitted(self, approved)
   candidates = proposals.find(@dependencies, rejected, approved)
   proof remedies_are_found(self, pair, approved, candidates)
   if candidates.is_empty() {

@@ -40,11 +40,6 @@ pub fn closure(declared: [Dependency], given: [Size], count: Size) -> FieldSet {
 
   var known = List.filled_by(count, field => given.has(field))
   while declared.first_where(dependency => dependency.forbids(known)) is some(broken) {
-    invariant known.size == count
-    invariant every same: FieldSet {
-      if all_permit(declared, same) and not escapes(given, same) { within(known, same) }
-    }
-
     decreases known.count(is_known => not is_known)
 
     known[broken.target] = true

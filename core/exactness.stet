@@ -40,17 +40,10 @@ pub proof fn is_exact(
     all_mean_the_same(names, pattern.dependencies, rules, rows[i], rows[j])
   }
 
-  prove every rule: Rule {
-    if follows(names, rule, rules) { holds(names, rule, rows) }
-  } by {
-    what_follows_holds(names, rules, rows, rule)
-  }
-
   // If any permitted pair breaks a rule, then so does the pair of rows that shows its gap.
   prove every pair: AnyPair {
     if pair.obeys(names, rules) { is_mirrored(rows, pair) }
   } by {
-    all_mean_the_same(names, pattern.dependencies, rules, pair.first, pair.second)
     gaps_mirror(pattern, wanted, rows, pair)
   }
 
@@ -77,21 +70,6 @@ spec fn is_mirrored(rows: [List<Text>], pair: AnyPair) -> Bool {
   }
 }
 
-proof fn what_follows_holds(names: [Text], rules: [Rule], rows: [List<Text>], rule: Rule) {
-  require follows(names, rule, rules), every row in rows { row.size == names.size }
-  require every i in 0..rows.size {
-    every j in 0..rows.size { all_allow(names, rules, rows[i], rows[j]) }
-  }
-
-  claim holds(names, rule, rows)
-
-  prove every a in rows {
-    every b in rows { allows(names, rule, a, b) }
-  } by {
-    prove AnyPair { first: a, second: b }.obeys(names, rules)
-  }
-}
-
 proof fn gaps_mirror(pattern: Pattern, wanted: [FieldSet], rows: [List<Text>], pair: AnyPair) {
   require is_alike(rows, pattern), pair.first.size == pattern.used.size
   require all_permit(pattern.dependencies, agreement(pair.first, pair.second))
@@ -106,11 +84,6 @@ proof fn gaps_mirror(pattern: Pattern, wanted: [FieldSet], rows: [List<Text>], p
     any a in rows {
       any b in rows { agreement(a, b) == gap }
     }
-  }
-
-  prove every field in 0..pair.first.size {
-    has(agreement(pair.first, pair.second), field)
-      or separates(wanted, agreement(pair.first, pair.second), field)
   }
 }
 

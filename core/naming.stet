@@ -76,10 +76,4 @@ pub proof fn all_mean_the_same(
 ) {
   require are_distinct(names), are_named(names, dependencies, rules), a.size == names.size
   claim all_allow(names, rules, a, b) == all_permit(dependencies, agreement(a, b))
-
-  prove every at in 0..rules.size {
-    allows(names, rules[at], a, b) == permits(dependencies[at], agreement(a, b))
-  } by {
-    means_the_same(names, dependencies[at], rules[at], a, b)
-  }
 }

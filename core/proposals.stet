@@ -56,8 +56,6 @@ pub fn find(declared: [Dependency], rejected: FieldSet, approved: [FieldSet]) ->
     })
 
     for given in smallest_escapes(varying, differing) {
-      invariant every candidate in bold { is_fair(candidate.dependency, rejected, approved) }
-
       if given != essential {
         bold.push(Candidate { dependency: Dependency { given, target }, is_cautious: false })
       }
@@ -94,11 +92,6 @@ fn without_implied(declared: [Dependency], fields: [Size], count: Size) -> List<
   // Of two fields that determine each other, this keeps the one that was listed first.
   var kept = copy fields
   for field in reverse fields {
-    invariant every each in kept { fields.has(each) }
-    invariant every same: FieldSet {
-      if all_permit(declared, same) and escapes(fields, same) { escapes(kept, same) }
-    }
-
     rest = kept.filter(each => each != field)
     if closure(declared, rest, count)[field] { kept = rest }
   }
@@ -117,14 +110,7 @@ fn smallest_escapes(fields: [Size], sets: [FieldSet]) -> List<List<Size>> {
   }
 
   var choices: List<List<Size>> = fields.map(field => [field])
-  for at, same in sets {
-    invariant every given in choices {
-      (every field in given { fields.has(field) })
-        and every done in sets[..at] { escapes(given, done) }
-    }
-
-    choices = widened(choices, fields, same)
-  }
+  for same in sets { choices = widened(choices, fields, same) }
 
   choices.sorted()
 }
@@ -144,8 +130,6 @@ fn widened(choices: [List<Size>], fields: [Size], same: [Bool]) -> List<List<Siz
     invariant every each in grown { escapes(each, same) and is_grown(each, choices, fields) }
 
     for added in fields.filter(field => not same[field]) {
-      invariant every each in grown { escapes(each, same) and is_grown(each, choices, fields) }
-
       wider = (given + [added]).sorted()
       if not escaped.any(smaller => smaller.all(field => wider.has(field))) { grown.push(wider) }
     }

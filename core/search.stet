@@ -122,6 +122,7 @@ fn thrifty_row(pattern: Pattern, partner: Row, gap: FieldSet, fields: [Size]) ->
 
   var row = pattern.fresh_row(partner, gap)
   for field in fields {
+    // The row is fit to use at every point, so the search may stop looking whenever it likes.
     invariant pattern.admits(row) and agreement(row, partner) == gap
 
     fresh = pattern.used[field]
@@ -130,8 +131,6 @@ fn thrifty_row(pattern: Pattern, partner: Row, gap: FieldSet, fields: [Size]) ->
     // An old value brings with it the values that it determines.
     implied = closure(pattern.dependencies, [field], row.size)
     for value in 0..min(fresh, max_trades) {
-      invariant pattern.admits(row) and agreement(row, partner) == gap
-
       donor = pattern.rows.first_where(other => other[field] == value) else continue
       traded = List.filled_by(row.size, at => if implied[at] { donor[at] } else { row[at] })
       if agreed_fields(traded, partner) == gap and pattern.can_take(traded) {

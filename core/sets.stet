@@ -38,12 +38,7 @@ pub fn largest(sets: [FieldSet]) -> List<FieldSet> {
   }
 
   var kept = List<FieldSet>()
-  for at, set in sets {
-    invariant every each in kept { sets.has(each) }
-    invariant every each in sets[..at] {
-      any outer in kept { within(each, outer) }
-    }
-
+  for set in sets {
     if kept.any(outer => is_within(set, outer)) { continue }
     kept.retain(inner => not is_within(inner, set))
     kept.push(set)

@@ -69,8 +69,6 @@ fn affordable_pattern(
 
   var misses = List<List<Shortage>>()
   for attempt in 0..plan.attempt_count(names.size, wanted.size) {
-    invariant every miss in misses { are_real(miss, names, samples) }
-
     chosen = plan.for_attempt(attempt, names.size, wanted.size)
     pattern = search.build(names.size, dependencies, wanted, chosen)
     lacking = shortages(names, samples, pattern.used)

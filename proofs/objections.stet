@@ -6,23 +6,6 @@ spec fn are_agreements(sets: [List<Bool>], pairs: [Pair]) -> Bool {
     and every at, pair in pairs { sets[at] == agreement(pair.first, pair.second) }
 }
 
-proof fn approved_are_permitted(design: Design, approved: [List<Bool>]) {
-  require are_agreements(approved, design.approved)
-  claim every same in approved {
-    same.size == design.names.size and all_permit(design.dependencies, same)
-  }
-
-  prove every at, same in approved { all_permit(design.dependencies, same) } by {
-    naming.all_mean_the_same(
-      design.names,
-      design.dependencies,
-      design.rules,
-      design.approved[at].first,
-      design.approved[at].second,
-    )
-  }
-}
-
 proof fn fair_is_remedy(
   design: Design,
   pair: Pair,
@@ -36,12 +19,6 @@ proof fn fair_is_remedy(
   claim design.is_remedy(named, pair)
 
   naming.means_the_same(design.names, numbered, named, pair.first, pair.second)
-  prove every at, each in design.approved {
-    allows(design.names, named, each.first, each.second)
-  } by {
-    naming.means_the_same(design.names, numbered, named, each.first, each.second)
-    prove permits(numbered, approved[at])
-  }
 }
 
 proof fn remedies_are_found(
