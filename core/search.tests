@@ -6,6 +6,8 @@ type Position = Int where 0 <= it < 5
 type Attempt = Int where 0 <= it < 70
 
 fn pattern_for(count: Size, dependencies: [Dependency], attempt: Size = 0) -> Pattern {
+  require dependencies.all(each => each.target < count and each.given.all(field => field < count))
+
   found = gap_finder.find(count, dependencies)
   build(count, dependencies, found, plans.for_attempt(attempt, count, found.size))
 }
