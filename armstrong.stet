@@ -156,13 +156,14 @@ pub fn Design.unreviewed(self) -> List<Example> {
 // from this table, an earlier one or real data.
 pub fn Design.approve(edit self, pair: Pair) fails Problem {
   claim succeeds == (is_whole(@names, pair) and all_allow(@names, @rules, pair.first, pair.second))
-  claim if succeeds {
-    @approved.any(each => each.is_same_as(pair))
+
+  // The pair is recorded once, after the earlier ones, and nothing else is.
+  claim if succeeds and not (old @approved).any(each => each.is_same_as(pair)) {
+    @approved == old @approved + [pair]
   } else {
     identical(self, old self)
   }
 
-  claim every earlier in old @approved { @approved.has(earlier) }
   claim identical(self, Design { ..old self, approved: @approved })
 
   @check_is_possible(pair)

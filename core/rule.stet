@@ -21,6 +21,12 @@ Pair is Shown {
 
 // Whether two pairs have the same rows, in either order.
 pub fn Pair.is_same_as(self, other: Pair) -> Bool {
+  claim result
+    == ([other.first, other.second].has(@first)
+      and [other.first, other.second].has(@second)
+      and [@first, @second].has(other.first)
+      and [@first, @second].has(other.second))
+
   self == other or (@first == other.second and @second == other.first)
 }
 
