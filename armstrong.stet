@@ -14,9 +14,9 @@ import ./core/naming { are_named }
 import ./core/problem
 import ./core/proposals
 import ./core/rule {
-  all_allow, allows, are_distinct, follows, holds, is_armstrong, is_known, is_whole,
+  all_allow, allows, are_distinct, follows, holds, is_armstrong, is_known, is_unknown_in, is_whole,
 }
-import ./core/sets { agreed_fields, agreement, is_within }
+import ./core/sets { agreed_fields, agreement, is_within, within }
 import ./core/table { are_real, is_drawn_from }
 
 pub type Rule = rule.Rule
@@ -72,6 +72,13 @@ pub fn Design.new(fields: [Field], rules: [Rule]) -> Design fails Problem {
   claim (are_distinct(listed) and every declared in rules { is_known(listed, declared) })
     == (succeeds or fails :too_few_samples(_))
 
+  claim if not are_distinct(listed) {
+    fails :duplicate_field(name)
+      and any at, each in listed { each == name and listed[..at].has(name) }
+  } else if any declared in rules { not is_known(listed, declared) } {
+    fails :unknown_field(name) and any declared in rules { is_unknown_in(listed, declared, name) }
+  }
+
   names = fields.map(field => field.name)
   for at, name in names {
     if names[..at].has(name) { fail :duplicate_field(name) }
@@ -113,6 +120,7 @@ fn Design.example_at(self, first: Size, second: Size) -> Example {
 // Returns two rows that break a rule, or none if the rule follows from those declared.
 pub fn Design.counterexample(self, asked: Rule) -> Example? fails Problem {
   claim succeeds == is_known(@names, asked)
+  claim succeeds or (fails :unknown_field(name) and is_unknown_in(@names, asked, name))
   claim if succeeds { (result is none) == follows(@names, asked, @rules) }
   claim if succeeds and result is some(found) {
     @is_in_table(found) and not allows(@names, asked, found.pair.first, found.pair.second)
@@ -156,6 +164,11 @@ pub fn Design.unreviewed(self) -> List<Example> {
 // from this table, an earlier one or real data.
 pub fn Design.approve(edit self, pair: Pair) fails Problem {
   claim succeeds == (is_whole(@names, pair) and all_allow(@names, @rules, pair.first, pair.second))
+  claim if not is_whole(@names, pair) {
+    fails :wrong_width(width) and width == @names.size
+  } else if not all_allow(@names, @rules, pair.first, pair.second) {
+    fails :already_forbidden(broken) and @is_broken_by(broken, pair)
+  }
 
   // The pair is recorded once, after the earlier ones, and nothing else is.
   claim if succeeds and not (old @approved).any(each => each.is_same_as(pair)) {
@@ -197,13 +210,23 @@ pub fn Design.object_to(self, pair: Pair) -> List<Proposal> fails Problem {
     }
   }
 
+  claim if not is_whole(@names, pair) {
+    fails :wrong_width(width) and width == @names.size
+  } else if not all_allow(@names, @rules, pair.first, pair.second) {
+    fails :already_forbidden(broken) and @is_broken_by(broken, pair)
+  } else {
+    succeeds or (fails :cannot_forbid(shields) and @are_shields(shields, pair))
+  }
+
   @check_is_possible(pair)
   rejected = agreed_fields(pair.first, pair.second)
   approved = @approved.map(each => agreed_fields(each.first, each.second))
   candidates = proposals.find(@dependencies, rejected, approved)
   proof remedies_are_found(self, pair, approved, candidates)
   if candidates.is_empty() {
-    fail :cannot_forbid(@approved.filter(each => stands_in_the_way(each, rejected)))
+    shields = @approved.filter(each => stands_in_the_way(each, rejected))
+    proof shields_suffice(self, pair, approved, shields)
+    fail :cannot_forbid(shields)
   }
 
   rules = candidates.map(each => naming.named(@names, each.dependency))
@@ -240,7 +263,13 @@ pub fn Design.adopt(edit self, added: Rule) fails Problem {
   }
 
   // Only a shortage can stop a rule that allows every approved pair.
-  claim if is_known(@names, added) and @allows_approved(added) {
+  claim if not is_known(@names, added) {
+    fails :unknown_field(name) and is_unknown_in(@names, added, name)
+  } else if not @allows_approved(added) {
+    fails :forbids_approved(pair)
+      and @approved.has(pair)
+      and not allows(@names, added, pair.first, pair.second)
+  } else {
     succeeds or (fails :too_few_samples(lacking) and are_real(lacking, @names, @samples))
   }
 
@@ -257,7 +286,10 @@ pub fn Design.adopt(edit self, added: Rule) fails Problem {
 // Gives a field more samples, for the next time that the table is rebuilt.
 pub fn Design.add_samples(edit self, name: Text, values: [Text]) fails Problem {
   claim succeeds == @names.has(name)
-  claim if fails { identical(self, old self) }
+  claim if fails {
+    fails :unknown_field(unknown) and unknown == name and identical(self, old self)
+  }
+
   claim every at, each in @names {
     every value: Text {
       @samples[at].has(value)
@@ -274,6 +306,11 @@ pub fn Design.add_samples(edit self, name: Text, values: [Text]) fails Problem {
 
 fn Design.check_is_possible(self, pair: Pair) fails Problem {
   claim succeeds == (is_whole(@names, pair) and all_allow(@names, @rules, pair.first, pair.second))
+  claim if not is_whole(@names, pair) {
+    fails :wrong_width(width) and width == @names.size
+  } else if not all_allow(@names, @rules, pair.first, pair.second) {
+    fails :already_forbidden(broken) and @is_broken_by(broken, pair)
+  }
 
   if pair.first.size != @names.size or pair.second.size != @names.size {
     fail :wrong_width(@names.size)
@@ -292,6 +329,29 @@ pub spec fn Design.is_remedy(self, asked: Rule, rejected: Pair) -> Bool {
   is_known(@names, asked)
     and not allows(@names, asked, rejected.first, rejected.second)
     and @allows_approved(asked)
+}
+
+pub spec fn Design.is_broken_by(self, declared: Rule, pair: Pair) -> Bool {
+  @rules.has(declared) and not allows(@names, declared, pair.first, pair.second)
+}
+
+// Whether `shields` are the approved pairs that stand in the way of an objection, so that any rule
+// which forbade the rejected pair would forbid one of them.
+pub spec fn Design.are_shields(self, shields: [Pair], rejected: Pair) -> Bool {
+  (every pair: Pair {
+    shields.has(pair) == (@approved.has(pair) and is_shield(pair, rejected))
+  })
+    and shields.is_empty() == (rejected.first == rejected.second)
+    and every asked: Rule {
+      if not allows(@names, asked, rejected.first, rejected.second) {
+        any pair in shields { not allows(@names, asked, pair.first, pair.second) }
+      }
+    }
+}
+
+pub spec fn is_shield(pair: Pair, rejected: Pair) -> Bool {
+  pair.first != pair.second
+    and within(agreement(rejected.first, rejected.second), agreement(pair.first, pair.second))
 }
 
 pub spec fn Design.is_in_table(self, example: Example) -> Bool {

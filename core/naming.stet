@@ -1,7 +1,7 @@
 // Translates between rules, which name their fields, and dependencies, which number them.
 import ./dependency { Dependency, all_permit, is_about, permits }
 import ./problem { Problem }
-import ./rule { Rule, all_allow, allows, are_distinct, is_known }
+import ./rule { Rule, all_allow, allows, are_distinct, is_known, is_unknown_in }
 import ./sets { agreement }
 
 pub spec fn is_named(names: [Text], dependency: Dependency, rule: Rule) -> Bool {
@@ -20,7 +20,7 @@ pub fn position(names: [Text], name: Text) -> Size fails Problem {
   claim if names.has(name) {
     succeeds and result < names.size and names[result] == name
   } else {
-    fails :unknown_field(_)
+    fails :unknown_field(unknown) and unknown == name
   }
 
   names.find(name) else fail :unknown_field(name)
@@ -30,7 +30,7 @@ pub fn numbered(names: [Text], rule: Rule) -> Dependency fails Problem {
   claim if is_known(names, rule) {
     succeeds and is_named(names, result, rule)
   } else {
-    fails :unknown_field(_)
+    fails :unknown_field(name) and is_unknown_in(names, rule, name)
   }
 
   Dependency {
@@ -43,7 +43,7 @@ pub fn all_numbered(names: [Text], rules: [Rule]) -> List<Dependency> fails Prob
   claim if every rule in rules { is_known(names, rule) } {
     succeeds and are_named(names, result, rules)
   } else {
-    fails :unknown_field(_)
+    fails :unknown_field(name) and any rule in rules { is_unknown_in(names, rule, name) }
   }
 
   rules.map(rule => numbered(names, rule))

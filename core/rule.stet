@@ -42,6 +42,11 @@ pub spec fn is_known(names: [Text], rule: Rule) -> Bool {
   names.has(rule.determines) and every name in rule.given { names.has(name) }
 }
 
+// Whether `rule` uses `name`, though no field has it.
+pub spec fn is_unknown_in(names: [Text], rule: Rule, name: Text) -> Bool {
+  not names.has(name) and (rule.determines == name or rule.given.has(name))
+}
+
 pub spec fn is_whole(names: [Text], pair: Pair) -> Bool {
   pair.first.size == names.size and pair.second.size == names.size
 }

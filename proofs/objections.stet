@@ -68,3 +68,30 @@ proof fn remedy_is_open(
     design.names[target] == remedy.determines
   claim proposals.is_open(target, agreement(pair.first, pair.second), approved)
 }
+
+proof fn shields_suffice(design: Design, pair: Pair, approved: [List<Bool>], shields: [Pair]) {
+  require are_agreements(approved, design.approved), is_whole(design.names, pair)
+  require every target in 0..design.names.size {
+    not proposals.is_open(target, agreement(pair.first, pair.second), approved)
+  }
+
+  require every each: Pair {
+    shields.has(each) == (design.approved.has(each) and is_shield(each, pair))
+  }
+
+  claim design.are_shields(shields, pair)
+
+  prove every target in 0..design.names.size {
+    if pair.first[target] != pair.second[target] {
+      any each in shields { each.first[target] != each.second[target] }
+    }
+  } by {
+    prove not proposals.is_open(target, agreement(pair.first, pair.second), approved)
+  }
+
+  prove every asked: Rule {
+    if not allows(design.names, asked, pair.first, pair.second) {
+      any each in shields { not allows(design.names, asked, each.first, each.second) }
+    }
+  }
+}

@@ -1,0 +1,54 @@
+// A refusal has to name what's at fault, so each of these has something blameless on either side.
+import armstrong { Design, Pair, Problem }
+import ./model { field, pair, rule }
+
+fn design_of(rules: [armstrong.Rule]) -> Design { Design.new(model.ample_fields(), rules) }
+
+test "a rule is refused for an approved pair that it forbids" {
+  var design = design_of([])
+  pairs: List<Pair> = [
+    pair("1 1 1 1 1", "2 2 1 1 1"),
+    pair("1 1 1 1 1", "1 2 1 1 1"),
+    pair("1 1 1 1 1", "1 1 2 1 1"),
+  ]
+
+  for each in pairs { design.approve(each) }
+  expect design.adopt(rule("a", "b")) fails :forbids_approved(pair("1 1 1 1 1", "1 2 1 1 1"))
+}
+
+test "a pair is refused for a declared rule that it breaks" {
+  var design = design_of([rule("a", "b"), rule("c", "d"), rule("a", "e")])
+  broken = pair("1 1 1 1 1", "2 2 1 2 2")
+  expect design.approve(broken) fails :already_forbidden(rule("c", "d"))
+  expect design.object_to(broken) fails :already_forbidden(rule("c", "d"))
+}
+
+test "an unknown field is named, wherever it comes" {
+  stray = each(rule("a z b", "c"), rule("a b", "z"))
+  expect design_of([rule("a", "b"), stray, rule("b", "c")]) fails :unknown_field("z")
+
+  var design = design_of([])
+  expect design.adopt(stray) fails :unknown_field("z")
+  expect design.counterexample(stray) fails :unknown_field("z")
+}
+
+test "the name that's repeated is the one that's reported" {
+  fields = "a b c b d".words().map(name => field(name, 2))
+  expect Design.new(fields, []) fails :duplicate_field("b")
+}
+
+fn sentence(problem: Problem) -> Text { "{problem}" }
+
+test sentence {
+  :duplicate_field("room")              => `two fields are named "room"`
+  :unknown_field("floor")               => `no field is named "floor"`
+  :wrong_width(1)                       => "each row has to have 1 value"
+  :already_forbidden(rule("a b", "c"))  => "the pair already breaks the rule a, b -> c"
+  :forbids_approved(pair("1 2", "1 3")) => "the rule forbids the approved pair (1, 2) and (1, 3)"
+  :cannot_forbid([])                    => "no rule can forbid two rows that are the same"
+}
+
+test "a refused objection lists each pair in its way" {
+  expect sentence(:cannot_forbid([pair("1", "2"), pair("3", "4")]))
+    == "no rule can forbid the pair and still allow these approved ones: (1) and (2); (3) and (4)"
+}
