@@ -14,7 +14,8 @@ import ./core/naming { are_named }
 import ./core/problem
 import ./core/proposals
 import ./core/rule {
-  all_allow, allows, are_distinct, follows, holds, is_armstrong, is_known, is_unknown_in, is_whole,
+  agree_on, all_allow, allows, are_distinct, follows, holds, is_armstrong, is_known, is_unknown_in,
+  is_whole,
 }
 import ./core/sets { agreed_fields, agreement, is_within, within }
 import ./core/table { are_real, is_drawn_from }
@@ -111,6 +112,8 @@ fn Design.example_at(self, first: Size, second: Size) -> Example {
   pair = Pair { first: @rows[first], second: @rows[second] }
   var shared = List<Text>()
   for at, name in @names {
+    invariant shared == @names[..at].filter(each => agree_on(@names, each, pair.first, pair.second))
+
     if pair.first[at] == pair.second[at] { shared.push(name) }
   }
 
@@ -354,12 +357,14 @@ pub spec fn is_shield(pair: Pair, rejected: Pair) -> Bool {
     and within(agreement(rejected.first, rejected.second), agreement(pair.first, pair.second))
 }
 
+// Whether an example is two rows of the table, with just the fields that they share, in order.
 pub spec fn Design.is_in_table(self, example: Example) -> Bool {
   (first, second) = example.positions
   first < @rows.size
     and second < @rows.size
     and example.pair.first == @rows[first]
     and example.pair.second == @rows[second]
+    and example.shared == @names.filter(name => agree_on(@names, name, @rows[first], @rows[second]))
 }
 
 // Prints the table in columns, with each row's position before it.

@@ -39,6 +39,19 @@ test "rows are picked by their positions" {
   expect rooms().example(0, each(-1, 3)) is none
 }
 
+test "an example's shared fields are just those in which its rows agree" (drawn: [Drawn]) {
+  design = Design.new(model.ample_fields(), drawn.map(each => rule_of(each)))
+  for first, a in design.rows {
+    for second, b in design.rows {
+      expect design.example(first, second) == Example {
+        positions: (first, second),
+        pair: Pair { first: a, second: b },
+        shared: model.shared(a, b),
+      }
+    }
+  }
+}
+
 test "the table prints in columns" {
   expect "{rooms()}" == "#  room  building\n0  101   North\n1  102   North\n2  201   South\n"
 }

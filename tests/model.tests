@@ -65,4 +65,8 @@ pub fn holds(asked: Rule, rows: [List<Text>]) -> Bool {
   rows.all(first => rows.all(second => not breaks(asked, first, second)))
 }
 
+pub fn shared(first: [Text], second: [Text]) -> List<Text> {
+  names.filter(name => cell(first, name) == cell(second, name))
+}
+
 fn cell(row: [Text], name: Str) -> Str { row[name[0] - 'a'] }
