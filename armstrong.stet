@@ -204,11 +204,24 @@ pub fn Design.object_to(self, pair: Pair) -> List<Proposal> fails Problem {
     not result.is_empty() and every proposal in result { @is_remedy(proposal.rule, pair) }
   }
 
-  // If any rule could do that, then one that determines the same field is proposed.
+  // If any rule could do that, then a cautious one that determines the same field is proposed.
   claim if is_whole(@names, pair) and all_allow(@names, @rules, pair.first, pair.second) {
     every remedy: Rule {
       if @is_remedy(remedy, pair) {
-        succeeds and any proposal in result { proposal.rule.determines == remedy.determines }
+        succeeds and any proposal in result {
+          proposal.is_cautious and proposal.rule.determines == remedy.determines
+        }
+      }
+    }
+  }
+
+  // The cautious ones are safe to adopt. They come first, and no field has two.
+  claim if succeeds {
+    every at, proposal in result {
+      if proposal.is_cautious {
+        @is_cautious(proposal.rule, pair) and every earlier in result[..at] {
+          earlier.is_cautious and earlier.rule.determines != proposal.rule.determines
+        }
       }
     }
   }
@@ -235,6 +248,12 @@ pub fn Design.object_to(self, pair: Pair) -> List<Proposal> fails Problem {
   rules = candidates.map(each => naming.named(@names, each.dependency))
   prove every at, each in rules { @is_remedy(each, pair) } by {
     fair_is_remedy(self, pair, approved, candidates[at].dependency, each)
+  }
+
+  prove every at, each in rules {
+    if candidates[at].is_cautious { @is_cautious(each, pair) }
+  } by {
+    determining_all_is_cautious(self, pair, candidates[at].dependency, each)
   }
 
   List.filled_by(rules.size, at => Proposal {
@@ -332,6 +351,17 @@ pub spec fn Design.is_remedy(self, asked: Rule, rejected: Pair) -> Bool {
   is_known(@names, asked)
     and not allows(@names, asked, rejected.first, rejected.second)
     and @allows_approved(asked)
+}
+
+// Whether `proposed` is true whichever rule is missing, if that determines the same field and
+// forbids the rejected pair.
+pub spec fn Design.is_cautious(self, proposed: Rule, rejected: Pair) -> Bool {
+  every missing: Rule {
+    if missing.determines == proposed.determines
+        and not allows(@names, missing, rejected.first, rejected.second) {
+      follows(@names, proposed, @rules + [missing])
+    }
+  }
 }
 
 pub spec fn Design.is_broken_by(self, declared: Rule, pair: Pair) -> Bool {

@@ -18,6 +18,13 @@ pub spec fn is_open(target: Int, rejected: [Bool], approved: [FieldSet]) -> Bool
     and every same in approved { has(same, target) or not within(rejected, same) }
 }
 
+// Whether any permitted pair that agrees on `given` agrees wherever the rejected pair does.
+pub spec fn determines_all(declared: [Dependency], given: [Size], rejected: [Bool]) -> Bool {
+  every same: FieldSet {
+    if all_permit(declared, same) and not escapes(given, same) { within(rejected, same) }
+  }
+}
+
 // Returns a cautious candidate for each open target, and then the bold ones, shortest first.
 pub fn find(declared: [Dependency], rejected: FieldSet, approved: [FieldSet]) -> List<Candidate> {
   proved require every dependency in declared { is_about(dependency, rejected.size) }
@@ -28,11 +35,23 @@ pub fn find(declared: [Dependency], rejected: FieldSet, approved: [FieldSet]) ->
   claim every candidate in result { is_fair(candidate.dependency, rejected, approved) }
   claim every target in 0..rejected.size {
     if is_open(target, rejected, approved) {
-      any candidate in result { candidate.dependency.target == target }
+      any candidate in result {
+        candidate.is_cautious and candidate.dependency.target == target
+      }
+    }
+  }
+
+  claim every at, candidate in result {
+    if candidate.is_cautious {
+      determines_all(declared, candidate.dependency.given, rejected)
+        and every earlier in result[..at] {
+          earlier.is_cautious and earlier.dependency.target < candidate.dependency.target
+        }
     }
   }
 
   essential = without_implied(declared, members(rejected), rejected.size)
+  prove determines_all(declared, essential, rejected)
   constant = closure(declared, [], rejected.size)
   varying = members(List.filled_by(rejected.size, field => rejected[field] and not constant[field]))
 
@@ -40,6 +59,16 @@ pub fn find(declared: [Dependency], rejected: FieldSet, approved: [FieldSet]) ->
   for target in 0..rejected.size {
     invariant every candidate in cautious { is_fair(candidate.dependency, rejected, approved) }
     invariant every candidate in bold { is_fair(candidate.dependency, rejected, approved) }
+    invariant every candidate in bold { not candidate.is_cautious }
+    invariant every at, candidate in cautious {
+      candidate.is_cautious
+        and candidate.dependency.given == essential
+        and candidate.dependency.target < target
+        and every earlier in cautious[..at] {
+          earlier.dependency.target < candidate.dependency.target
+        }
+    }
+
     invariant every done in 0..target {
       if is_open(done, rejected, approved) {
         any candidate in cautious { candidate.dependency.target == done }

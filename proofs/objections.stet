@@ -30,14 +30,16 @@ proof fn remedies_are_found(
   require are_agreements(approved, design.approved), is_whole(design.names, pair)
   require every target in 0..design.names.size {
     if proposals.is_open(target, agreement(pair.first, pair.second), approved) {
-      any candidate in candidates { candidate.dependency.target == target }
+      any candidate in candidates {
+        candidate.is_cautious and candidate.dependency.target == target
+      }
     }
   }
 
   claim every remedy: Rule {
     if design.is_remedy(remedy, pair) {
       any candidate in candidates {
-        design.names.get(candidate.dependency.target) == remedy.determines
+        candidate.is_cautious and design.names.get(candidate.dependency.target) == remedy.determines
       }
     }
   }
@@ -45,7 +47,7 @@ proof fn remedies_are_found(
   prove every remedy: Rule {
     if design.is_remedy(remedy, pair) {
       any candidate in candidates {
-        design.names.get(candidate.dependency.target) == remedy.determines
+        candidate.is_cautious and design.names.get(candidate.dependency.target) == remedy.determines
       }
     }
   } by {
@@ -67,6 +69,41 @@ proof fn remedy_is_open(
     target < design.names.size,
     design.names[target] == remedy.determines
   claim proposals.is_open(target, agreement(pair.first, pair.second), approved)
+}
+
+proof fn determining_all_is_cautious(
+  design: Design,
+  pair: Pair,
+  numbered: Dependency,
+  named: Rule,
+) {
+  require is_whole(design.names, pair), naming.is_named(design.names, numbered, named)
+  require proposals.determines_all(
+    design.dependencies,
+    numbered.given,
+    agreement(pair.first, pair.second),
+  )
+  claim design.is_cautious(named, pair)
+
+  prove every missing: Rule {
+    if missing.determines == named.determines
+        and not allows(design.names, missing, pair.first, pair.second) {
+      follows(design.names, named, design.rules + [missing])
+    }
+  } by {
+    prove every other: rule.AnyPair {
+      if other.obeys(design.names, design.rules + [missing]) {
+        allows(design.names, named, other.first, other.second)
+      }
+    } by {
+      prove all_allow(design.names, design.rules, other.first, other.second)
+      prove allows(design.names, missing, other.first, other.second)
+      naming.all_mean_the_same(
+        design.names, design.dependencies, design.rules, other.first, other.second,
+      )
+      naming.means_the_same(design.names, numbered, named, other.first, other.second)
+    }
+  }
 }
 
 proof fn shields_suffice(design: Design, pair: Pair, approved: [List<Bool>], shields: [Pair]) {

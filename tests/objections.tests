@@ -1,4 +1,4 @@
-import armstrong { Design, Pair, Rule }
+import armstrong { Design, Pair, Proposal, Rule }
 import ./model { Drawn, field, pair, rule, rule_of }
 
 fn design_of(names: Str, rules: [Rule]) -> Design {
@@ -61,6 +61,10 @@ fn possible_pair(flags: [Bool; 5], rules: [Rule]) -> Pair {
   }
 }
 
+fn without(whole: Rule, dropped: Str) -> Rule {
+  Rule { ..whole, given: whole.given.filter(name => name != dropped) }
+}
+
 test "proposals agree with trying every rule" (
   drawn: [Drawn],
   approvals: [[Bool; 5]],
@@ -96,7 +100,29 @@ test "proposals agree with trying every rule" (
       or model.follows(rule("", remedy.determines), rules + [remedy])
   }
 
+  // The cautious rules come first, and then the shortest.
+  expect found.map(each => if each.is_cautious { 0 } else { each.rule.given.size }).is_sorted()
+
+  // The bold rules are the other remedies that use no constant field, and have no field to spare.
+  varying = model.shared(rejected.first, rejected.second)
+    .filter(name => not model.follows(rule("", name), rules))
+  usable =
+    remedies.filter(each => each.given.size > 0 and each.given.all(name => varying.has(name)))
+  for remedy in remedies {
+    is_least =
+      usable.has(remedy) and remedy.given.all(name => not usable.has(without(remedy, name)))
+    expect found.has(Proposal { rule: remedy, is_cautious: false })
+      == (is_least and not found.has(Proposal { rule: remedy, is_cautious: true }))
+  }
+
   for proposal in found {
+    expect proposal.rule.given.is_empty() == varying.is_empty()
+    if proposal.is_cautious {
+      for name in proposal.rule.given {
+        expect not model.follows(Rule { ..without(proposal.rule, name), determines: name }, rules)
+      }
+    }
+
     var changed = copy design
     changed.adopt(proposal.rule)
     expect model.holds(proposal.rule, changed.rows)
