@@ -3,7 +3,7 @@
 
 pub module
 
-part proofs/objections
+part proofs/objections, proofs/samples
 
 must only panic explicitly
 
@@ -18,7 +18,7 @@ import ./core/rule {
   is_whole,
 }
 import ./core/sets { agreed_fields, agreement, is_within, within }
-import ./core/table { are_real, is_drawn_from }
+import ./core/table { are_real, are_used_in_order, is_drawn_from }
 
 pub type Rule = rule.Rule
 pub type Pair = rule.Pair
@@ -52,6 +52,7 @@ pub type Design {
     is_whole(@names, pair) and all_allow(@names, @rules, pair.first, pair.second)
   }
   claim every row in @rows { is_drawn_from(@samples, row) }
+  claim are_used_in_order(@samples, @rows)
   claim are_distinct(@names) and @samples.size == @names.size
   claim every values in @samples { are_distinct(values) }
   claim are_named(@names, @dependencies, @rules)
@@ -60,6 +61,10 @@ pub type Design {
 pub fn Design.new(fields: [Field], rules: [Rule]) -> Design fails Problem {
   claim if succeeds {
     result.rules == rules and result.names == fields.map(field => field.name)
+  }
+
+  claim if succeeds {
+    every at, field in fields { result.samples[at] == without_repeats(field.samples) }
   }
 
   claim if succeeds {
@@ -319,10 +324,21 @@ pub fn Design.add_samples(edit self, name: Text, values: [Text]) fails Problem {
     }
   }
 
+  // The new values go after the old ones, in the order given.
+  claim every at, each in @names {
+    @samples[at]
+      == if each == name {
+        without_repeats((old @samples)[at] + values)
+      } else {
+        (old @samples)[at]
+      }
+  }
+
   claim identical(self, Design { ..old self, samples: @samples })
 
   at = naming.position(@names, name)
   edit own = @samples[at]
+  proof keeps_the_start(own, values)
   own = distinct(copy own + values)
 }
 
@@ -406,9 +422,27 @@ Design is Shown {
   }
 }
 
-fn distinct(values: [Text]) -> List<Text> {
+// Keeps each value where it first appears.
+pub spec fn without_repeats(values: [Text]) -> [Text] {
   claim are_distinct(result)
   claim every value: Text { result.has(value) == values.has(value) }
 
-  Set.of(values).keys()
+  last = values.last() else return []
+  earlier = without_repeats(values[..values.size - 1])
+  if earlier.has(last) { earlier } else { earlier + [last] }
+}
+
+fn distinct(values: [Text]) -> List<Text> {
+  claim result == without_repeats(values)
+  claim are_distinct(result)
+  claim every value: Text { result.has(value) == values.has(value) }
+
+  var seen = Set<Text>()
+  for at, value in values {
+    invariant seen.keys() == without_repeats(values[..at])
+
+    seen.add(value)
+  }
+
+  seen.keys()
 }

@@ -17,6 +17,12 @@ pub spec fn all_permit(dependencies: [Dependency], same: [Bool]) -> Bool {
   every dependency in dependencies { permits(dependency, same) }
 }
 
+pub proof fn overlap_is_permitted(dependencies: [Dependency], a: [Bool], b: [Bool], both: [Bool]) {
+  require all_permit(dependencies, a), all_permit(dependencies, b)
+  require every field: Int { has(both, field) == (has(a, field) and has(b, field)) }
+  claim all_permit(dependencies, both)
+}
+
 pub fn Dependency.forbids(self, same: [Bool]) -> Bool {
   proved require is_about(self, same.size)
   claim result == not permits(self, same)

@@ -1,6 +1,6 @@
 // A table of numbers in place of sample values, which grows by a row at a time and always obeys its
 // dependencies.
-import ./dependency { Dependency, all_permit, is_about }
+import ./dependency { Dependency, all_permit, is_about, overlap_is_permitted }
 import ./sets { FieldSet, agreed_fields, agreement, has }
 
 // For each field, the position of one of its samples.
@@ -17,10 +17,21 @@ pub type Pattern {
   claim every row in @rows {
     every field in 0..@used.size { row[field] < @used[field] }
   }
+  // No value is skipped, so `used` is a true count, and values first appear in order.
+  claim every field, count in @used {
+    every value in 0..count { appears(@rows, field, value) }
+  }
+  claim every at, row in @rows {
+    every field, value in row { value == 0 or appears(@rows[..at], field, value - 1) }
+  }
   claim every count in @used { count <= @rows.size }
   claim every a in @rows {
     every b in @rows { all_permit(@dependencies, agreement(a, b)) }
   }
+
+pub spec fn appears(rows: [Row], field: Int, value: Int) -> Bool {
+  any row in rows { 0 <= field < row.size and row[field] == value }
+}
 
 // Whether two of the rows agree on `gap`, and on nothing else.
 pub spec fn shows(rows: [Row], gap: [Bool]) -> Bool {
@@ -51,7 +62,13 @@ pub fn Pattern.fresh_row(self, partner: Row, gap: FieldSet) -> Row {
   proved require gap.size == @used.size and all_permit(@dependencies, gap)
   claim @admits(result) and agreement(result, partner) == gap
 
-  List.filled_by(gap.size, field => if gap[field] { partner[field] } else { @used[field] })
+  row = List.filled_by(gap.size, field => if gap[field] { partner[field] } else { @used[field] })
+  prove every other in @rows { all_permit(@dependencies, agreement(row, other)) } by {
+    // Without this, the proof takes a long search, which small edits upset.
+    overlap_is_permitted(@dependencies, gap, agreement(partner, other), agreement(row, other))
+  }
+
+  row
 }
 
 pub fn Pattern.can_take(self, row: [Size]) -> Bool {

@@ -14,6 +14,19 @@ pub spec fn is_drawn_from(samples: [List<Text>], row: [Text]) -> Bool {
   row.size == samples.size and every field, value in row { samples[field].has(value) }
 }
 
+// Whether each sample that's in a column comes below the sample before it.
+pub spec fn are_used_in_order(samples: [List<Text>], rows: [List<Text>]) -> Bool {
+  every at, row in rows {
+    every field, values in samples {
+      every next in 1..values.size {
+        if row.get(field) == values[next] {
+          any above in 0..at { rows[above].get(field) == values[next - 1] }
+        }
+      }
+    }
+  }
+}
+
 // Whether some fields are listed, each with the number of samples that it has and a greater need.
 pub spec fn are_real(lacking: [Shortage], names: [Text], samples: [List<Text>]) -> Bool {
   lacking.size > 0 and every each in lacking {
@@ -35,7 +48,7 @@ pub fn build(names: [Text], samples: [List<Text>], dependencies: [Dependency]) -
   }
 
   claim if succeeds {
-    every row in result { is_drawn_from(samples, row) }
+    are_used_in_order(samples, result) and every row in result { is_drawn_from(samples, row) }
   }
 
   wanted = gaps.find(names.size, dependencies)
@@ -102,7 +115,7 @@ fn filled(pattern: Pattern, samples: [List<Text>]) -> List<List<Text>> {
     are_distinct(values) and pattern.used[field] <= values.size
   }
 
-  claim is_alike(result, pattern)
+  claim is_alike(result, pattern) and are_used_in_order(samples, result)
   claim every row in result { is_drawn_from(samples, row) }
 
   pattern.rows.map(row => List.filled_by(row.size, field => samples[field][row[field]]))

@@ -19,6 +19,16 @@ test "adopting a rule rebuilds the table, once there are samples enough" {
   expect design.rows == [["room0", "building0"], ["room1", "building0"], ["attic", "building1"]]
 }
 
+test "new samples are used after the old ones, in the order given" {
+  var design = rooms([])
+  design.add_samples("room", ["porch", "room1", "attic", "porch"])
+  design.add_samples("room", ["cellar", "attic"])
+  expect design.samples[0] == ["room0", "room1", "porch", "attic", "cellar"]
+
+  design.adopt(rule("room", "building"))
+  expect design.rows.map(row => row[0]) == ["room0", "room1", "porch"]
+}
+
 test "a rule can't forbid an approved pair until the approval is withdrawn" {
   var design = rooms([rule("building", "building")])
   design.add_samples("room", ["attic"])
