@@ -6,7 +6,23 @@
 //
 // The gaps are worked out a dependency at a time, as in Mannila and Räihä's "Design by Example".
 import ./dependency { Dependency, all_permit, is_about, permits }
-import ./sets { FieldSet, has, intersection, largest, within }
+import ./sets { FieldSet, are_unnested, has, intersection, largest, within }
+
+// Whether two rows may agree on just `set`, but on nothing larger unless it has `field`.
+pub spec fn is_gap_for(set: [Bool], count: Int, dependencies: [Dependency], field: Int) -> Bool {
+  set.size == count
+    and all_permit(dependencies, set)
+    and not has(set, field)
+    and every wider: FieldSet {
+      if wider.size == count and all_permit(dependencies, wider) and within(set, wider) {
+        wider == set or has(wider, field)
+      }
+    }
+}
+
+pub spec fn is_gap(set: [Bool], count: Int, dependencies: [Dependency]) -> Bool {
+  any field in 0..count { is_gap_for(set, count, dependencies, field) }
+}
 
 // Whether a pair of rows may agree on each of `gaps`, and each is a set of `count` fields.
 pub spec fn are_permitted(gaps: [FieldSet], count: Int, dependencies: [Dependency]) -> Bool {
@@ -30,7 +46,31 @@ pub spec fn cover(gaps: [FieldSet], count: Int, dependencies: [Dependency], fiel
 spec fn are_gaps(gaps: [FieldSet], count: Int, dependencies: [Dependency], field: Int) -> Bool {
   are_permitted(gaps, count, dependencies)
     and (every gap in gaps { not has(gap, field) })
+    and are_unnested(gaps)
     and cover(gaps, count, dependencies, field)
+}
+
+proof fn are_largest(gaps: [FieldSet], count: Int, dependencies: [Dependency], field: Int) {
+  require are_gaps(gaps, count, dependencies, field)
+  claim every gap in gaps { is_gap_for(gap, count, dependencies, field) }
+
+  prove every gap in gaps {
+    every wider: FieldSet {
+      if wider.size == count
+          and all_permit(dependencies, wider)
+          and within(gap, wider)
+          and not has(wider, field) {
+        wider == gap
+      }
+    }
+  } by {
+    prove separates(gaps, wider, field)
+    prove every outer in gaps {
+      if within(wider, outer) { within(gap, outer) and outer == gap }
+    }
+
+    prove within(wider, gap)
+  }
 }
 
 // Returns the gaps of all the fields, each once.
@@ -38,6 +78,8 @@ pub fn find(count: Size, dependencies: [Dependency]) -> List<FieldSet> {
   proved require every dependency in dependencies { is_about(dependency, count) }
   claim are_permitted(result, count, dependencies)
   claim every field in 0..count { cover(result, count, dependencies, field) }
+  claim every set: FieldSet { result.has(set) == is_gap(set, count, dependencies) }
+  claim result.all_distinct(gap => gap)
 
   // A long dependency can multiply the gaps, only for a short one to merge them again.
   ordered = dependencies.sorted_by(dependency => dependency.given.size)
@@ -48,6 +90,13 @@ pub fn find(count: Size, dependencies: [Dependency]) -> List<FieldSet> {
     invariant every field in 0..count { are_gaps(by_field[field], count, ordered[..at], field) }
 
     by_field = List.filled_by(count, field => narrowed(by_field, field, ordered[..at], next))
+  }
+
+  prove every field in 0..count {
+    every gap in by_field[field] { is_gap_for(gap, count, dependencies, field) }
+  } by {
+    prove are_gaps(by_field[field], count, dependencies, field)
+    are_largest(by_field[field], count, dependencies, field)
   }
 
   Set.of(by_field.flat_map(gaps => gaps)).keys()
@@ -124,5 +173,27 @@ fn permitted_parts(
   }
 
   if not next.forbids(gap) { return [gap] }
-  largest(next.given.flat_map(given => by_field[given].map(other => intersection(gap, other))))
+  parts = next.given.flat_map(given => by_field[given].map(other => intersection(gap, other)))
+
+  // A part lacks one of the given fields, and is where two permitted sets overlap.
+  prove every part in parts {
+    part.size == gap.size
+      and within(part, gap)
+      and all_permit(earlier, part)
+      and permits(next, part)
+  }
+
+  // A set that `next` permits lacks a given field, and so is inside one of that field's gaps.
+  prove every same: FieldSet {
+    if same.size == gap.size
+        and within(same, gap)
+        and all_permit(earlier, same)
+        and permits(next, same) {
+      any part in parts { within(same, part) }
+    }
+  } by {
+    prove any given in next.given { separates(by_field[given], same, given) }
+  }
+
+  largest(parts)
 }

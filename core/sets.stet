@@ -30,15 +30,24 @@ pub fn intersection(a: [Bool], b: [Bool]) -> FieldSet {
   List.filled_by(a.size, field => a[field] and b[field])
 }
 
+pub spec fn are_unnested(sets: [FieldSet]) -> Bool {
+  every inner in sets {
+    every outer in sets { inner == outer or not within(inner, outer) }
+  }
+}
+
 // Leaves out each set that's inside another, and keeps one of any that are equal.
 pub fn largest(sets: [FieldSet]) -> List<FieldSet> {
   claim every set in result { sets.has(set) }
+  claim are_unnested(result)
   claim every set in sets {
     any outer in result { within(set, outer) }
   }
 
   var kept = List<FieldSet>()
   for set in sets {
+    invariant are_unnested(kept)
+
     if kept.any(outer => is_within(set, outer)) { continue }
     kept.retain(inner => not is_within(inner, set))
     kept.push(set)
