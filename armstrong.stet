@@ -3,7 +3,7 @@
 
 pub module
 
-part proofs/objections, proofs/samples
+part proofs/objections, proofs/review, proofs/samples
 
 must only panic explicitly
 
@@ -17,8 +17,8 @@ import ./core/rule {
   agree_on, all_allow, allows, are_distinct, follows, holds, is_armstrong, is_known, is_unknown_in,
   is_whole,
 }
-import ./core/sets { agreed_fields, agreement, is_within, within }
-import ./core/table { are_real, are_used_in_order, is_drawn_from }
+import ./core/sets { FieldSet, agreed_fields, agreement, has, is_within, within }
+import ./core/table { are_real, are_used_in_order, is_drawn_from, shows_every_gap }
 
 pub type Rule = rule.Rule
 pub type Pair = rule.Pair
@@ -56,6 +56,7 @@ pub type Design {
   claim are_distinct(@names) and @samples.size == @names.size
   claim every values in @samples { are_distinct(values) }
   claim are_named(@names, @dependencies, @rules)
+  claim shows_every_gap(@rows, @names.size, @dependencies)
 
 // Declares the fields and the rules, and builds the first table.
 pub fn Design.new(fields: [Field], rules: [Rule]) -> Design fails Problem {
@@ -153,16 +154,51 @@ pub fn Design.counterexample(self, asked: Rule) -> Example? fails Problem {
 pub fn Design.unreviewed(self) -> List<Example> {
   claim every example in result { @is_in_table(example) }
 
-  var open = Set.of(gaps.find(@names.size, @dependencies))
-  for pair in @approved { _ = open.swap_remove(agreed_fields(pair.first, pair.second)) }
+  // No rule that could be missing is overlooked.
+  claim every missing: Rule {
+    if @could_be_missing(missing) { @is_broken_in(missing, result) }
+  }
+
+  // No verdict is wasted. Some rule could still forbid each pair, and no two ask the same question.
+  claim every example in result { @can_be_forbidden(example) }
+  claim result.all_distinct(example => agreement(example.pair.first, example.pair.second))
+
+  all_gaps = gaps.find(@names.size, @dependencies)
+  var open = Set.of(all_gaps)
+  for at, pair in @approved {
+    invariant every set: FieldSet {
+      open.has(set)
+        == (gaps.is_gap(set, @names.size, @dependencies) and not is_settled(set, @approved[..at]))
+    }
+
+    _ = open.swap_remove(agreed_fields(pair.first, pair.second))
+  }
 
   var examples = List<Example>()
   for first, a in @rows {
+    invariant @is_listing(examples, open)
+    invariant every done in 0..first {
+      every other in done + 1..@rows.size { not open.has(agreement(@rows[done], @rows[other])) }
+    }
+
     for second in first + 1..@rows.size {
+      invariant @is_listing(examples, open)
+      invariant every done in 0..first {
+        every other in done + 1..@rows.size { not open.has(agreement(@rows[done], @rows[other])) }
+      }
+
+      invariant every other in first + 1..second { not open.has(agreement(a, @rows[other])) }
+
       if open.swap_remove(agreed_fields(a, @rows[second])) {
         examples.push(@example_at(first, second))
       }
     }
+  }
+
+  prove every set: FieldSet { not open.has(set) }
+  proof nothing_is_overlooked(self, all_gaps, examples)
+  prove every example in examples { @can_be_forbidden(example) } by {
+    open_gap_can_be_forbidden(self, example)
   }
 
   examples
@@ -367,6 +403,23 @@ pub spec fn Design.is_remedy(self, asked: Rule, rejected: Pair) -> Bool {
   is_known(@names, asked)
     and not allows(@names, asked, rejected.first, rejected.second)
     and @allows_approved(asked)
+}
+
+pub spec fn Design.could_be_missing(self, asked: Rule) -> Bool {
+  @allows_approved(asked) and not follows(@names, asked, @rules)
+}
+
+pub spec fn Design.is_broken_in(self, asked: Rule, examples: [Example]) -> Bool {
+  any example in examples {
+    not allows(@names, asked, example.pair.first, example.pair.second)
+  }
+}
+
+// Whether the fields that an example's rows share could yet determine one in which they differ.
+pub spec fn Design.can_be_forbidden(self, example: Example) -> Bool {
+  any name in @names {
+    @is_remedy(Rule { given: example.shared, determines: name }, example.pair)
+  }
 }
 
 // Whether `proposed` is true whichever rule is missing, if that determines the same field and

@@ -8,10 +8,20 @@ import ./plan
 import ./problem { Problem, Shortage }
 import ./rule { Rule, are_distinct, is_armstrong }
 import ./search
-import ./sets { FieldSet }
+import ./sets { FieldSet, agreement }
 
 pub spec fn is_drawn_from(samples: [List<Text>], row: [Text]) -> Bool {
   row.size == samples.size and every field, value in row { samples[field].has(value) }
+}
+
+pub spec fn shows_every_gap(rows: [List<Text>], count: Int, dependencies: [Dependency]) -> Bool {
+  every set: FieldSet {
+    if gaps.is_gap(set, count, dependencies) {
+      any first in 0..rows.size {
+        any second in first + 1..rows.size { agreement(rows[first], rows[second]) == set }
+      }
+    }
+  }
 }
 
 // Whether each sample that's in a column comes below the sample before it.
@@ -51,6 +61,8 @@ pub fn build(names: [Text], samples: [List<Text>], dependencies: [Dependency]) -
     are_used_in_order(samples, result) and every row in result { is_drawn_from(samples, row) }
   }
 
+  claim if succeeds { shows_every_gap(result, names.size, dependencies) }
+
   wanted = gaps.find(names.size, dependencies)
   pattern = affordable_pattern(names, samples, dependencies, wanted)
   rows = filled(pattern, samples)
@@ -60,7 +72,31 @@ pub fn build(names: [Text], samples: [List<Text>], dependencies: [Dependency]) -
     is_exact(names, rules, pattern, wanted, rows)
   }
 
+  proof gaps_are_shown(pattern, wanted, rows)
   rows
+}
+
+proof fn gaps_are_shown(pattern: Pattern, wanted: [FieldSet], rows: [List<Text>]) {
+  require is_alike(rows, pattern), every gap in wanted { shows(pattern.rows, gap) }
+  require every set: FieldSet {
+    wanted.has(set) == gaps.is_gap(set, pattern.used.size, pattern.dependencies)
+  }
+
+  claim shows_every_gap(rows, pattern.used.size, pattern.dependencies)
+
+  prove every first in 0..rows.size {
+    every second in 0..rows.size {
+      agreement(rows[first], rows[second]) == agreement(rows[second], rows[first])
+    }
+  }
+
+  prove every gap in wanted {
+    any first in 0..rows.size {
+      any second in 0..rows.size {
+        first != second and agreement(rows[first], rows[second]) == gap
+      }
+    }
+  }
 }
 
 // Returns the first attempt that the samples can fill, or fails with what the nearest one lacks.

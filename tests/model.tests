@@ -69,4 +69,17 @@ pub fn shared(first: [Text], second: [Text]) -> List<Text> {
   names.filter(name => cell(first, name) == cell(second, name))
 }
 
+// Returns a pair that agrees on the flagged fields, and on whatever those determine.
+pub fn possible_pair(flags: [Bool; 5], rules: [Rule]) -> Pair {
+  given = names.filter(name => flags[name[0] - 'a'])
+  Pair {
+    first: names.map(_ => "x"),
+    second: names.map(name => if follows(Rule { given, determines: name }, rules) {
+      "x"
+    } else {
+      "y"
+    }),
+  }
+}
+
 fn cell(row: [Text], name: Str) -> Str { row[name[0] - 'a'] }

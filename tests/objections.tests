@@ -1,5 +1,5 @@
 import armstrong { Design, Pair, Proposal, Rule }
-import ./model { Drawn, field, pair, rule, rule_of }
+import ./model { Drawn, field, pair, possible_pair, rule, rule_of }
 
 fn design_of(names: Str, rules: [Rule]) -> Design {
   Design.new(names.words().map(name => field(name, 9)), rules)
@@ -46,19 +46,6 @@ test "a pair that couldn't exist needs no objection" {
   design = design_of("a b", [rule("a", "b")])
   expect design.object_to(pair("1 1", "1 2")) fails :already_forbidden(rule("a", "b"))
   expect design.object_to(pair("1 1", "1")) fails :wrong_width(2)
-}
-
-// Returns a pair that agrees on the flagged fields, and on whatever those determine.
-fn possible_pair(flags: [Bool; 5], rules: [Rule]) -> Pair {
-  given = model.names.filter(name => flags[name[0] - 'a'])
-  Pair {
-    first: model.names.map(_ => "x"),
-    second: model.names.map(name => if model.follows(Rule { given, determines: name }, rules) {
-      "x"
-    } else {
-      "y"
-    }),
-  }
 }
 
 fn without(whole: Rule, dropped: Str) -> Rule {

@@ -22,6 +22,16 @@ test "a hundred fields can have one key" {
   expect design.counterexample(rule("f99", "f0")) is not none
 }
 
+test "pairs are listed however far apart their rows are" {
+  var design = numbered(80, List.filled_by(80, at => rule("f0", "f{at}")))
+  examples = design.unreviewed()
+  expect examples.size == 80
+  expect examples.any(example => example.positions.1 - example.positions.0 >= 70)
+
+  for example in examples { design.approve(example.pair) }
+  expect design.approved.size == 80 and design.unreviewed().is_empty()
+}
+
 test "hundreds of gaps fit in a few dozen rows" {
   design = numbered(17, rival_pairs(8))
   expect design.unreviewed().size == 256 + 16 and design.rows.size <= 50
