@@ -25,8 +25,8 @@
   share nothing but constant fields.
 - A rule that's trivial, repeated or already follows is accepted.
 - The same fields and rules always give the same table. A rebuild may change any row.
-- If the smallest table that was found needs too many samples, a longer one that fits is used. If
-  none fits, the shortage is that of the one which lacks the fewest values.
+- If the first table that's tried needs too many samples, the next one that fits is used, which may
+  be longer or shorter. If none fits, the shortage is that of the one which lacks the fewest values.
 - A pair needn't come from the table or use the samples, and the order of its rows doesn't matter.
   One that already breaks a declared rule can be neither approved nor objected to.
 - An approval outlasts a rebuild, and settles every pair that agrees in just the same fields.

@@ -8,6 +8,7 @@ part proofs/objections, proofs/review, proofs/samples
 must only panic explicitly
 
 import unicode
+import ./core/demand { can_be_met, is_nearest }
 import ./core/dependency { Dependency, all_permit, permits }
 import ./core/gaps
 import ./core/naming { are_named }
@@ -79,6 +80,19 @@ pub fn Design.new(fields: [Field], rules: [Rule]) -> Design fails Problem {
   claim (are_distinct(listed) and every declared in rules { is_known(listed, declared) })
     == (succeeds or fails :too_few_samples(_))
 
+  // There's a shortage only if no attempt's table fits, and it's that of the nearest one.
+  spec supplied = fields.map(field => without_repeats(field.samples))
+  claim if succeeds or fails :too_few_samples(_) {
+    numbered = naming.all_numbered(listed, rules)
+    if can_be_met(supplied, numbered) {
+      succeeds
+    } else {
+      fails :too_few_samples(lacking)
+        and are_real(lacking, listed, supplied)
+        and is_nearest(lacking, listed, supplied, numbered)
+    }
+  }
+
   claim if not are_distinct(listed) {
     fails :duplicate_field(name)
       and any at, each in listed { each == name and listed[..at].has(name) }
@@ -92,6 +106,7 @@ pub fn Design.new(fields: [Field], rules: [Rule]) -> Design fails Problem {
   }
 
   samples = fields.map(field => distinct(field.samples))
+  prove samples == supplied
   dependencies = naming.all_numbered(names, rules)
   rows = table.build(names, samples, dependencies)
   Design { names, samples, rules, dependencies, rows }
@@ -333,7 +348,14 @@ pub fn Design.adopt(edit self, added: Rule) fails Problem {
       and @approved.has(pair)
       and not allows(@names, added, pair.first, pair.second)
   } else {
-    succeeds or (fails :too_few_samples(lacking) and are_real(lacking, @names, @samples))
+    numbered = old @dependencies + [naming.numbered(@names, added)]
+    if can_be_met(@samples, numbered) {
+      succeeds
+    } else {
+      fails :too_few_samples(lacking)
+        and are_real(lacking, @names, @samples)
+        and is_nearest(lacking, @names, @samples, numbered)
+    }
   }
 
   dependencies = @dependencies + [naming.numbered(@names, added)]

@@ -1,4 +1,5 @@
 // Builds an Armstrong table out of the designer's sample values.
+import ./demand { can_be_met, is_met, is_nearest, is_shortfall, values_lacking }
 import ./dependency { Dependency, is_about }
 import ./exactness { is_alike, is_exact }
 import ./gaps
@@ -51,6 +52,8 @@ pub fn build(names: [Text], samples: [List<Text>], dependencies: [Dependency]) -
   proved require every values in samples { are_distinct(values) }
   proved require every dependency in dependencies { is_about(dependency, names.size) }
   claim succeeds or (fails :too_few_samples(lacking) and are_real(lacking, names, samples))
+  claim succeeds == can_be_met(samples, dependencies)
+  claim if fails :too_few_samples(lacking) { is_nearest(lacking, names, samples, dependencies) }
   claim if succeeds {
     every rules: List<Rule> {
       if are_named(names, dependencies, rules) { is_armstrong(names, rules, result) }
@@ -108,7 +111,11 @@ fn affordable_pattern(
 ) -> Pattern fails Problem {
   proved require samples.size == names.size and gaps.are_permitted(wanted, names.size, dependencies)
   proved require every dependency in dependencies { is_about(dependency, names.size) }
+  proved require gaps.find(names.size, dependencies) returns _
+    and wanted == gaps.find(names.size, dependencies)
   claim succeeds or (fails :too_few_samples(lacking) and are_real(lacking, names, samples))
+  claim succeeds == can_be_met(samples, dependencies)
+  claim if fails :too_few_samples(lacking) { is_nearest(lacking, names, samples, dependencies) }
   claim if succeeds {
     result.used.size == names.size
       and result.dependencies == dependencies
@@ -118,20 +125,70 @@ fn affordable_pattern(
 
   var misses = List<List<Shortage>>()
   for attempt in 0..plan.attempt_count(names.size, wanted.size) {
+    invariant misses.size == attempt
+    invariant every done, lacking in misses { is_miss(lacking, done, names, samples, dependencies) }
+    invariant every lacking in misses { are_real(lacking, names, samples) }
+
     chosen = plan.for_attempt(attempt, names.size, wanted.size)
     pattern = search.build(names.size, dependencies, wanted, chosen)
+    prove demand.of_attempt(attempt, names.size, dependencies) == pattern.used
     lacking = shortages(names, samples, pattern.used)
     if lacking.is_empty() { return pattern }
     misses.push(lacking)
   }
 
-  nearest =
-    misses.min_by(lacking => (lacking.sum(each => i128(each.needs - each.has)), lacking.size))
-  fail :too_few_samples(nearest else panic("there's always a first attempt"))
+  nearest = misses.find_min_by(
+    lacking => (lacking.sum(each => i128(each.needs - each.has)), lacking.size)
+  ) else panic("there's always a first attempt")
+  prove every attempt: Size {
+    if attempt >= misses.size { demand.of_attempt(attempt, names.size, dependencies) is none }
+  }
+
+  prove every lacking in misses { total(misses[nearest]) <= total(lacking) }
+  proof least_miss_is_nearest(misses, nearest, names, samples, dependencies)
+  fail :too_few_samples(misses[nearest])
+}
+
+spec fn total(lacking: [Shortage]) -> Int { lacking.sum(each => each.needs - each.has) }
+
+// Whether an attempt needs more than the samples, and `lacking` is its shortfall.
+spec fn is_miss(
+  lacking: [Shortage],
+  attempt: Size,
+  names: [Text],
+  samples: [List<Text>],
+  dependencies: [Dependency],
+) -> Bool {
+  demand.of_attempt(attempt, samples.size, dependencies) is some(needs)
+    and not is_met(needs, samples)
+    and is_shortfall(lacking, needs, names, samples)
+    and total(lacking) == values_lacking(needs, samples)
+}
+
+proof fn least_miss_is_nearest(
+  misses: [List<Shortage>],
+  least: Size,
+  names: [Text],
+  samples: [List<Text>],
+  dependencies: [Dependency],
+) {
+  require least < misses.size, every lacking in misses { total(misses[least]) <= total(lacking) }
+  require every attempt: Size {
+    if attempt < misses.size {
+      is_miss(misses[attempt], attempt, names, samples, dependencies)
+    } else {
+      demand.of_attempt(attempt, samples.size, dependencies) is none
+    }
+  }
+
+  claim not can_be_met(samples, dependencies)
+  claim is_nearest(misses[least], names, samples, dependencies)
 }
 
 fn shortages(names: [Text], samples: [List<Text>], used: [Size]) -> List<Shortage> {
   proved require samples.size == names.size and used.size == names.size
+  claim is_shortfall(result, used, names, samples)
+  claim total(result) == values_lacking(used, samples)
   claim result.is_empty() or are_real(result, names, samples)
   claim result.is_empty() == every field in 0..used.size { used[field] <= samples[field].size }
 

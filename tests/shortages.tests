@@ -1,5 +1,5 @@
 // Compares the package's shortages with a search of every table that the samples could make.
-import armstrong { Design, Rule }
+import armstrong { Design, Rule, Shortage }
 import ./model { field, rule }
 
 const names: List<Text> = ["a", "b", "c"]
@@ -75,4 +75,14 @@ test "a field with two values can be part of a key, if the others have values to
   fields[0] = field("a", 2)
   rows = Design.new(fields, rules).rows
   expect model.every_rule().all(asked => model.holds(asked, rows) == model.follows(asked, rules))
+}
+
+test "a shortage asks for no more than the nearest table needs" {
+  // The first table for these has more than two values in `a`, as the test above shows.
+  rules = [rule("a b", "c"), rule("a b", "d"), rule("a c", "b"), rule("a e", "b"), rule("c", "e")]
+  var fields = model.ample_fields()
+  fields[0] = field("a", 1)
+  expect Design.new(fields, rules) fails :too_few_samples([
+    Shortage { field: "a", has: 1, needs: 2 },
+  ])
 }

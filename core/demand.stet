@@ -1,0 +1,73 @@
+// What the attempts at a table ask of the samples. The claims about shortages are written in these
+// terms, and nothing here runs outside the tests.
+import ./dependency { Dependency, is_about }
+import ./gaps
+import ./plan
+import ./problem { Shortage }
+import ./search
+
+// Returns how many values each field has in an attempt's table, or none if it's past the last.
+// It isn't given the samples, so they can't change what an attempt needs.
+pub fn of_attempt(attempt: Size, count: Size, dependencies: [Dependency]) -> List<Size>? {
+  claim if result is some(needs) { needs.size == count }
+
+  if dependencies.any(each => each.target >= count or each.given.any(field => field >= count)) {
+    return none
+  }
+
+  wanted = gaps.find(count, dependencies)
+  if attempt >= plan.attempt_count(count, wanted.size) { return none }
+  search.build(count, dependencies, wanted, plan.for_attempt(attempt, count, wanted.size)).used
+}
+
+pub spec fn is_met(needs: [Size], samples: [List<Text>]) -> Bool {
+  needs.size == samples.size and every field, values in samples { needs[field] <= values.size }
+}
+
+// Whether the samples are enough for some attempt's table.
+pub spec fn can_be_met(samples: [List<Text>], dependencies: [Dependency]) -> Bool {
+  any attempt: Size {
+    of_attempt(attempt, samples.size, dependencies) is some(needs) and is_met(needs, samples)
+  }
+}
+
+// Whether `lacking` has just the fields that are short of `needs`, with what each has and needs.
+pub spec fn is_shortfall(
+  lacking: [Shortage],
+  needs: [Size],
+  names: [Text],
+  samples: [List<Text>],
+) -> Bool {
+  needs.size == names.size
+    and samples.size == names.size
+    and lacking.size == range_list(0, names.size).count(at => samples[at].size < needs[at])
+    and every at, name in names {
+      if samples[at].size < needs[at] {
+        any each in lacking {
+          each.field == name and each.has == samples[at].size and each.needs == needs[at]
+        }
+      }
+    }
+}
+
+pub spec fn values_lacking(needs: [Size], samples: [List<Text>]) -> Int {
+  range_list(0, min(needs.size, samples.size)).sum(at => max(needs[at] - samples[at].size, 0))
+}
+
+// Whether `lacking` is the shortfall of one attempt, and no other lacks fewer values.
+pub spec fn is_nearest(
+  lacking: [Shortage],
+  names: [Text],
+  samples: [List<Text>],
+  dependencies: [Dependency],
+) -> Bool {
+  any attempt: Size {
+    of_attempt(attempt, samples.size, dependencies) is some(needs)
+      and is_shortfall(lacking, needs, names, samples)
+      and every other: Size {
+        if of_attempt(other, samples.size, dependencies) is some(rival) {
+          values_lacking(needs, samples) <= values_lacking(rival, samples)
+        }
+      }
+  }
+}
