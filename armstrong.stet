@@ -8,7 +8,7 @@ part proofs/objections, proofs/review, proofs/samples
 must only panic explicitly
 
 import unicode
-import ./core/demand { can_be_met, is_nearest }
+import ./core/demand { are_ample, can_be_met, is_nearest }
 import ./core/dependency { Dependency, all_permit, permits }
 import ./core/gaps
 import ./core/naming { are_named }
@@ -91,6 +91,12 @@ pub fn Design.new(fields: [Field], rules: [Rule]) -> Design fails Problem {
         and are_real(lacking, listed, supplied)
         and is_nearest(lacking, listed, supplied, numbered)
     }
+  }
+
+  // Ample samples always make a table, with at most one row more than it has gaps to show.
+  claim if succeeds or fails :too_few_samples(_) {
+    all_gaps = gaps.find(listed.size, naming.all_numbered(listed, rules))
+    if are_ample(supplied, all_gaps) { succeeds and result.rows.size <= 1 + all_gaps.size }
   }
 
   claim if not are_distinct(listed) {
@@ -356,6 +362,11 @@ pub fn Design.adopt(edit self, added: Rule) fails Problem {
         and are_real(lacking, @names, @samples)
         and is_nearest(lacking, @names, @samples, numbered)
     }
+  }
+
+  claim if is_known(@names, added) and @allows_approved(added) {
+    all_gaps = gaps.find(@names.size, old @dependencies + [naming.numbered(@names, added)])
+    if are_ample(@samples, all_gaps) { succeeds and @rows.size <= 1 + all_gaps.size }
   }
 
   dependencies = @dependencies + [naming.numbered(@names, added)]

@@ -5,6 +5,7 @@ import ./gaps
 import ./plan
 import ./problem { Shortage }
 import ./search
+import ./sets { FieldSet }
 
 // Returns how many values each field has in an attempt's table, or none if it's past the last.
 // It isn't given the samples, so they can't change what an attempt needs.
@@ -22,6 +23,12 @@ pub fn of_attempt(attempt: Size, count: Size, dependencies: [Dependency]) -> Lis
 
 pub spec fn is_met(needs: [Size], samples: [List<Text>]) -> Bool {
   needs.size == samples.size and every field, values in samples { needs[field] <= values.size }
+}
+
+// Whether each field has one sample, and another for each gap that lacks it. That's enough to give
+// every gap a row of its own, so this measure owes nothing to the search.
+pub spec fn are_ample(samples: [List<Text>], all_gaps: [FieldSet]) -> Bool {
+  every field, values in samples { values.size >= 1 + gaps.count_without(all_gaps, field) }
 }
 
 // Whether the samples are enough for some attempt's table.

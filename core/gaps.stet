@@ -24,6 +24,10 @@ pub spec fn is_gap(set: [Bool], count: Int, dependencies: [Dependency]) -> Bool 
   any field in 0..count { is_gap_for(set, count, dependencies, field) }
 }
 
+pub spec fn count_without(gaps: [FieldSet], field: Int) -> Int {
+  gaps.count(gap => not has(gap, field))
+}
+
 // Whether a pair of rows may agree on each of `gaps`, and each is a set of `count` fields.
 pub spec fn are_permitted(gaps: [FieldSet], count: Int, dependencies: [Dependency]) -> Bool {
   every gap in gaps { gap.size == count and all_permit(dependencies, gap) }

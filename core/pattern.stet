@@ -85,6 +85,7 @@ pub fn Pattern.push(edit self, take row: Row) {
   proved require @admits(row)
   claim @rows == old @rows + [old row]
   claim @dependencies == old @dependencies and @used.size == old @used.size
+  claim every field, value in old row { @used[field] == max((old @used)[field], value + 1) }
 
   @used = List.filled_by(row.size, field => max(@used[field], row[field] + 1))
   @rows.push(row)

@@ -40,6 +40,7 @@ pub fn attempt_count(field_count: Size, gap_count: Size) -> Int {
 // them.
 pub fn for_attempt(attempt: Size, field_count: Size, gap_count: Size) -> Plan {
   claim result.is_for(field_count)
+  claim if attempt == 0 { result.spared.is_empty() }
 
   var fields: List<Size> = List.filled_by(field_count, field => field)
   if attempt == 0 or field_count == 0 {

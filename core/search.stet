@@ -5,7 +5,7 @@
 // trades them for old ones wherever that breaks no dependency.
 import random
 import ./dependency { Dependency, all_permit, closure, is_about }
-import ./gaps { are_permitted }
+import ./gaps { are_permitted, count_without }
 import ./pattern { Pattern, Row, shows }
 import ./plan { Plan }
 import ./sets { FieldSet, agreed_fields, agreement }
@@ -22,6 +22,12 @@ pub fn build(count: Size, dependencies: [Dependency], gaps: [FieldSet], plan: Pl
   claim result.used.size == count and result.dependencies == dependencies
   claim every gap in gaps { shows(result.rows, gap) }
 
+  // Unless fields are spared, a gap costs at most a row, and a value in each field that it lacks.
+  claim if plan.spared.is_empty() {
+    result.rows.size <= 1 + gaps.size
+      and every field, used in result.used { used <= 1 + count_without(gaps, field) }
+  }
+
   // Rows that are nearly alike go first, since they often show the smaller gaps between them.
   var open = gaps.sorted_by(gap => gap.count(is_in => not is_in))
   var rng = random.new(plan.seed else 0)
@@ -32,6 +38,11 @@ pub fn build(count: Size, dependencies: [Dependency], gaps: [FieldSet], plan: Pl
     invariant draft.pattern.used.size == count and draft.pattern.dependencies == dependencies
     invariant are_permitted(draft.open, count, dependencies)
     invariant every each in gaps { draft.open.has(each) or shows(draft.pattern.rows, each) }
+    invariant if plan.spared.is_empty() {
+      draft.most_rows() <= 1 + gaps.size
+        and every field in 0..count { draft.most_values(field) <= 1 + count_without(gaps, field) }
+    }
+
     decreases draft.open.size
 
     var partners = copy draft.pattern.rows
@@ -52,6 +63,19 @@ spec fn extends(after: Draft, before: Draft) -> Bool {
     and every gap in before.open { after.open.has(gap) or shows(after.pattern.rows, gap) }
 }
 
+// The most that a draft could come to, if each of its open gaps took a fresh row.
+spec fn Draft.most_rows(self) -> Int { @pattern.rows.size + @open.size }
+
+spec fn Draft.most_values(self, field: Int) -> Int {
+  (@pattern.used.get(field) else 0) + count_without(@open, field)
+}
+
+spec fn costs_no_more(after: Draft, before: Draft) -> Bool {
+  after.most_rows() <= before.most_rows() and every field in 0..before.pattern.used.size {
+    after.most_values(field) <= before.most_values(field)
+  }
+}
+
 spec fn Draft.can_show(self, gap: FieldSet) -> Bool {
   @open.has(gap) and gap.size == @pattern.used.size and all_permit(@pattern.dependencies, gap)
 }
@@ -60,6 +84,7 @@ fn Draft.best_showing(self, gap: FieldSet, partners: [Row], plan: Plan) -> Draft
   proved require plan.is_for(gap.size) and @can_show(gap)
   proved require partners.size > 0 and every partner in partners { @pattern.rows.has(partner) }
   claim extends(result, self) and result.open.size < @open.size
+  claim if plan.spared.is_empty() { costs_no_more(result, self) }
 
   var options = partners.map(partner => @showing(gap, partner, plan))
   if not plan.spared.is_empty() and @showing_apart(gap, partners[0], plan) is some(option) {
@@ -83,6 +108,7 @@ fn Draft.cost(self, plan: Plan) -> (i128, Int, Int, i128) {
 fn Draft.showing(self, gap: FieldSet, partner: Row, plan: Plan) -> Draft {
   proved require plan.is_for(gap.size) and @can_show(gap) and @pattern.rows.has(partner)
   claim extends(result, self) and result.open.size < @open.size
+  claim costs_no_more(result, self)
 
   @with_row(thrifty_row(@pattern, partner, gap, plan.traded))
 }
@@ -106,6 +132,10 @@ fn Draft.with_row(self, row: Row) -> Draft {
   claim every gap in @open { result.open.has(gap) or result.open.size < @open.size }
   claim every other in @pattern.rows {
     if @open.has(agreement(row, other)) { result.open.size < @open.size }
+  }
+
+  claim every other in @pattern.rows {
+    if @open.has(agreement(row, other)) { costs_no_more(result, self) }
   }
 
   shown = Set.of(@pattern.rows.map(other => agreed_fields(row, other)))

@@ -1,5 +1,5 @@
 // Builds an Armstrong table out of the designer's sample values.
-import ./demand { can_be_met, is_met, is_nearest, is_shortfall, values_lacking }
+import ./demand { are_ample, can_be_met, is_met, is_nearest, is_shortfall, values_lacking }
 import ./dependency { Dependency, is_about }
 import ./exactness { is_alike, is_exact }
 import ./gaps
@@ -66,6 +66,9 @@ pub fn build(names: [Text], samples: [List<Text>], dependencies: [Dependency]) -
 
   claim if succeeds { shows_every_gap(result, names.size, dependencies) }
 
+  spec all_gaps = gaps.find(names.size, dependencies)
+  claim if are_ample(samples, all_gaps) { succeeds and result.size <= 1 + all_gaps.size }
+
   wanted = gaps.find(names.size, dependencies)
   pattern = affordable_pattern(names, samples, dependencies, wanted)
   rows = filled(pattern, samples)
@@ -123,9 +126,11 @@ fn affordable_pattern(
       and every field, values in samples { result.used[field] <= values.size }
   }
 
+  claim if are_ample(samples, wanted) { succeeds and result.rows.size <= 1 + wanted.size }
+
   var misses = List<List<Shortage>>()
   for attempt in 0..plan.attempt_count(names.size, wanted.size) {
-    invariant misses.size == attempt
+    invariant misses.size == attempt and (attempt == 0 or not are_ample(samples, wanted))
     invariant every done, lacking in misses { is_miss(lacking, done, names, samples, dependencies) }
     invariant every lacking in misses { are_real(lacking, names, samples) }
 

@@ -1,6 +1,6 @@
 // Compares the package's shortages with a search of every table that the samples could make.
 import armstrong { Design, Rule, Shortage }
-import ./model { field, rule }
+import ./model { Drawn, field, rule, rule_of }
 
 const names: List<Text> = ["a", "b", "c"]
 
@@ -85,4 +85,14 @@ test "a shortage asks for no more than the nearest table needs" {
   expect Design.new(fields, rules) fails :too_few_samples([
     Shortage { field: "a", has: 1, needs: 2 },
   ])
+}
+
+test "one sample, and another for each pair to review that differs there, is enough" (
+  drawn: [Drawn],
+) {
+  rules = drawn.map(each => rule_of(each))
+  examples = Design.new(model.ample_fields(), rules).unreviewed()
+  fields =
+    model.names.map(name => field(name, 1 + examples.count(each => not each.shared.has(name))))
+  expect Design.new(fields, rules).rows.size <= 1 + examples.size
 }
