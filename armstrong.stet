@@ -403,7 +403,7 @@ pub fn Design.add_samples(edit self, name: Text, values: [Text]) fails Problem {
       }
   }
 
-  claim identical(self, Design { ..old self, samples: @samples })
+  claim @has_only_gained_samples(old self)
 
   at = naming.position(@names, name)
   edit own = @samples[at]
@@ -436,6 +436,11 @@ pub spec fn Design.is_remedy(self, asked: Rule, rejected: Pair) -> Bool {
   is_known(@names, asked)
     and not allows(@names, asked, rejected.first, rejected.second)
     and @allows_approved(asked)
+}
+
+pub spec fn Design.has_only_gained_samples(self, before: Design) -> Bool {
+  identical(self, Design { ..before, samples: @samples })
+    and every at, values in before.samples { values.size <= @samples[at].size }
 }
 
 pub spec fn Design.could_be_missing(self, asked: Rule) -> Bool {

@@ -1,5 +1,5 @@
 import armstrong { Design, Shortage }
-import ./model { field, pair, rule }
+import ./model { Drawn, field, pair, rule, rule_of }
 
 fn rooms(rules: [armstrong.Rule]) -> Design {
   Design.new([field("room", 2), field("building", 2)], rules)
@@ -17,6 +17,26 @@ test "adopting a rule rebuilds the table, once there are samples enough" {
   design.adopt(rule("room", "building"))
   expect design.rules == [rule("room", "building")]
   expect design.rows == [["room0", "building0"], ["room1", "building0"], ["attic", "building1"]]
+}
+
+test "each rule can be adopted once its shortage is supplied, and not with less" (drawn: [Drawn]) {
+  var design = Design.new(model.names.map(name => field(name, 2)), [])
+  for added in drawn.map(each => rule_of(each)) {
+    design.adopt(added) catch :too_few_samples(lacking) {
+      // If one value fewer would do, then another attempt was nearer.
+      for each in lacking {
+        expect each.has == design.samples[each.field[0] - 'a'].size
+        for at in each.has..each.needs {
+          expect design.adopt(added) fails :too_few_samples(_)
+          design.add_samples(each.field, ["{each.field}{at}"])
+        }
+      }
+
+      design.adopt(added)
+    }
+  }
+
+  expect design.rules == drawn.map(each => rule_of(each))
 }
 
 test "new samples are used after the old ones, in the order given" {

@@ -1,0 +1,73 @@
+// Laws about several calls. This file is only here for its proofs, and users can't import it.
+import ./armstrong { Design, Field, Rule, Shortage, without_repeats }
+
+// Whether each field that was short now has as many samples as it was said to need.
+spec fn are_supplied(lacking: [Shortage], names: [Text], samples: [List<Text>]) -> Bool {
+  every each in lacking {
+    every at, values in samples {
+      if names.get(at) == each.field { values.size >= each.needs }
+    }
+  }
+}
+
+// After a shortage, adding samples until each field has what it asked for lets the rule be adopted.
+pub fn adopt_after_supplying(
+  edit design: Design,
+  added: Rule,
+  supplies: [Field],
+) -> ProofOnly<Bool> {
+  claim result
+
+  design.adopt(added) catch e {
+    :too_few_samples(lacking) = e else return proof_only(true)
+    spec before = design
+    for supply in supplies {
+      invariant design.has_only_gained_samples(before)
+
+      design.add_samples(supply.name, supply.samples) catch _ {}
+    }
+
+    design.adopt(added) catch _ {
+      return proof_only(not are_supplied(lacking, design.names, design.samples))
+    }
+  }
+
+  proof_only(true)
+}
+
+// After a shortage, a design can be made from any fields that have what it asked for, and are
+// otherwise no worse supplied.
+pub fn new_after_supplying(fields: [Field], rules: [Rule], refilled: [Field]) -> ProofOnly<Bool> {
+  proved require are_no_poorer(refilled, fields)
+  claim result
+
+  _ = Design.new(fields, rules) catch e {
+    :too_few_samples(lacking) = e else return proof_only(true)
+    _ = Design.new(refilled, rules) catch _ {
+      return proof_only(not are_supplied(lacking, names_of(refilled), samples_of(refilled)))
+    }
+  }
+
+  proof_only(true)
+}
+
+// More samples never lose a table.
+pub fn new_with_more_samples(fields: [Field], rules: [Rule], refilled: [Field]) -> Bool {
+  proved require are_no_poorer(refilled, fields)
+  claim result
+
+  _ = Design.new(fields, rules) catch _ { return true }
+  _ = Design.new(refilled, rules) catch _ { return false }
+  true
+}
+
+spec fn names_of(fields: [Field]) -> [Text] { fields.map(field => field.name) }
+
+spec fn samples_of(fields: [Field]) -> [List<Text>] {
+  fields.map(field => without_repeats(field.samples))
+}
+
+spec fn are_no_poorer(refilled: [Field], fields: [Field]) -> Bool {
+  names_of(refilled) == names_of(fields)
+    and every at, values in samples_of(fields) { values.size <= samples_of(refilled)[at].size }
+}
