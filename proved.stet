@@ -1,14 +1,7 @@
 // Laws about several calls. This file is only here for its proofs, and users can't import it.
-import ./armstrong { Design, Field, Rule, Shortage, without_repeats }
-
-// Whether each field that was short now has as many samples as it was said to need.
-spec fn are_supplied(lacking: [Shortage], names: [Text], samples: [List<Text>]) -> Bool {
-  every each in lacking {
-    every at, values in samples {
-      if names.get(at) == each.field { values.size >= each.needs }
-    }
-  }
-}
+import ./armstrong { Design, Field, Rule, without_repeats }
+import ./core/demand { are_supplied, supplying_meets }
+import ./core/dependency { Dependency }
 
 // After a shortage, adding samples until each field has what it asked for lets the rule be adopted.
 pub fn adopt_after_supplying(
@@ -25,6 +18,15 @@ pub fn adopt_after_supplying(
       invariant design.has_only_gained_samples(before)
 
       design.add_samples(supply.name, supply.samples) catch _ {}
+    }
+
+    prove every numbered: List<Dependency> {
+      if demand.is_nearest(lacking, design.names, before.samples, numbered)
+          and are_supplied(lacking, design.names, design.samples) {
+        demand.can_be_met(design.samples, numbered)
+      }
+    } by {
+      supplying_meets(lacking, design.names, before.samples, design.samples, numbered)
     }
 
     design.adopt(added) catch _ {

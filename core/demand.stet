@@ -21,6 +21,12 @@ pub fn of_attempt(attempt: Size, count: Size, dependencies: [Dependency]) -> Lis
   search.build(count, dependencies, wanted, plan.for_attempt(attempt, count, wanted.size)).used
 }
 
+// Asks for the same in a way that spares the claims from assuming that every attempt returns.
+pub spec fn needed(attempt: Size, count: Size, dependencies: [Dependency]) -> List<Size>? {
+  if of_attempt(attempt, count, dependencies) returns some(needs) { return needs }
+  none
+}
+
 pub spec fn is_met(needs: [Size], samples: [List<Text>]) -> Bool {
   needs.size == samples.size and every field, values in samples { needs[field] <= values.size }
 }
@@ -34,7 +40,7 @@ pub spec fn are_ample(samples: [List<Text>], all_gaps: [FieldSet]) -> Bool {
 // Whether the samples are enough for some attempt's table.
 pub spec fn can_be_met(samples: [List<Text>], dependencies: [Dependency]) -> Bool {
   any attempt: Size {
-    of_attempt(attempt, samples.size, dependencies) is some(needs) and is_met(needs, samples)
+    needed(attempt, samples.size, dependencies) is some(needs) and is_met(needs, samples)
   }
 }
 
@@ -69,12 +75,35 @@ pub spec fn is_nearest(
   dependencies: [Dependency],
 ) -> Bool {
   any attempt: Size {
-    of_attempt(attempt, samples.size, dependencies) is some(needs)
+    needed(attempt, samples.size, dependencies) is some(needs)
       and is_shortfall(lacking, needs, names, samples)
       and every other: Size {
-        if of_attempt(other, samples.size, dependencies) is some(rival) {
+        if needed(other, samples.size, dependencies) is some(rival) {
           values_lacking(needs, samples) <= values_lacking(rival, samples)
         }
       }
+  }
+}
+
+// Whether each field that was short now has as many samples as it was said to need.
+pub spec fn are_supplied(lacking: [Shortage], names: [Text], samples: [List<Text>]) -> Bool {
+  every each in lacking {
+    every at, values in samples {
+      if names.get(at) == each.field { values.size >= each.needs }
+    }
+  }
+}
+
+pub proof fn supplying_meets(
+  lacking: [Shortage],
+  names: [Text],
+  before: [List<Text>],
+  after: [List<Text>],
+  dependencies: [Dependency],
+) {
+  require after.size == before.size, every at, values in before { values.size <= after[at].size }
+  claim if is_nearest(lacking, names, before, dependencies)
+      and are_supplied(lacking, names, after) {
+    can_be_met(after, dependencies)
   }
 }

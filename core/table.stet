@@ -69,16 +69,15 @@ pub fn build(names: [Text], samples: [List<Text>], dependencies: [Dependency]) -
   spec all_gaps = gaps.find(names.size, dependencies)
   claim if are_ample(samples, all_gaps) { succeeds and result.size <= 1 + all_gaps.size }
 
-  wanted = gaps.find(names.size, dependencies)
-  pattern = affordable_pattern(names, samples, dependencies, wanted)
+  pattern = affordable_pattern(names, samples, dependencies)
   rows = filled(pattern, samples)
   prove every rules: List<Rule> {
     if are_named(names, dependencies, rules) { is_armstrong(names, rules, rows) }
   } by {
-    is_exact(names, rules, pattern, wanted, rows)
+    is_exact(names, rules, pattern, all_gaps, rows)
   }
 
-  proof gaps_are_shown(pattern, wanted, rows)
+  proof gaps_are_shown(pattern, all_gaps, rows)
   rows
 }
 
@@ -106,28 +105,26 @@ proof fn gaps_are_shown(pattern: Pattern, wanted: [FieldSet], rows: [List<Text>]
 }
 
 // Returns the first attempt that the samples can fill, or fails with what the nearest one lacks.
-fn affordable_pattern(
-  names: [Text],
-  samples: [List<Text>],
-  dependencies: [Dependency],
-  wanted: [FieldSet],
-) -> Pattern fails Problem {
-  proved require samples.size == names.size and gaps.are_permitted(wanted, names.size, dependencies)
+fn affordable_pattern(names: [Text], samples: [List<Text>], dependencies: [Dependency]) -> Pattern
+    fails Problem {
+  proved require samples.size == names.size
   proved require every dependency in dependencies { is_about(dependency, names.size) }
-  proved require gaps.find(names.size, dependencies) returns _
-    and wanted == gaps.find(names.size, dependencies)
   claim succeeds or (fails :too_few_samples(lacking) and are_real(lacking, names, samples))
   claim succeeds == can_be_met(samples, dependencies)
   claim if fails :too_few_samples(lacking) { is_nearest(lacking, names, samples, dependencies) }
+
+  spec all_gaps = gaps.find(names.size, dependencies)
+  claim gaps.find(names.size, dependencies) returns _
   claim if succeeds {
     result.used.size == names.size
       and result.dependencies == dependencies
-      and (every gap in wanted { shows(result.rows, gap) })
-      and every field, values in samples { result.used[field] <= values.size }
+      and (every gap in all_gaps { shows(result.rows, gap) })
+      and is_met(result.used, samples)
   }
 
-  claim if are_ample(samples, wanted) { succeeds and result.rows.size <= 1 + wanted.size }
+  claim if are_ample(samples, all_gaps) { succeeds and result.rows.size <= 1 + all_gaps.size }
 
+  wanted = gaps.find(names.size, dependencies)
   var misses = List<List<Shortage>>()
   for attempt in 0..plan.attempt_count(names.size, wanted.size) {
     invariant misses.size == attempt and (attempt == 0 or not are_ample(samples, wanted))
@@ -136,7 +133,7 @@ fn affordable_pattern(
 
     chosen = plan.for_attempt(attempt, names.size, wanted.size)
     pattern = search.build(names.size, dependencies, wanted, chosen)
-    prove demand.of_attempt(attempt, names.size, dependencies) == pattern.used
+    prove demand.needed(attempt, names.size, dependencies) == pattern.used
     lacking = shortages(names, samples, pattern.used)
     if lacking.is_empty() { return pattern }
     misses.push(lacking)
@@ -146,7 +143,7 @@ fn affordable_pattern(
     lacking => (lacking.sum(each => i128(each.needs - each.has)), lacking.size)
   ) else panic("there's always a first attempt")
   prove every attempt: Size {
-    if attempt >= misses.size { demand.of_attempt(attempt, names.size, dependencies) is none }
+    if attempt >= misses.size { demand.needed(attempt, names.size, dependencies) is none }
   }
 
   prove every lacking in misses { total(misses[nearest]) <= total(lacking) }
@@ -164,7 +161,7 @@ spec fn is_miss(
   samples: [List<Text>],
   dependencies: [Dependency],
 ) -> Bool {
-  demand.of_attempt(attempt, samples.size, dependencies) is some(needs)
+  demand.needed(attempt, samples.size, dependencies) is some(needs)
     and not is_met(needs, samples)
     and is_shortfall(lacking, needs, names, samples)
     and total(lacking) == values_lacking(needs, samples)
@@ -182,7 +179,7 @@ proof fn least_miss_is_nearest(
     if attempt < misses.size {
       is_miss(misses[attempt], attempt, names, samples, dependencies)
     } else {
-      demand.of_attempt(attempt, samples.size, dependencies) is none
+      demand.needed(attempt, samples.size, dependencies) is none
     }
   }
 
