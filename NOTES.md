@@ -24,7 +24,8 @@
 - A rule with no given fields makes its field constant. One is proposed only when the rejected rows
   share nothing but constant fields.
 - A rule that's trivial, repeated or already follows is accepted.
-- The same fields and rules always give the same table. A rebuild may change any row.
+- The same fields and rules always give the same table, as do other rules that say the same, in any
+  order. A rebuild may change any row.
 - If the first table that's tried needs too many samples, the next one that fits is used, which may
   be longer or shorter. If none fits, the shortage is that of the one which lacks the fewest values.
 - A pair needn't come from the table or use the samples, and the order of its rows doesn't matter.

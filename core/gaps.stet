@@ -103,7 +103,27 @@ pub fn find(count: Size, dependencies: [Dependency]) -> List<FieldSet> {
     are_largest(by_field[field], count, dependencies, field)
   }
 
-  Set.of(by_field.flat_map(gaps => gaps)).keys()
+  found = merged(by_field)
+  prove every field in 0..count { cover(found, count, dependencies, field) } by {
+    prove cover(by_field[field], count, dependencies, field)
+  }
+
+  found
+}
+
+// The order mustn't depend on how the dependencies were written, since it steers the search. If it
+// did, a rule that already follows could change the table, and be refused for a shortage.
+fn merged(by_field: [List<FieldSet>]) -> List<FieldSet> {
+  claim result.all_distinct(gap => gap)
+  claim every gap in result {
+    any gaps in by_field { gaps.has(gap) }
+  }
+
+  claim every gaps in by_field {
+    every gap in gaps { result.has(gap) }
+  }
+
+  Set.of(by_field.flat_map(gaps => gaps.sorted())).keys()
 }
 
 // With no dependencies, a field's only gap is all the others.

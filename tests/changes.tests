@@ -39,6 +39,19 @@ test "each rule can be adopted once its shortage is supplied, and not with less"
   expect design.rules == drawn.map(each => rule_of(each))
 }
 
+test "a rule that already follows is accepted, with no samples to spare" {
+  fields = [field("a", 3), field("b", 2), field("c", 2), field("d", 2), field("e", 3)]
+  var design = Design.new(fields, [
+    rule("a d d", "e"),
+    rule("b c c", "d"),
+    rule("e e", "b"),
+    rule("a a c", "c"),
+  ])
+  before = design.rows
+  design.adopt(rule("d a", "b"))
+  expect design.rows == before
+}
+
 test "new samples are used after the old ones, in the order given" {
   var design = rooms([])
   design.add_samples("room", ["porch", "room1", "attic", "porch"])

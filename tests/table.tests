@@ -19,6 +19,16 @@ test "a rule holds exactly when it follows" (drawn: [Drawn]) {
   }
 }
 
+test "rules that say the same give the same table, however they're written" (drawn: [Drawn]) {
+  // Only a few rules are declared, so that there are many gaps to put in order.
+  rules = drawn.first_items(4).map(each => rule_of(each))
+  rows = Design.new(model.ample_fields(), rules).rows
+  implied = model.every_rule().filter(each => model.follows(each, rules))
+  for same in [rules.reversed(), implied, implied.reversed() + rules] {
+    expect Design.new(model.ample_fields(), same).rows == rows
+  }
+}
+
 test "every shortage is reported at once" {
   expect Design.new(
     [field("room", 2), field("building", 1)],
