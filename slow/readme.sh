@@ -1,6 +1,7 @@
 #!/bin/sh
 # Adds the package to a new program, and runs README.md's example there. An importer's proofs go
 # differently from the package's own, so this also proves that the example's index is in range.
+# Run it from the project's top after changing a claim or a proof. It takes about a minute.
 set -eu
 package=$PWD
 program=$(mktemp -d)
