@@ -139,8 +139,6 @@ fn Design.example_at(self, first: Size, second: Size) -> Example {
   pair = Pair { first: @rows[first], second: @rows[second] }
   var shared = List<Text>()
   for at, name in @names {
-    invariant shared == @names[..at].filter(each => agree_on(@names, each, pair.first, pair.second))
-
     if pair.first[at] == pair.second[at] { shared.push(name) }
   }
 

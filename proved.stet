@@ -15,6 +15,7 @@ pub fn adopt_after_supplying(
     :too_few_samples(lacking) = e else return proof_only(true)
     spec before = design
     for supply in supplies {
+      // The rules stay as they were, so the second try makes the same attempts as the first.
       invariant design.has_only_gained_samples(before)
 
       design.add_samples(supply.name, supply.samples) catch _ {}

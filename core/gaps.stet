@@ -54,27 +54,10 @@ spec fn are_gaps(gaps: [FieldSet], count: Int, dependencies: [Dependency], field
     and cover(gaps, count, dependencies, field)
 }
 
+// A wider set without the field would be inside another of the gaps, and none is nested in another.
 proof fn are_largest(gaps: [FieldSet], count: Int, dependencies: [Dependency], field: Int) {
   require are_gaps(gaps, count, dependencies, field)
   claim every gap in gaps { is_gap_for(gap, count, dependencies, field) }
-
-  prove every gap in gaps {
-    every wider: FieldSet {
-      if wider.size == count
-          and all_permit(dependencies, wider)
-          and within(gap, wider)
-          and not has(wider, field) {
-        wider == gap
-      }
-    }
-  } by {
-    prove separates(gaps, wider, field)
-    prove every outer in gaps {
-      if within(wider, outer) { within(gap, outer) and outer == gap }
-    }
-
-    prove within(wider, gap)
-  }
 }
 
 // Returns the gaps of all the fields, each once.

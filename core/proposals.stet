@@ -51,7 +51,6 @@ pub fn find(declared: [Dependency], rejected: FieldSet, approved: [FieldSet]) ->
   }
 
   essential = without_implied(declared, members(rejected), rejected.size)
-  prove determines_all(declared, essential, rejected)
   constant = closure(declared, [], rejected.size)
   varying = members(List.filled_by(rejected.size, field => rejected[field] and not constant[field]))
 

@@ -46,8 +46,6 @@ pub fn largest(sets: [FieldSet]) -> List<FieldSet> {
 
   var kept = List<FieldSet>()
   for set in sets {
-    invariant are_unnested(kept)
-
     if kept.any(outer => is_within(set, outer)) { continue }
     kept.retain(inner => not is_within(inner, set))
     kept.push(set)

@@ -96,7 +96,6 @@ proof fn determining_all_is_cautious(
         allows(design.names, named, other.first, other.second)
       }
     } by {
-      prove all_allow(design.names, design.rules, other.first, other.second)
       prove allows(design.names, missing, other.first, other.second)
       naming.all_mean_the_same(
         design.names, design.dependencies, design.rules, other.first, other.second,

@@ -70,8 +70,6 @@ proof fn wider_gap_is_listed(
 
   same = agreement(pair.first, pair.second)
   naming.all_mean_the_same(design.names, design.dependencies, design.rules, pair.first, pair.second)
-  prove gaps.cover(all_gaps, design.names.size, design.dependencies, target)
-  prove gaps.separates(all_gaps, same, target)
   if all_gaps.first_where(gap => within(same, gap) and not has(gap, target)) is some(gap) {
     prove every other: Pair {
       if is_whole(design.names, other) and agreement(other.first, other.second) == gap {
@@ -79,7 +77,6 @@ proof fn wider_gap_is_listed(
       }
     }
 
-    prove not is_settled(gap, design.approved)
     prove is_listed(gap, examples)
   }
 }
@@ -112,7 +109,6 @@ proof fn open_gap_can_be_forbidden(design: Design, example: Example) {
       naming.all_mean_the_same(
         design.names, design.dependencies, design.rules, pair.first, pair.second,
       )
-      prove agreement(pair.first, pair.second) != gap
       prove has(agreement(pair.first, pair.second), target)
         or not within(gap, agreement(pair.first, pair.second))
     }

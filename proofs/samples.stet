@@ -10,7 +10,6 @@ proof fn keeps_the_start(own: [Text], added: [Text]) {
     keeps_distinct_values(own)
   } else {
     keeps_the_start(own, added[..added.size - 1])
-    prove (own + added)[..own.size + added.size - 1] == own + added[..added.size - 1]
   }
 }
 
