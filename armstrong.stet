@@ -62,7 +62,9 @@ pub type Design {
 // Declares the fields and the rules, and builds the first table.
 pub fn Design.new(fields: [Field], rules: [Rule]) -> Design fails Problem {
   claim if succeeds {
-    result.rules == rules and result.names == fields.map(field => field.name)
+    result.rules == rules
+      and result.names == fields.map(field => field.name)
+      and result.approved.is_empty()
   }
 
   claim if succeeds {
