@@ -2,10 +2,13 @@ type Position = Int where 0 <= it < 5
 
 type Count = Int where 1 <= it <= 5
 
+// Each is two given fields and a target.
+type Drawn = List<(Position, Position, Position)> where it.size <= 12
+
 const letters: List<Text> = ["a", "b", "c", "d", "e"]
 
 test "the first table that fits is used, or else the nearest one's shortage is reported" (
-  drawn: [(Position, Position, Position)],
+  drawn: Drawn,
   counts: [Count; 5],
 ) {
   dependencies = drawn.map(((x, y, target)) => Dependency { given: [x, y], target })
