@@ -57,7 +57,7 @@ demo/main.stet goes through a whole review of a timetable.
 | `adopt(rule)` | Declares a proposed rule, or one of your own, and rebuilds the table. |
 | `add_samples(name, values)` | Gives a field more values, for the next rebuild. |
 
-The first proposals are *cautious*, one for each field that could be to blame. If some missing rule determines that field and forbids the pair, then the cautious rule is true too. After those come the boldest rules that the approvals leave open. To undo an adoption, keep a copy of the design from before it.
+The first proposals are *cautious*, one for each field that could be to blame. If some missing rule determines that field and forbids the pair, then the cautious rule is true too. After those come bolder rules, with as few given fields as the approvals allow. To undo an adoption, keep a copy of the design from before it.
 
 A call that's refused fails with a `Problem`, which prints as a sentence. Two are part of ordinary use:
 - `:too_few_samples(shortages)` lists each field that's short, with how many values it has and needs. Supply them, and make the call again.
@@ -69,16 +69,38 @@ There's no limit on fields or rules, but some sets of rules need exponentially m
 The search is quick and not exhaustive. So the table may not be the smallest, and a shortage doesn't prove that no table exists.
 
 ## What's proved
+The table:
 - A rule holds in the table exactly when it follows from those declared, at first and after every change. `counterexample` finds two rows that break any rule which doesn't follow.
-- Every proposed rule forbids the rejected pair, and allows every approved pair. If any rule could do that for a pair that the declared rules allow, one that determines the same field is proposed.
-- No declared rule forbids an approved pair.
-- Every value in the table is one of its field's samples.
-- With valid names, only a shortage can stop `Design.new`, or the adoption of a rule that allows the approved pairs.
-- A call that's refused changes nothing.
+- Every value in the table is one of its field's samples. A repeated sample counts once, and samples are kept and used in the order given.
+
+Reviewing:
+- Every rule that doesn't follow from yours, and that your approvals allow, is broken by a pair in `unreviewed()`. So when that's empty, no rule can be missing. Each pair that it lists could still be forbidden, and no two agree in the same fields.
+- An example is two rows of the table, and its `shared` fields are just those in which they agree.
+- `approve` records its pair once, and changes nothing else. `withdraw` removes only its own pair. No declared rule forbids an approved pair.
+- Every proposed rule forbids the rejected pair, and allows every approved pair. If any rule could do that for a pair that the declared rules allow, a cautious one that determines the same field is proposed.
+- A cautious proposal follows from the declared rules and any one rule that determines its field and forbids the pair. The cautious ones come first, and no field has two.
+
+Shortages. The package makes a series of attempts at a table, which don't depend on the samples.
+- With valid names, `Design.new` succeeds exactly when some attempt fits the samples. So does adopting a rule that allows the approved pairs.
+- Otherwise the shortage is that of an attempt which lacks the fewest values. It lists just the fields that are short, with true counts.
+- Supplying what a shortage asks for is enough, either to `Design.new` or through `add_samples` before `adopt`. If `Design.new` succeeds, it also does with more samples.
+- Call a largest set of fields that doesn't determine some field a *gap*. There's never a shortage if each field has one sample, and another for each gap that lacks it. The table then has at most one row more than there are gaps.
+
+Refusals:
+- A call that's refused changes nothing, and its `Problem` names a field, rule or pair that really is at fault. `:cannot_forbid` lists the approved pairs of different rows that agree wherever the rejected ones do.
 - No index or sum in the package's own code goes out of range.
 
+These cover the calls that return. That every call ends isn't proved, and nor is its time or memory. The claims about shortages take the attempts as they are, and so don't say how good they are.
+
 ## What's only tested
-- That a table is built when the samples are enough, that supplying what a shortage asks for is enough, and that tables are small. With three fields of up to four samples each, a search of every possible table confirms every shortage, for every set of rules.
-- That cautious proposals are true whenever a bolder one is, which bold ones are offered, and which pairs `:cannot_forbid` names.
-- That going through `unreviewed()` recovers every forgotten rule.
-- An example's `shared` fields, and all printing.
+- That a table is found with fewer samples than the bound above, and that tables are smaller than it promises. With three fields of up to four samples each, a search of every possible table confirms every shortage, for every set of rules.
+- That the first attempt which fits is the one that's used.
+- That rules which say the same give the same table, whether they're declared or adopted, and so that a rule which already follows never meets a shortage.
+- Which bold proposals are offered, and in what order. That a cautious one has no field to spare, and when a proposal has no given fields.
+- That going through `unreviewed()` comes to an end, with just the forgotten rules recovered.
+- All printing.
+
+Most of these are compared with a plain model over five fields. slow/readme.sh runs the example above in a program that adds the package, and proves the package again there.
+
+## What's checked at run time
+Two lines panic if a search has no option or no attempt to choose from, which only a bug could cause.
