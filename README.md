@@ -103,4 +103,4 @@ These cover the calls that return. That every call ends isn't proved, and nor is
 Most of these are compared with a plain model over five fields. slow/readme.sh runs the example above in a program that adds the package, and proves the package again there.
 
 ## What's checked at run time
-Two lines panic if a search has no option or no attempt to choose from, which only a bug could cause.
+The search panics if it has no way to add a row, which only a bug could cause.
