@@ -96,3 +96,13 @@ test "one sample, and another for each pair to review that differs there, is eno
     model.names.map(name => field(name, 1 + examples.count(each => not each.shared.has(name))))
   expect Design.new(fields, rules).rows.size <= 1 + examples.size
 }
+
+test "two fields of yes or no aren't asked for a third value" {
+  fields = [field("room", 40), field("teacher", 40), field("is_morning", 2), field("is_lab", 2)]
+  design = Design.new(fields, [
+    rule("room is_morning", "is_lab"),
+    rule("teacher is_morning", "room"),
+    rule("room is_lab", "teacher"),
+  ])
+  expect design.counterexample(rule("is_morning is_lab", "room")) is not none
+}
