@@ -8,7 +8,7 @@ part proofs/objections, proofs/review, proofs/samples
 must only panic explicitly
 
 import unicode
-import ./core/demand { are_ample, can_be_met, is_nearest }
+import ./core/demand { are_ample, are_two_enough, can_be_met, is_nearest }
 import ./core/dependency { Dependency, all_permit, permits }
 import ./core/gaps
 import ./core/naming { are_named }
@@ -99,6 +99,12 @@ pub fn Design.new(fields: [Field], rules: [Rule]) -> Design fails Problem {
   claim if succeeds or fails :too_few_samples(_) {
     all_gaps = gaps.find(listed.size, naming.all_numbered(listed, rules))
     if are_ample(supplied, all_gaps) { succeeds and result.rows.size <= 1 + all_gaps.size }
+  }
+
+  // A field of yes or no is never asked for a third value, if plenty in other fields can spare it.
+  claim if succeeds or fails :too_few_samples(_) {
+    numbered = naming.all_numbered(listed, rules)
+    if are_two_enough(supplied, gaps.find(listed.size, numbered).size, numbered) { succeeds }
   }
 
   claim if not are_distinct(listed) {
@@ -367,6 +373,11 @@ pub fn Design.adopt(edit self, added: Rule) fails Problem {
   claim if is_known(@names, added) and @allows_approved(added) {
     all_gaps = gaps.find(@names.size, old @dependencies + [naming.numbered(@names, added)])
     if are_ample(@samples, all_gaps) { succeeds and @rows.size <= 1 + all_gaps.size }
+  }
+
+  claim if is_known(@names, added) and @allows_approved(added) {
+    numbered = old @dependencies + [naming.numbered(@names, added)]
+    if are_two_enough(@samples, gaps.find(@names.size, numbered).size, numbered) { succeeds }
   }
 
   dependencies = @dependencies + [naming.numbered(@names, added)]

@@ -1,6 +1,6 @@
 // What the attempts at a table ask of the samples. The claims about shortages are written in these
 // terms, and nothing here runs outside the tests.
-import ./dependency { Dependency, is_about }
+import ./dependency { Dependency, is_about, is_constant }
 import ./gaps
 import ./plan
 import ./problem { Shortage }
@@ -35,6 +35,35 @@ pub spec fn is_met(needs: [Size], samples: [List<Text>]) -> Bool {
 // every gap a row of its own, so this measure owes nothing to the search.
 pub spec fn are_ample(samples: [List<Text>], all_gaps: [FieldSet]) -> Bool {
   every field, values in samples { values.size >= 1 + gaps.count_without(all_gaps, field) }
+}
+
+// Whether a field varies, and has samples enough to give each gap two rows of its own.
+pub spec fn is_plentiful(
+  field: Int,
+  samples: [List<Text>],
+  gap_count: Int,
+  dependencies: [Dependency],
+) -> Bool {
+  0 <= field < samples.size
+    and samples[field].size > 2 * gap_count
+    and not is_constant(field, samples.size, dependencies)
+}
+
+// Whether each field that varies has two samples, and each dependency that could forbid anything
+// about such a field is given a plentiful one. This measure owes nothing to the search either.
+pub spec fn are_two_enough(
+  samples: [List<Text>],
+  gap_count: Int,
+  dependencies: [Dependency],
+) -> Bool {
+  (every field, values in samples {
+    values.size >= 2 or (values.size == 1 and is_constant(field, samples.size, dependencies))
+  })
+    and every dependency in dependencies {
+      dependency.given.has(dependency.target)
+        or is_constant(dependency.target, samples.size, dependencies)
+        or any field in dependency.given { is_plentiful(field, samples, gap_count, dependencies) }
+    }
 }
 
 // Whether the samples are enough for some attempt's table.

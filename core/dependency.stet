@@ -17,6 +17,13 @@ pub spec fn all_permit(dependencies: [Dependency], same: [Bool]) -> Bool {
   every dependency in dependencies { permits(dependency, same) }
 }
 
+// Whether any two rows have to agree on `field`.
+pub spec fn is_constant(field: Int, count: Int, dependencies: [Dependency]) -> Bool {
+  every same: FieldSet {
+    if same.size == count and all_permit(dependencies, same) { has(same, field) }
+  }
+}
+
 pub proof fn overlap_is_permitted(dependencies: [Dependency], a: [Bool], b: [Bool], both: [Bool]) {
   require all_permit(dependencies, a), all_permit(dependencies, b)
   require every field: Int { has(both, field) == (has(a, field) and has(b, field)) }

@@ -1,5 +1,5 @@
 // Builds an Armstrong table out of the designer's sample values.
-import ./demand { are_ample, can_be_met, is_met, is_nearest, is_shortfall, values_lacking }
+import ./demand { are_ample, are_two_enough, can_be_met, is_met, is_nearest, is_shortfall, values_lacking }
 import ./dependency { Dependency, is_about }
 import ./exactness { is_alike, is_exact }
 import ./gaps
@@ -68,6 +68,7 @@ pub fn build(names: [Text], samples: [List<Text>], dependencies: [Dependency]) -
 
   spec all_gaps = gaps.find(names.size, dependencies)
   claim if are_ample(samples, all_gaps) { succeeds and result.size <= 1 + all_gaps.size }
+  claim if are_two_enough(samples, all_gaps.size, dependencies) { succeeds }
 
   pattern = affordable_pattern(names, samples, dependencies)
   rows = filled(pattern, samples)
@@ -110,6 +111,7 @@ fn affordable_pattern(names: [Text], samples: [List<Text>], dependencies: [Depen
   }
 
   claim if are_ample(samples, all_gaps) { succeeds and result.rows.size <= 1 + all_gaps.size }
+  claim if are_two_enough(samples, all_gaps.size, dependencies) { succeeds }
 
   wanted = gaps.find(names.size, dependencies)
   var misses = List<List<Shortage>>()

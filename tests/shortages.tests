@@ -106,3 +106,21 @@ test "two fields of yes or no aren't asked for a third value" {
   ])
   expect design.counterexample(rule("is_morning is_lab", "room")) is not none
 }
+
+// Of nine fields, the first four have only two samples, and the last is constant.
+type AnyField = Int where 0 <= it < 9
+
+type ScarceField = Int where 0 <= it < 4
+
+type PlentifulField = Int where 4 <= it < 8
+
+test "two samples are enough for any fields that determine nothing without a plentiful one" (
+  drawn: [(ScarceField, PlentifulField, AnyField); 6],
+) {
+  rules = [rule("", "f8"), rule("f0 f1", "f8"), rule("f0 f1", "f1")]
+    + drawn.map(((scarce, plentiful, target)) => rule("f{scarce} f{plentiful}", "f{target}"))
+  gap_count = Design.new(List.filled_by(9, at => field("f{at}", 100)), rules).unreviewed().size
+  counts = List.filled(4, 2) + List.filled(4, 2 * gap_count + 1) + [1]
+  design = Design.new(List.filled_by(9, at => field("f{at}", counts[at])), rules)
+  expect design.unreviewed().size == gap_count
+}
