@@ -27,7 +27,9 @@
 - The same fields and rules always give the same table, as do other rules that say the same, in any
   order. A rebuild may change any row.
 - If the first table that's tried needs too many samples, the next one that fits is used, which may
-  be longer or shorter. If none fits, the shortage is that of the one which lacks the fewest values.
+  be longer or shorter. If none fits, the last resort is a table with up to two rows for each gap,
+  which needs plentiful fields. Without those, the shortage is that of the attempt which lacks the
+  fewest values.
 - A pair needn't come from the table or use the samples, and the order of its rows doesn't matter.
   One that already breaks a declared rule can be neither approved nor objected to.
 - An approval outlasts a rebuild, and settles every pair that agrees in just the same fields.

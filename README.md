@@ -60,7 +60,7 @@ demo/main.stet goes through a whole review of a timetable.
 The first proposals are *cautious*, one for each field that could be to blame. If some missing rule determines that field and forbids the pair, then the cautious rule is true too. After those come bolder rules, with as few given fields as the approvals allow. To undo an adoption, keep a copy of the design from before it.
 
 A call that's refused fails with a `Problem`, which prints as a sentence. Two are part of ordinary use:
-- `:too_few_samples(shortages)` lists each field that's short, with how many values it has and needs. Supply them, and make the call again.
+- `:too_few_samples(shortages)` lists each field that's short, with how many values it has and needs. Supply them, and make the call again. If a field can't have more, such as one of yes or no, give the other fields plenty instead (see Shortages below).
 - `:cannot_forbid(pairs)` means that no rule can forbid the rejected pair without forbidding one of these approved pairs.
 
 ## Size
@@ -81,10 +81,11 @@ Reviewing:
 - A cautious proposal follows from the declared rules and any one rule that determines its field and forbids the pair. The cautious ones come first, and no field has two.
 
 Shortages. The package makes a series of attempts at a table, which don't depend on the samples.
-- With valid names, `Design.new` succeeds exactly when some attempt fits the samples. So does adopting a rule that allows the approved pairs.
+- Call a largest set of fields that doesn't determine some field a *gap*. There's never a shortage if each field has one sample, and another for each gap that lacks it. The table then has at most one row more than there are gaps.
+- Call a field *plentiful* if it isn't constant, and has more than twice as many samples as there are gaps. If every rule has a plentiful field among its given ones, then two samples are enough for each other field, and one for a constant. Rules that are trivial or determine a constant don't count.
+- With valid names, `Design.new` succeeds exactly when some attempt fits the samples, or there's such plenty. So does adopting a rule that allows the approved pairs.
 - Otherwise the shortage is that of an attempt which lacks the fewest values. It lists just the fields that are short, with true counts.
 - Supplying what a shortage asks for is enough, either to `Design.new` or through `add_samples` before `adopt`. If `Design.new` succeeds, it also does with more samples.
-- Call a largest set of fields that doesn't determine some field a *gap*. There's never a shortage if each field has one sample, and another for each gap that lacks it. The table then has at most one row more than there are gaps.
 
 Refusals:
 - A call that's refused changes nothing, and its `Problem` names a field, rule or pair that really is at fault. `:cannot_forbid` lists the approved pairs of different rows that agree wherever the rejected ones do.
@@ -93,7 +94,7 @@ Refusals:
 These cover the calls that return. That every call ends isn't proved, and nor is its time or memory. The claims about shortages take the attempts as they are, and so don't say how good they are.
 
 ## What's only tested
-- That a table is found with fewer samples than the bound above, and that tables are smaller than it promises. With three fields of up to four samples each, a search of every possible table confirms every shortage, for every set of rules.
+- That a table is found with fewer samples than the bounds above, and that tables are smaller than the first promises. With three fields of up to four samples each, a search of every possible table confirms every shortage, for every set of rules.
 - That the first attempt which fits is the one that's used.
 - That rules which say the same give the same table, whether they're declared or adopted, and so that a rule which already follows never meets a shortage.
 - Which bold proposals are offered, and in what order. That a cautious one has no field to spare, and when a proposal has no given fields.

@@ -82,7 +82,7 @@ pub fn Design.new(fields: [Field], rules: [Rule]) -> Design fails Problem {
   claim (are_distinct(listed) and every declared in rules { is_known(listed, declared) })
     == (succeeds or fails :too_few_samples(_))
 
-  // There's a shortage only if no attempt's table fits, and it's that of the nearest one.
+  // There's a shortage only if no table that's tried fits, and it's that of the nearest attempt.
   spec supplied = fields.map(field => without_repeats(field.samples))
   claim if succeeds or fails :too_few_samples(_) {
     numbered = naming.all_numbered(listed, rules)

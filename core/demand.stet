@@ -27,6 +27,15 @@ pub spec fn needed(attempt: Size, count: Size, dependencies: [Dependency]) -> Li
   none
 }
 
+pub spec fn gaps_counted(count: Size, dependencies: [Dependency]) -> Int? {
+  if (every dependency in dependencies { is_about(dependency, count) })
+      and gaps.find(count, dependencies) returns found {
+    return found.size
+  }
+
+  none
+}
+
 pub spec fn is_met(needs: [Size], samples: [List<Text>]) -> Bool {
   needs.size == samples.size and every field, values in samples { needs[field] <= values.size }
 }
@@ -66,8 +75,14 @@ pub spec fn are_two_enough(
     }
 }
 
-// Whether the samples are enough for some attempt's table.
+// Whether the samples are enough for some attempt's table, or for the last resort.
 pub spec fn can_be_met(samples: [List<Text>], dependencies: [Dependency]) -> Bool {
+  fits_an_attempt(samples, dependencies)
+    or (gaps_counted(samples.size, dependencies) is some(gap_count)
+      and are_two_enough(samples, gap_count, dependencies))
+}
+
+pub spec fn fits_an_attempt(samples: [List<Text>], dependencies: [Dependency]) -> Bool {
   any attempt: Size {
     needed(attempt, samples.size, dependencies) is some(needs) and is_met(needs, samples)
   }

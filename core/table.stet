@@ -1,5 +1,8 @@
 // Builds an Armstrong table out of the designer's sample values.
-import ./demand { are_ample, are_two_enough, can_be_met, is_met, is_nearest, is_shortfall, values_lacking }
+import ./demand {
+  are_ample, are_two_enough, can_be_met, fits_an_attempt, is_met, is_nearest, is_shortfall,
+  values_lacking,
+}
 import ./dependency { Dependency, is_about }
 import ./exactness { is_alike, is_exact }
 import ./gaps
@@ -10,6 +13,7 @@ import ./problem { Problem, Shortage }
 import ./rule { Rule, are_distinct, is_armstrong }
 import ./search
 import ./sets { FieldSet, agreement }
+import ./sparing
 
 pub spec fn is_drawn_from(samples: [List<Text>], row: [Text]) -> Bool {
   row.size == samples.size and every field, value in row { samples[field].has(value) }
@@ -92,7 +96,8 @@ proof fn gaps_are_shown(pattern: Pattern, wanted: [FieldSet], rows: [List<Text>]
   claim shows_every_gap(rows, pattern.used.size, pattern.dependencies)
 }
 
-// Returns the first attempt that the samples can fill, or fails with what the nearest one lacks.
+// Returns the first attempt that the samples can fill, or else a pattern that spares the scarce
+// fields. Without either, it fails with what the nearest attempt lacks.
 fn affordable_pattern(names: [Text], samples: [List<Text>], dependencies: [Dependency]) -> Pattern
     fails Problem {
   proved require samples.size == names.size
@@ -127,6 +132,9 @@ fn affordable_pattern(names: [Text], samples: [List<Text>], dependencies: [Depen
     if lacking.is_empty() { return pattern }
     misses.push(lacking)
   }
+
+  prove demand.gaps_counted(names.size, dependencies) == wanted.size
+  if sparing.build(samples, dependencies, wanted) is some(pattern) { return pattern }
 
   nearest = misses.find_min_by(
     lacking => (lacking.sum(each => i128(each.needs - each.has)), lacking.size)
@@ -172,7 +180,7 @@ proof fn least_miss_is_nearest(
     }
   }
 
-  claim not can_be_met(samples, dependencies)
+  claim not fits_an_attempt(samples, dependencies)
   claim is_nearest(misses[least], names, samples, dependencies)
 }
 
