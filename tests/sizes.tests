@@ -1,4 +1,5 @@
-import armstrong { Design, Rule }
+import armstrong { Design, Pair, Rule }
+import random
 import ./model { field, rule }
 
 fn numbered(count: Size, rules: [Rule]) -> Design {
@@ -35,4 +36,20 @@ test "pairs are listed however far apart their rows are" {
 test "hundreds of gaps fit in a few dozen rows" {
   design = numbered(17, rival_pairs(8))
   expect design.unreviewed().size == 256 + 16 and design.rows.size <= 50
+}
+
+fn pair_that_differs(count: Size, differs: fn(Size) -> Bool) -> Pair {
+  Pair {
+    first: List.filled_by(count, _ => "x"),
+    second: List.filled_by(count, at => if differs(at) { "y" } else { "x" }),
+  }
+}
+
+test "hundreds of approvals from real data don't stall an objection" {
+  var design = numbered(30, []), rng = random.new(1)
+  for _ in 0..300 {
+    design.approve(pair_that_differs(30, _ => rng.below(2) == 0))
+  }
+
+  expect design.object_to(pair_that_differs(30, at => at == 0)).size == 66_573
 }
