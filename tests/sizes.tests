@@ -53,3 +53,26 @@ test "hundreds of approvals from real data don't stall an objection" {
 
   expect design.object_to(pair_that_differs(30, at => at == 0)).size == 66_573
 }
+
+// Any of forty fields but the first.
+type Other = Int where 1 <= it < 40
+
+// However many rules the first approvals allow, the last leave only one that's bold.
+test "an objection with few proposals is quick, whatever was approved on the way" (
+  seed: Int,
+  drawn: [Other; 3],
+) {
+  needed = Set.of(drawn).keys().sorted()
+  var design = numbered(40, []), rng = random.new(seed)
+  for _ in 0..100 {
+    design.approve(pair_that_differs(40, at => at == 0 or at == drawn[0] or rng.below(2) == 0))
+  }
+
+  for other in needed {
+    design.approve(pair_that_differs(40, at => at == 0 or at == other))
+  }
+
+  proposals = design.object_to(pair_that_differs(40, at => at == 0))
+  expect proposals.filter(each => not each.is_cautious).map(each => each.rule)
+    == [Rule { given: needed.map(at => "f{at}"), determines: "f0" }]
+}
