@@ -66,6 +66,8 @@ A call that's refused fails with a `Problem`, which prints as a sentence. Two ar
 ## Size
 There's no limit on fields or rules, but some sets of rules need exponentially many rows. Twenty fields with twenty random rules took about 40 rows and 10 ms, and forty fields with thirty took 150 rows and 0.3 s. Twelve separate pairs of fields that each determine one other took 4,121 rows and 2.4 s. Reporting a shortage took up to 3 s on these, since many tables are tried first.
 
+`object_to` returns every bold proposal, and takes time and memory in step with their number. Many approvals from real data can make that huge. With random pairs, thirty fields and 500 approvals gave 137,000 proposals in 0.3 s, and forty fields and 1,000 approvals gave 3.9 million in 13 s and 3.6 GB.
+
 The search is quick and not exhaustive. So the table may not be the smallest, and a shortage doesn't prove that no table exists.
 
 ## What's proved

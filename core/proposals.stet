@@ -1,6 +1,7 @@
 // Finds dependencies that would forbid a rejected pair, and permit the approved ones. Each pair is
 // given as the set of fields in which its rows agree.
 import ./dependency { Dependency, all_permit, closure, escapes, is_about, permits }
+import ./choices { smallest_escapes }
 import ./sets { FieldSet, has, is_within, within }
 
 pub data Candidate { dependency: Dependency, is_cautious: Bool }
@@ -125,49 +126,4 @@ fn without_implied(declared: [Dependency], fields: [Size], count: Size) -> List<
   }
 
   kept
-}
-
-// Returns each least choice of one or more `fields` that's inside none of the `sets`.
-fn smallest_escapes(fields: [Size], sets: [FieldSet]) -> List<List<Size>> {
-  proved require every same in sets {
-    every field in fields { field < same.size }
-  }
-
-  claim every given in result {
-    (every field in given { fields.has(field) }) and every same in sets { escapes(given, same) }
-  }
-
-  var choices: List<List<Size>> = fields.map(field => [field])
-  for same in sets { choices = widened(choices, fields, same) }
-
-  choices.sorted()
-}
-
-// Adds one of `fields` to each choice that's inside `same`, in every way that gets it out.
-fn widened(choices: [List<Size>], fields: [Size], same: [Bool]) -> List<List<Size>> {
-  proved require every field in fields { field < same.size }
-  proved require every given in choices {
-    every field in given { fields.has(field) }
-  }
-
-  claim every given in result { escapes(given, same) and is_grown(given, choices, fields) }
-
-  escaped = choices.filter(given => given.any(field => not same[field]))
-  var grown = List<List<Size>>()
-  for given in choices.filter(each => each.all(field => same[field])) {
-    invariant every each in grown { escapes(each, same) and is_grown(each, choices, fields) }
-
-    for added in fields.filter(field => not same[field]) {
-      wider = (given + [added]).sorted()
-      if not escaped.any(smaller => smaller.all(field => wider.has(field))) { grown.push(wider) }
-    }
-  }
-
-  escaped + grown
-}
-
-spec fn is_grown(given: [Size], choices: [List<Size>], fields: [Size]) -> Bool {
-  (every field in given { fields.has(field) }) and any choice in choices {
-    every field in choice { given.has(field) }
-  }
 }
