@@ -1,5 +1,6 @@
 // The designer judges rows by eye, so values that differ have to look different.
 import armstrong { Design, Field, Pair }
+import unicode
 import ./model { rule }
 
 test "a room with a space after it doesn't seem to be in two buildings" {
@@ -15,4 +16,44 @@ test "a room with a space after it doesn't seem to be in two buildings" {
 test "a comma in a value doesn't pass for the end of it" {
   pair = Pair { first: ["Smith, Jo", "1"], second: ["Smith", "Jo, 1"] }
   expect "{pair}" == `("Smith, Jo", "1") and ("Smith", "Jo, 1")`
+}
+
+table Piece  | text: Str {
+  letter     | "e"
+  space      | " "
+  hard_space | "\u{a0}"
+  tab        | "\t"
+  newline    | "\n"
+  invisible  | "\u{200e}"
+  unknown    | "\u{fffd}"
+  accented   | "\u{e9}"
+  accent     | "\u{301}"
+  comma      | ", "
+  quote      | "\""
+  backslash  | "\\"
+}
+
+type Value = List<Piece> where it.size <= 2
+
+fn joined(value: [Piece]) -> Text { value.map(piece => piece.text).join("") }
+
+// What a reader can make out of some printed text.
+fn seen(printed: Str) -> Text {
+  var text = printed.replace("\u{200e}", "")
+  for blank in ["\u{a0}", "\t", "\n"] { text = text.replace(blank, " ") }
+  unicode.nfc(text.trim())
+}
+
+// The second value is the first with a piece put in, or in place of its last.
+test "values that differ look different, in a table and in a pair" (value: Value, odd: Piece) {
+  first = joined(value)
+  for second in [first + odd.text, odd.text + first, joined(value.first_items(1)) + odd.text] {
+    if first == second { continue }
+    printed = "{Design.new([Field { name: "a", samples: [first, second] }], [])}"
+    [_, above, below] = printed.lines() else panic("there are two rows below the heading")
+    expect seen(above[1..]) != seen(below[1..])
+
+    pair = Pair { first: [first, second], second: [second, first] }
+    expect seen("{pair}") != seen("{Pair { first: pair.first, second: pair.first }}")
+  }
 }
