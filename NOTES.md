@@ -19,6 +19,9 @@
 
 ## Other rules
 - Names and values are compared exactly, so "Room" and "room" differ. Two fields can't share a name.
+- Where two different values would look the same, as "A1" and "A1 " do, their column or pair is
+  printed in quotes, with escapes for what can't be seen. So is a pair that has a comma in a value.
+  Letters of different alphabets that look alike aren't noticed.
 - A sample that's repeated counts once. Samples are used in the order in which they were given.
 - A table has at least one row, so even a constant field needs a sample.
 - A rule with no given fields makes its field constant. One is proposed only when the rejected rows

@@ -14,6 +14,7 @@ import ./core/gaps
 import ./core/naming { are_named }
 import ./core/problem
 import ./core/proposals
+import ./core/quoting { has_lookalikes, quoted }
 import ./core/rule {
   agree_on, all_allow, allows, are_distinct, follows, holds, is_armstrong, is_known, is_unknown_in,
   is_whole,
@@ -518,8 +519,18 @@ pub spec fn Design.is_in_table(self, example: Example) -> Bool {
 // Prints the table in columns, with each row's position before it.
 Design is Shown {
   fn text(self) -> Text {
+    is_quoted = List.filled_by(@names.size, field => has_lookalikes(@rows.map(row => row[field])))
     var lines: List<List<Text>> = [["#"] + @names]
-    for at, row in @rows { lines.push(["{at}"] + row) }
+    for at, row in @rows {
+      cells = List.filled_by(row.size, field => if is_quoted[field] {
+        quoted(row[field])
+      } else {
+        row[field]
+      })
+
+      lines.push(["{at}"] + cells)
+    }
+
     unicode.format_table(lines, [:right])
   }
 }

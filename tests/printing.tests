@@ -57,3 +57,13 @@ test "values that differ look different, in a table and in a pair" (value: Value
     expect seen("{pair}") != seen("{Pair { first: pair.first, second: pair.first }}")
   }
 }
+
+test "values that can be told apart print as they are" {
+  fields = [Field { name: "price", samples: ["1\u{a0}000,50", "\"free\""] }]
+  expect "{Design.new(fields, [])}" == "#  price\n0  1\u{a0}000,50\n1  \"free\"\n"
+}
+
+test "what can't be seen is spelled out" {
+  expect "{Pair { first: ["caf\u{e9}", "a\tb"], second: ["cafe\u{301}", `a\"b`] }}"
+    == `("café", "a\u{9}b") and ("cafe\u{301}", "a\\\"b")`
+}
