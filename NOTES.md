@@ -3,7 +3,14 @@
 ## Open questions about the spec
 - **How small is "small", and how few is "too few"?** Finding the smallest Armstrong table, or the
   fewest values that one can have, takes an exhaustive search. We take both to mean what a quick
-  search can reach, so a shortage is about the tables that the package can find.
+  search can reach, so a shortage is about the tables that the package can find. With `c, d -> b`,
+  `a, c -> d` and `b, c -> a`, and 3, 2, 3 and 3 samples, it says that c needs 4, though six rows
+  would do with 3. That's so of about 1 shortage in 300 over four fields, and at least 1 in 12 over
+  six. A search steered by the samples would find more, but then adding a sample could lose a table.
+- **Should a field be able to say that it has no more values?** It can't, so the nearest shortage may
+  ask for a third value of yes or no, when more samples in other fields would also do.
+- **Should bold proposals be limited?** All are returned, which can be millions after many approvals
+  from real data. The alternative is to return the shortest few, up to a limit that the caller sets.
 - **Which proposal is the table rebuilt with?** Only the designer knows which rule is true. So an
   objection changes nothing, and the table is rebuilt when the designer adopts a rule.
 

@@ -57,18 +57,25 @@ demo/main.stet goes through a whole review of a timetable.
 | `adopt(rule)` | Declares a proposed rule, or one of your own, and rebuilds the table. |
 | `add_samples(name, values)` | Gives a field more values, for the next rebuild. |
 
-The first proposals are *cautious*, one for each field that could be to blame. If some missing rule determines that field and forbids the pair, then the cautious rule is true too. After those come bolder rules, with as few given fields as the approvals allow. To undo an adoption, keep a copy of the design from before it.
+The first proposals are *cautious*, one for each field that could be to blame. If some missing rule determines that field and forbids the pair, then the cautious rule is true too. When there are several, the first may be false, so the designer has to choose. After those come bolder rules, with as few given fields as the approvals allow. To undo an adoption, keep a copy of the design from before it.
 
 A call that's refused fails with a `Problem`, which prints as a sentence. Two are part of ordinary use:
 - `:too_few_samples(shortages)` lists each field that's short, with how many values it has and needs. Supply them, and make the call again. If a field can't have more, such as one of yes or no, give the other fields plenty instead (see Shortages below).
 - `:cannot_forbid(pairs)` means that no rule can forbid the rejected pair without forbidding one of these approved pairs.
 
 ## Size
-There's no limit on fields or rules, but some sets of rules need exponentially many rows. Twenty fields with twenty random rules took about 40 rows and 10 ms, and forty fields with thirty took 150 rows and 0.3 s. Twelve separate pairs of fields that each determine one other took 4,121 rows and 2.4 s. Reporting a shortage took up to 3 s on these, since many tables are tried first.
+There's no limit on fields or rules, but the rows and the time can grow exponentially. With random rules of one to three given fields:
+
+| Fields | Rules | Rows | Time for a table | Time for a shortage |
+|-|-|-|-|-|
+| 20 | 20 | 45 to 170 | up to 1 s | up to 6 s |
+| 40 | 30 | 80 to 1,200 | up to 5 s | up to 9 s |
+
+A shortage takes longer, since many tables are tried first. Thirty fields with 150 rules took 40 s, and each `unreviewed()` took 30 s more. Forty with 200 didn't finish in 100 s.
 
 `object_to` returns every bold proposal, and takes time and memory in step with their number. Many approvals from real data can make that huge. With random pairs, thirty fields and 500 approvals gave 137,000 proposals in 0.3 s, and forty fields and 1,000 approvals gave 3.9 million in 13 s and 3.6 GB.
 
-The search is quick and not exhaustive. So the table may not be the smallest, and a shortage doesn't prove that no table exists.
+The search is quick and not exhaustive, so the table may be far from the smallest. Twelve separate pairs of fields that each determine one other get 4,121 rows, where 152 would do. Nor does a shortage prove that no table exists: its `needs` is what this package needs, and from four fields up that can be more than the least.
 
 ## What's proved
 The table:
@@ -93,7 +100,7 @@ Refusals:
 - A call that's refused changes nothing, and its `Problem` names a field, rule or pair that really is at fault. `:cannot_forbid` lists the approved pairs of different rows that agree wherever the rejected ones do.
 - No index or sum in the package's own code goes out of range.
 
-These cover the calls that return. That every call ends isn't proved, and nor is its time or memory. The claims about shortages take the attempts as they are, and so don't say how good they are.
+These cover the calls that return. That every call ends isn't proved, and nor is its time or memory. Beyond the two bounds that count gaps, the claims about shortages take the attempts as they are, and so don't say how good they are.
 
 ## What's only tested
 - That a table is found with fewer samples than the bounds above, and that tables are smaller than the first promises. With three fields of up to four samples each, a search of every possible table confirms every shortage, for every set of rules.
@@ -101,7 +108,7 @@ These cover the calls that return. That every call ends isn't proved, and nor is
 - That rules which say the same give the same table, whether they're declared or adopted, and so that a rule which already follows never meets a shortage.
 - Which bold proposals are offered, and in what order. That a cautious one has no field to spare, and when a proposal has no given fields.
 - That going through `unreviewed()` comes to an end, with just the forgotten rules recovered.
-- All printing.
+- All printing, including that values which differ look different.
 
 Most of these are compared with a plain model over five fields. slow/readme.sh runs the example above in a program that adds the package, and proves the package again there.
 

@@ -284,7 +284,7 @@ pub fn Design.object_to(self, pair: Pair) -> List<Proposal> fails Problem {
     }
   }
 
-  // The cautious ones are safe to adopt. They come first, and no field has two.
+  // A cautious one is true if its field is to blame. They come first, and no field has two.
   claim if succeeds {
     every at, proposal in result {
       if proposal.is_cautious {
