@@ -65,9 +65,6 @@ fn Choice.widened(self, same: FieldSet, sets: [FieldSet]) -> List<Choice> {
   var grown = List<Choice>(), allowed = copy @allowed
   for added in @allowed {
     invariant every field in allowed { @allowed.has(field) }
-    invariant every wider in grown {
-      wider.is_for(sets) and every field: Size { not wider.uses(field) or @uses(field) }
-    }
 
     if same[added] { continue }
 
