@@ -27,8 +27,9 @@ pub type Pair = rule.Pair
 pub type Problem = problem.Problem
 pub type Shortage = problem.Shortage
 
-// A column, and the values that may appear in it. A sample that's repeated counts once.
-pub data Field { name: Text, samples: List<Text> }
+// A column, and the values that may appear in it. A sample that's repeated counts once. A closed
+// field says that it has no more values.
+pub data Field { name: Text, samples: List<Text>, is_closed: Bool = false }
 
 // Two rows of the table, with their positions and the names of the fields in which they agree.
 pub data Example { positions: (Size, Size), pair: Pair, shared: List<Text> }
@@ -41,6 +42,8 @@ pub type Design {
   // The fields' names and samples, in the order of the table's columns.
   pub readonly names: List<Text>,
   pub readonly samples: List<List<Text>>,
+  // The names of the closed fields, in the same order.
+  pub readonly closed: List<Text>,
   pub readonly rules: List<Rule>,
   dependencies: List<Dependency>,
   // The Armstrong table for those rules.
@@ -67,6 +70,9 @@ pub fn Design.new(fields: [Field], rules: [Rule]) -> Design fails Problem {
       and result.names == fields.map(field => field.name)
       and result.approved.is_empty()
   }
+
+  spec marked = fields.filter(field => field.is_closed).map(field => field.name)
+  claim if succeeds { result.closed == marked }
 
   claim if succeeds {
     every at, field in fields { result.samples[at] == without_repeats(field.samples) }
@@ -122,9 +128,10 @@ pub fn Design.new(fields: [Field], rules: [Rule]) -> Design fails Problem {
 
   samples = fields.map(field => distinct(field.samples))
   prove samples == supplied
+  closed = fields.filter(field => field.is_closed).map(field => field.name)
   dependencies = naming.all_numbered(names, rules)
   rows = table.build(names, samples, dependencies)
-  Design { names, samples, rules, dependencies, rows }
+  Design { names, samples, closed, rules, dependencies, rows }
 }
 
 // Returns the rows at two positions, counting from 0, or none if the table lacks either.
@@ -392,6 +399,7 @@ pub fn Design.adopt(edit self, added: Rule) fails Problem {
 }
 
 // Gives a field more samples, for the next time that the table is rebuilt.
+// A closed field takes them too, and stays closed.
 pub fn Design.add_samples(edit self, name: Text, values: [Text]) fails Problem {
   claim succeeds == @names.has(name)
   claim if fails {
