@@ -8,7 +8,7 @@ part proofs/objections, proofs/review, proofs/samples
 must only panic explicitly
 
 import unicode
-import ./core/demand { are_ample, are_two_enough, can_be_met, is_nearest }
+import ./core/demand { are_ample, are_two_enough, can_be_met, counted, is_nearest }
 import ./core/dependency { Dependency, all_permit, permits }
 import ./core/gaps
 import ./core/naming { are_named }
@@ -93,7 +93,7 @@ pub fn Design.new(fields: [Field], rules: [Rule]) -> Design fails Problem {
   spec supplied = fields.map(field => without_repeats(field.samples))
   claim if succeeds or fails :too_few_samples(_) {
     numbered = naming.all_numbered(listed, rules)
-    if can_be_met(supplied, numbered) {
+    if can_be_met(counted(supplied), numbered) {
       succeeds
     } else {
       fails :too_few_samples(lacking)
@@ -111,7 +111,9 @@ pub fn Design.new(fields: [Field], rules: [Rule]) -> Design fails Problem {
   // A field of yes or no is never asked for a third value, if plenty in other fields can spare it.
   claim if succeeds or fails :too_few_samples(_) {
     numbered = naming.all_numbered(listed, rules)
-    if are_two_enough(supplied, gaps.find(listed.size, numbered).size, numbered) { succeeds }
+    if are_two_enough(counted(supplied), gaps.find(listed.size, numbered).size, numbered) {
+      succeeds
+    }
   }
 
   claim if not are_distinct(listed) {
@@ -369,7 +371,7 @@ pub fn Design.adopt(edit self, added: Rule) fails Problem {
       and not allows(@names, added, pair.first, pair.second)
   } else {
     numbered = old @dependencies + [naming.numbered(@names, added)]
-    if can_be_met(@samples, numbered) {
+    if can_be_met(counted(@samples), numbered) {
       succeeds
     } else {
       fails :too_few_samples(lacking)
@@ -385,7 +387,9 @@ pub fn Design.adopt(edit self, added: Rule) fails Problem {
 
   claim if is_known(@names, added) and @allows_approved(added) {
     numbered = old @dependencies + [naming.numbered(@names, added)]
-    if are_two_enough(@samples, gaps.find(@names.size, numbered).size, numbered) { succeeds }
+    if are_two_enough(counted(@samples), gaps.find(@names.size, numbered).size, numbered) {
+      succeeds
+    }
   }
 
   dependencies = @dependencies + [naming.numbered(@names, added)]

@@ -1,7 +1,8 @@
 // Laws about several calls. This file is only here for its proofs, and users can't import it.
 import ./armstrong { Design, Field, Rule, without_repeats }
-import ./core/demand { are_supplied, supplying_meets }
+import ./core/demand { are_supplied, counted, supplying_meets }
 import ./core/dependency { Dependency }
+import ./core/naming
 
 // After a shortage, adding samples until each field has what it asked for lets the rule be adopted.
 pub fn adopt_after_supplying(
@@ -24,7 +25,7 @@ pub fn adopt_after_supplying(
     prove every numbered: List<Dependency> {
       if demand.is_nearest(lacking, design.names, before.samples, numbered)
           and are_supplied(lacking, design.names, design.samples) {
-        demand.can_be_met(design.samples, numbered)
+        demand.can_be_met(counted(design.samples), numbered)
       }
     } by {
       supplying_meets(lacking, design.names, before.samples, design.samples, numbered)
@@ -60,6 +61,12 @@ pub fn new_with_more_samples(fields: [Field], rules: [Rule], refilled: [Field]) 
   claim result
 
   _ = Design.new(fields, rules) catch _ { return true }
+  spec numbered = naming.all_numbered(names_of(fields), rules)
+  proof demand.more_never_hurts(
+    counted(samples_of(fields)),
+    counted(samples_of(refilled)),
+    numbered,
+  )
   _ = Design.new(refilled, rules) catch _ { return false }
   true
 }

@@ -36,8 +36,16 @@ pub spec fn gaps_counted(count: Size, dependencies: [Dependency]) -> Int? {
   none
 }
 
-pub spec fn is_met(needs: [Size], samples: [List<Text>]) -> Bool {
-  needs.size == samples.size and every field, values in samples { needs[field] <= values.size }
+// Only the number of each field's samples decides whether there's a table.
+pub spec fn counted(samples: [List<Text>]) -> [Int] {
+  claim result.size == samples.size
+  claim every field, values in samples { result[field] == values.size }
+
+  samples.map(values => values.size)
+}
+
+pub spec fn is_met(needs: [Size], counts: [Int]) -> Bool {
+  needs.size == counts.size and every field, count in counts { needs[field] <= count }
 }
 
 // Whether each field has one sample, and another for each gap that lacks it. That's enough to give
@@ -49,42 +57,38 @@ pub spec fn are_ample(samples: [List<Text>], all_gaps: [FieldSet]) -> Bool {
 // Whether a field varies, and has samples enough to give each gap two rows of its own.
 pub spec fn is_plentiful(
   field: Int,
-  samples: [List<Text>],
+  counts: [Int],
   gap_count: Int,
   dependencies: [Dependency],
 ) -> Bool {
-  0 <= field < samples.size
-    and samples[field].size > 2 * gap_count
-    and not is_constant(field, samples.size, dependencies)
+  0 <= field < counts.size
+    and counts[field] > 2 * gap_count
+    and not is_constant(field, counts.size, dependencies)
 }
 
 // Whether each field that varies has two samples, and each dependency that could forbid anything
 // about such a field is given a plentiful one. This measure owes nothing to the search either.
-pub spec fn are_two_enough(
-  samples: [List<Text>],
-  gap_count: Int,
-  dependencies: [Dependency],
-) -> Bool {
-  (every field, values in samples {
-    values.size >= 2 or (values.size == 1 and is_constant(field, samples.size, dependencies))
+pub spec fn are_two_enough(counts: [Int], gap_count: Int, dependencies: [Dependency]) -> Bool {
+  (every field, count in counts {
+    count >= 2 or (count == 1 and is_constant(field, counts.size, dependencies))
   })
     and every dependency in dependencies {
       dependency.given.has(dependency.target)
-        or is_constant(dependency.target, samples.size, dependencies)
-        or any field in dependency.given { is_plentiful(field, samples, gap_count, dependencies) }
+        or is_constant(dependency.target, counts.size, dependencies)
+        or any field in dependency.given { is_plentiful(field, counts, gap_count, dependencies) }
     }
 }
 
-// Whether the samples are enough for some attempt's table, or for the last resort.
-pub spec fn can_be_met(samples: [List<Text>], dependencies: [Dependency]) -> Bool {
-  fits_an_attempt(samples, dependencies)
-    or (gaps_counted(samples.size, dependencies) is some(gap_count)
-      and are_two_enough(samples, gap_count, dependencies))
+// Whether this many samples are enough for some attempt's table, or for the last resort.
+pub spec fn can_be_met(counts: [Int], dependencies: [Dependency]) -> Bool {
+  fits_an_attempt(counts, dependencies)
+    or (gaps_counted(counts.size, dependencies) is some(gap_count)
+      and are_two_enough(counts, gap_count, dependencies))
 }
 
-pub spec fn fits_an_attempt(samples: [List<Text>], dependencies: [Dependency]) -> Bool {
+pub spec fn fits_an_attempt(counts: [Int], dependencies: [Dependency]) -> Bool {
   any attempt: Size {
-    needed(attempt, samples.size, dependencies) is some(needs) and is_met(needs, samples)
+    needed(attempt, counts.size, dependencies) is some(needs) and is_met(needs, counts)
   }
 }
 
@@ -148,6 +152,11 @@ pub proof fn supplying_meets(
   require after.size == before.size, every at, values in before { values.size <= after[at].size }
   claim if is_nearest(lacking, names, before, dependencies)
       and are_supplied(lacking, names, after) {
-    can_be_met(after, dependencies)
+    can_be_met(counted(after), dependencies)
   }
+}
+
+pub proof fn more_never_hurts(fewer: [Int], more: [Int], dependencies: [Dependency]) {
+  require more.size == fewer.size, every field, count in fewer { count <= more[field] }
+  claim if can_be_met(fewer, dependencies) { can_be_met(more, dependencies) }
 }

@@ -12,40 +12,51 @@ import ./sets { FieldSet, agreed_fields, agreement, has, within }
 // The fields that are in neither set are the scarce ones.
 type Supply { constant: FieldSet, plentiful: FieldSet }
 
-// Returns none unless the samples would fill the longest table that this could make. Trying a
-// shorter one on fewer would mean that more samples could lose a table, since they steer it.
-pub fn build(samples: [List<Text>], dependencies: [Dependency], gaps: [FieldSet]) -> Pattern? {
-  proved require every dependency in dependencies { is_about(dependency, samples.size) }
-  proved require are_permitted(gaps, samples.size, dependencies)
-  claim (result is not none) == are_two_enough(samples, gaps.size, dependencies)
-  claim if result is some(built) {
-    built.dependencies == dependencies
-      and is_met(built.used, samples)
-      and every gap in gaps { shows(built.rows, gap) }
+fn Supply.of(counts: [Int], gap_count: Size, dependencies: [Dependency]) -> Supply {
+  proved require every dependency in dependencies { is_about(dependency, counts.size) }
+  claim result.constant.size == counts.size and result.plentiful.size == counts.size
+  claim all_permit(dependencies, result.constant)
+  claim every field in 0..counts.size {
+    result.constant[field] == is_constant(field, counts.size, dependencies)
+      and result.plentiful[field] == is_plentiful(field, counts, gap_count, dependencies)
   }
 
-  constant = closure(dependencies, [], samples.size)
-  prove every field in 0..samples.size {
-    constant[field] == is_constant(field, samples.size, dependencies)
+  constant = closure(dependencies, [], counts.size)
+  prove every field in 0..counts.size {
+    constant[field] == is_constant(field, counts.size, dependencies)
   }
 
-  plentiful = List.filled_by(
-    samples.size,
-    field => not constant[field] and samples[field].size > 2 * gaps.size,
-  )
+  plentiful =
+    List.filled_by(counts.size, field => not constant[field] and counts[field] > 2 * gap_count)
+  Supply { constant, plentiful }
+}
 
-  for field, values in samples {
-    if values.size < if constant[field] { 1 } else { 2 } { return none }
+// Whether this many samples would fill the longest table that `build` could make. Trying a shorter
+// one on fewer would mean that more samples could lose a table, since they steer it.
+pub fn is_possible(counts: [Int], gap_count: Size, dependencies: [Dependency]) -> Bool {
+  proved require every dependency in dependencies { is_about(dependency, counts.size) }
+  claim result == are_two_enough(counts, gap_count, dependencies)
+
+  Supply { constant, plentiful } = Supply.of(counts, gap_count, dependencies)
+  for field, count in counts {
+    if count < if constant[field] { 1 } else { 2 } { return false }
   }
 
-  is_safe = dependencies.all(
+  dependencies.all(
     each => each.given.has(each.target)
       or constant[each.target]
       or each.given.any(field => plentiful[field])
   )
+}
 
-  if not is_safe { return none }
-  Supply { constant, plentiful }.pattern_for(dependencies, gaps)
+pub fn build(counts: [Int], dependencies: [Dependency], gaps: [FieldSet]) -> Pattern {
+  proved require every dependency in dependencies { is_about(dependency, counts.size) }
+  proved require are_permitted(gaps, counts.size, dependencies)
+  proved require are_two_enough(counts, gaps.size, dependencies)
+  claim result.dependencies == dependencies and is_met(result.used, counts)
+  claim every gap in gaps { shows(result.rows, gap) }
+
+  Supply.of(counts, gaps.size, dependencies).pattern_for(dependencies, gaps)
 }
 
 // Whether two rows may agree in any way that includes the constant fields, and no plentiful one.

@@ -1,6 +1,6 @@
 // Builds an Armstrong table out of the designer's sample values.
 import ./demand {
-  are_ample, are_two_enough, can_be_met, fits_an_attempt, is_met, is_nearest, is_shortfall,
+  are_ample, are_two_enough, can_be_met, counted, fits_an_attempt, is_met, is_nearest, is_shortfall,
   values_lacking,
 }
 import ./dependency { Dependency, is_about }
@@ -56,7 +56,7 @@ pub fn build(names: [Text], samples: [List<Text>], dependencies: [Dependency]) -
   proved require every values in samples { are_distinct(values) }
   proved require every dependency in dependencies { is_about(dependency, names.size) }
   claim succeeds or (fails :too_few_samples(lacking) and are_real(lacking, names, samples))
-  claim succeeds == can_be_met(samples, dependencies)
+  claim succeeds == can_be_met(counted(samples), dependencies)
   claim if fails :too_few_samples(lacking) { is_nearest(lacking, names, samples, dependencies) }
   claim if succeeds {
     every rules: List<Rule> {
@@ -72,7 +72,7 @@ pub fn build(names: [Text], samples: [List<Text>], dependencies: [Dependency]) -
 
   spec all_gaps = gaps.find(names.size, dependencies)
   claim if are_ample(samples, all_gaps) { succeeds and result.size <= 1 + all_gaps.size }
-  claim if are_two_enough(samples, all_gaps.size, dependencies) { succeeds }
+  claim if are_two_enough(counted(samples), all_gaps.size, dependencies) { succeeds }
 
   pattern = affordable_pattern(names, samples, dependencies)
   rows = filled(pattern, samples)
@@ -103,7 +103,7 @@ fn affordable_pattern(names: [Text], samples: [List<Text>], dependencies: [Depen
   proved require samples.size == names.size
   proved require every dependency in dependencies { is_about(dependency, names.size) }
   claim succeeds or (fails :too_few_samples(lacking) and are_real(lacking, names, samples))
-  claim succeeds == can_be_met(samples, dependencies)
+  claim succeeds == can_be_met(counted(samples), dependencies)
   claim if fails :too_few_samples(lacking) { is_nearest(lacking, names, samples, dependencies) }
 
   spec all_gaps = gaps.find(names.size, dependencies)
@@ -112,11 +112,11 @@ fn affordable_pattern(names: [Text], samples: [List<Text>], dependencies: [Depen
     result.used.size == names.size
       and result.dependencies == dependencies
       and (every gap in all_gaps { shows(result.rows, gap) })
-      and is_met(result.used, samples)
+      and is_met(result.used, counted(samples))
   }
 
   claim if are_ample(samples, all_gaps) { succeeds and result.rows.size <= 1 + all_gaps.size }
-  claim if are_two_enough(samples, all_gaps.size, dependencies) { succeeds }
+  claim if are_two_enough(counted(samples), all_gaps.size, dependencies) { succeeds }
 
   wanted = gaps.find(names.size, dependencies)
   var misses = List<List<Shortage>>()
@@ -134,7 +134,10 @@ fn affordable_pattern(names: [Text], samples: [List<Text>], dependencies: [Depen
   }
 
   prove demand.gaps_counted(names.size, dependencies) == wanted.size
-  if sparing.build(samples, dependencies, wanted) is some(pattern) { return pattern }
+  counts = samples.map(values => values.size)
+  if sparing.is_possible(counts, wanted.size, dependencies) {
+    return sparing.build(counts, dependencies, wanted)
+  }
 
   nearest = misses.find_min_by(
     lacking => (lacking.sum(each => i128(each.needs - each.has)), lacking.size)
@@ -159,7 +162,7 @@ spec fn is_miss(
   dependencies: [Dependency],
 ) -> Bool {
   demand.needed(attempt, samples.size, dependencies) is some(needs)
-    and not is_met(needs, samples)
+    and not is_met(needs, counted(samples))
     and is_shortfall(lacking, needs, names, samples)
     and total(lacking) == values_lacking(needs, samples)
 }
@@ -180,7 +183,7 @@ proof fn least_miss_is_nearest(
     }
   }
 
-  claim not fits_an_attempt(samples, dependencies)
+  claim not fits_an_attempt(counted(samples), dependencies)
   claim is_nearest(misses[least], names, samples, dependencies)
 }
 
