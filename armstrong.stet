@@ -8,7 +8,7 @@ part proofs/objections, proofs/review, proofs/samples
 must only panic explicitly
 
 import unicode
-import ./core/demand { are_ample, are_two_enough, can_be_met, counted, is_nearest }
+import ./core/demand { are_ample, are_two_enough, can_be_met, counted, is_due }
 import ./core/dependency { Dependency, all_permit, permits }
 import ./core/gaps
 import ./core/naming { are_named }
@@ -28,7 +28,7 @@ pub type Problem = problem.Problem
 pub type Shortage = problem.Shortage
 
 // A column, and the values that may appear in it. A sample that's repeated counts once. A closed
-// field says that it has no more values.
+// field has no more values, so a shortage only names it if the open fields can't help.
 pub data Field { name: Text, samples: List<Text>, is_closed: Bool = false }
 
 // Two rows of the table, with their positions and the names of the fields in which they agree.
@@ -89,7 +89,8 @@ pub fn Design.new(fields: [Field], rules: [Rule]) -> Design fails Problem {
   claim (are_distinct(listed) and every declared in rules { is_known(listed, declared) })
     == (succeeds or fails :too_few_samples(_))
 
-  // There's a shortage only if no table that's tried fits, and it's that of the nearest attempt.
+  // There's a shortage only if no table that's tried fits. It's that of the nearest attempt,
+  // or else just enough in the open fields.
   spec supplied = fields.map(field => without_repeats(field.samples))
   claim if succeeds or fails :too_few_samples(_) {
     numbered = naming.all_numbered(listed, rules)
@@ -98,7 +99,7 @@ pub fn Design.new(fields: [Field], rules: [Rule]) -> Design fails Problem {
     } else {
       fails :too_few_samples(lacking)
         and are_real(lacking, listed, supplied)
-        and is_nearest(lacking, listed, supplied, numbered)
+        and is_due(lacking, listed, supplied, marked, numbered)
     }
   }
 
@@ -132,7 +133,7 @@ pub fn Design.new(fields: [Field], rules: [Rule]) -> Design fails Problem {
   prove samples == supplied
   closed = fields.filter(field => field.is_closed).map(field => field.name)
   dependencies = naming.all_numbered(names, rules)
-  rows = table.build(names, samples, dependencies)
+  rows = table.build(names, samples, closed, dependencies)
   Design { names, samples, closed, rules, dependencies, rows }
 }
 
@@ -376,7 +377,7 @@ pub fn Design.adopt(edit self, added: Rule) fails Problem {
     } else {
       fails :too_few_samples(lacking)
         and are_real(lacking, @names, @samples)
-        and is_nearest(lacking, @names, @samples, numbered)
+        and is_due(lacking, @names, @samples, @closed, numbered)
     }
   }
 
@@ -397,7 +398,7 @@ pub fn Design.adopt(edit self, added: Rule) fails Problem {
     fail :forbids_approved(pair)
   }
 
-  @rows = table.build(@names, @samples, dependencies)
+  @rows = table.build(@names, @samples, @closed, dependencies)
   @dependencies = dependencies
   @rules.push(added)
 }

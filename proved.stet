@@ -23,12 +23,14 @@ pub fn adopt_after_supplying(
     }
 
     prove every numbered: List<Dependency> {
-      if demand.is_nearest(lacking, design.names, before.samples, numbered)
+      if demand.is_due(lacking, design.names, before.samples, design.closed, numbered)
           and are_supplied(lacking, design.names, design.samples) {
         demand.can_be_met(counted(design.samples), numbered)
       }
     } by {
-      supplying_meets(lacking, design.names, before.samples, design.samples, numbered)
+      supplying_meets(
+        lacking, design.names, before.samples, design.samples, design.closed, numbered,
+      )
     }
 
     design.adopt(added) catch _ {

@@ -5,7 +5,7 @@ import ./gaps
 import ./plan
 import ./problem { Shortage }
 import ./search
-import ./sets { FieldSet }
+import ./sets { FieldSet, has }
 
 // Returns how many values each field has in an attempt's table, or none if it's past the last.
 // It isn't given the samples, so they can't change what an attempt needs.
@@ -133,6 +133,75 @@ pub spec fn is_nearest(
   }
 }
 
+// How many samples each field has once it's been given what it needs.
+pub spec fn raised(counts: [Int], needs: [Size]) -> [Int] {
+  claim result.size == counts.size
+  claim every field, count in counts {
+    result[field] == if field < needs.size { max(count, needs[field]) } else { count }
+  }
+
+  range_list(0, counts.size)
+    .map(field => if field < needs.size { max(counts[field], needs[field]) } else { counts[field] })
+}
+
+// Whether supplying `needs` gets a table, but wouldn't with one value fewer in a field that's
+// short.
+pub spec fn is_just_enough(needs: [Size], counts: [Int], dependencies: [Dependency]) -> Bool {
+  needs.size == counts.size
+    and can_be_met(raised(counts, needs), dependencies)
+    and every field, count in counts {
+      if count < needs[field] {
+        not can_be_met(raised(counts, needs).with_item_at(field, needs[field] - 1), dependencies)
+      }
+    }
+}
+
+// Whether some number of samples in the open fields would get a table, with no more in the closed.
+pub spec fn can_open_fields_help(
+  counts: [Int],
+  is_closed: [Bool],
+  dependencies: [Dependency],
+) -> Bool {
+  any more: List<Int> {
+    spares_closed(more, counts, is_closed) and can_be_met(more, dependencies)
+  }
+}
+
+pub spec fn spares_closed(more: [Int], counts: [Int], is_closed: [Bool]) -> Bool {
+  more.size == counts.size and every field, count in counts {
+    if has(is_closed, field) { more[field] <= count }
+  }
+}
+
+pub spec fn flags(names: [Text], closed: [Text]) -> [Bool] { names.map(name => closed.has(name)) }
+
+pub spec fn names_any(lacking: [Shortage], closed: [Text]) -> Bool {
+  any each in lacking { closed.has(each.field) }
+}
+
+// Whether `lacking` is the shortage to report. That's the nearest attempt's, unless it names a
+// closed field and the open ones could do instead.
+pub spec fn is_due(
+  lacking: [Shortage],
+  names: [Text],
+  samples: [List<Text>],
+  closed: [Text],
+  dependencies: [Dependency],
+) -> Bool {
+  any nearest: List<Shortage> {
+    is_nearest(nearest, names, samples, dependencies)
+      and if names_any(nearest, closed)
+          and can_open_fields_help(counted(samples), flags(names, closed), dependencies) {
+            not names_any(lacking, closed) and any needs: List<Size> {
+              is_shortfall(lacking, needs, names, samples)
+                and is_just_enough(needs, counted(samples), dependencies)
+            }
+          } else {
+            lacking == nearest
+          }
+  }
+}
+
 // Whether each field that was short now has as many samples as it was said to need.
 pub spec fn are_supplied(lacking: [Shortage], names: [Text], samples: [List<Text>]) -> Bool {
   every each in lacking {
@@ -147,10 +216,11 @@ pub proof fn supplying_meets(
   names: [Text],
   before: [List<Text>],
   after: [List<Text>],
+  closed: [Text],
   dependencies: [Dependency],
 ) {
   require after.size == before.size, every at, values in before { values.size <= after[at].size }
-  claim if is_nearest(lacking, names, before, dependencies)
+  claim if is_due(lacking, names, before, closed, dependencies)
       and are_supplied(lacking, names, after) {
     can_be_met(counted(after), dependencies)
   }

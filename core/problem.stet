@@ -7,7 +7,8 @@ pub data Shortage { field: Text, has: Size, needs: Size }
 pub type Problem =
   | duplicate_field(Text)
   | unknown_field(Text)
-  // Giving each of these fields what it needs is enough to build the table.
+  // Giving each of these fields what it needs is enough to build the table. A closed field is only
+  // listed if more samples in the open ones couldn't do that.
   | too_few_samples(List<Shortage>)
   // A row of the pair doesn't have one value for each of this many fields.
   | wrong_width(Size)

@@ -1,12 +1,13 @@
 // Builds an Armstrong table out of the designer's sample values.
 import ./demand {
-  are_ample, are_two_enough, can_be_met, counted, fits_an_attempt, is_met, is_nearest, is_shortfall,
-  values_lacking,
+  are_ample, are_two_enough, can_be_met, counted, fits_an_attempt, is_due, is_met, is_nearest,
+  is_shortfall, values_lacking,
 }
 import ./dependency { Dependency, is_about }
 import ./exactness { is_alike, is_exact }
 import ./gaps
 import ./naming { are_named }
+import ./open_fields { Tables }
 import ./pattern { Pattern, shows }
 import ./plan
 import ./problem { Problem, Shortage }
@@ -50,14 +51,18 @@ pub spec fn are_real(lacking: [Shortage], names: [Text], samples: [List<Text>]) 
   }
 }
 
-pub fn build(names: [Text], samples: [List<Text>], dependencies: [Dependency]) -> List<List<Text>>
-    fails Problem {
+pub fn build(
+  names: [Text],
+  samples: [List<Text>],
+  closed: [Text],
+  dependencies: [Dependency],
+) -> List<List<Text>> fails Problem {
   proved require are_distinct(names) and samples.size == names.size
   proved require every values in samples { are_distinct(values) }
   proved require every dependency in dependencies { is_about(dependency, names.size) }
   claim succeeds or (fails :too_few_samples(lacking) and are_real(lacking, names, samples))
   claim succeeds == can_be_met(counted(samples), dependencies)
-  claim if fails :too_few_samples(lacking) { is_nearest(lacking, names, samples, dependencies) }
+  claim if fails :too_few_samples(lacking) { is_due(lacking, names, samples, closed, dependencies) }
   claim if succeeds {
     every rules: List<Rule> {
       if are_named(names, dependencies, rules) { is_armstrong(names, rules, result) }
@@ -74,7 +79,7 @@ pub fn build(names: [Text], samples: [List<Text>], dependencies: [Dependency]) -
   claim if are_ample(samples, all_gaps) { succeeds and result.size <= 1 + all_gaps.size }
   claim if are_two_enough(counted(samples), all_gaps.size, dependencies) { succeeds }
 
-  pattern = affordable_pattern(names, samples, dependencies)
+  pattern = affordable_pattern(names, samples, closed, dependencies)
   rows = filled(pattern, samples)
   prove every rules: List<Rule> {
     if are_named(names, dependencies, rules) { is_armstrong(names, rules, rows) }
@@ -97,14 +102,19 @@ proof fn gaps_are_shown(pattern: Pattern, wanted: [FieldSet], rows: [List<Text>]
 }
 
 // Returns the first attempt that the samples can fill, or else a pattern that spares the scarce
-// fields. Without either, it fails with what the nearest attempt lacks.
-fn affordable_pattern(names: [Text], samples: [List<Text>], dependencies: [Dependency]) -> Pattern
-    fails Problem {
+// fields. Without either, it fails with what the nearest attempt lacks, unless that names a closed
+// field and the open ones could do instead.
+fn affordable_pattern(
+  names: [Text],
+  samples: [List<Text>],
+  closed: [Text],
+  dependencies: [Dependency],
+) -> Pattern fails Problem {
   proved require samples.size == names.size
   proved require every dependency in dependencies { is_about(dependency, names.size) }
   claim succeeds or (fails :too_few_samples(lacking) and are_real(lacking, names, samples))
   claim succeeds == can_be_met(counted(samples), dependencies)
-  claim if fails :too_few_samples(lacking) { is_nearest(lacking, names, samples, dependencies) }
+  claim if fails :too_few_samples(lacking) { is_due(lacking, names, samples, closed, dependencies) }
 
   spec all_gaps = gaps.find(names.size, dependencies)
   claim gaps.find(names.size, dependencies) returns _
@@ -119,11 +129,14 @@ fn affordable_pattern(names: [Text], samples: [List<Text>], dependencies: [Depen
   claim if are_two_enough(counted(samples), all_gaps.size, dependencies) { succeeds }
 
   wanted = gaps.find(names.size, dependencies)
-  var misses = List<List<Shortage>>()
+  var misses = List<List<Shortage>>(), attempts = List<List<Size>>()
   for attempt in 0..plan.attempt_count(names.size, wanted.size) {
     invariant misses.size == attempt and (attempt == 0 or not are_ample(samples, wanted))
     invariant every done, lacking in misses { is_miss(lacking, done, names, samples, dependencies) }
     invariant every lacking in misses { are_real(lacking, names, samples) }
+    invariant attempts.size == attempt and every done, needs in attempts {
+      demand.needed(done, names.size, dependencies) == needs and needs.size == names.size
+    }
 
     chosen = plan.for_attempt(attempt, names.size, wanted.size)
     pattern = search.build(names.size, dependencies, wanted, chosen)
@@ -131,6 +144,7 @@ fn affordable_pattern(names: [Text], samples: [List<Text>], dependencies: [Depen
     lacking = shortages(names, samples, pattern.used)
     if lacking.is_empty() { return pattern }
     misses.push(lacking)
+    attempts.push(pattern.used)
   }
 
   prove demand.gaps_counted(names.size, dependencies) == wanted.size
@@ -148,6 +162,13 @@ fn affordable_pattern(names: [Text], samples: [List<Text>], dependencies: [Depen
 
   prove every lacking in misses { total(misses[nearest]) <= total(lacking) }
   proof least_miss_is_nearest(misses, nearest, names, samples, dependencies)
+  if misses[nearest].any(each => closed.has(each.field)) {
+    tables = Tables { attempts, gap_count: wanted.size, dependencies }
+    if tables.least_needs(counts, names.map(name => closed.has(name))) is some(needs) {
+      fail :too_few_samples(shortages(names, samples, needs))
+    }
+  }
+
   fail :too_few_samples(misses[nearest])
 }
 

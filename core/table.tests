@@ -31,7 +31,7 @@ test "the first table that fits is used, or else the nearest one's shortage is r
       .filter(each => each.has < each.needs)
   )
 
-  rows = build(letters, samples, dependencies) catch :too_few_samples(lacking) {
+  rows = build(letters, samples, [], dependencies) catch :too_few_samples(lacking) {
     expect shortfalls.has(lacking) and not lacking.is_empty()
     expect shortfalls.map(each => missing_count(each)).min() == missing_count(lacking)
     return

@@ -87,8 +87,13 @@ fn Session.adopt(edit self, added: Rule) {
   expect @design.rows == Design.new(@fields, @rules).rows
 }
 
-test "a design agrees with plain lists, whatever is asked of it" (steps: [Step]) {
-  fields = model.names.map(name => Field { name, samples: ["y", "x"] })
+test "a design agrees with plain lists, whatever is asked of it" (steps: [Step], marks: [Bool; 5]) {
+  fields = List.filled_by(5, at => Field {
+    name: model.names[at],
+    samples: ["y", "x"],
+    is_closed: marks[at],
+  })
+
   var session = Session { design: Design.new(fields, []), fields }
   for step in steps {
     before = copy session.design.rows
@@ -112,6 +117,7 @@ test "a design agrees with plain lists, whatever is asked of it" (steps: [Step])
     expect step is :adopt(_) or session.design.rows == before
     expect session.design.rules == session.rules and session.design.approved == session.approved
     expect session.design.samples == session.fields.map(field => field.samples)
+    expect session.design.closed == model.names.filter(name => marks[name[0] - 'a'])
   }
 
   for asked in model.every_rule() {
