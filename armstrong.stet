@@ -8,6 +8,7 @@ part proofs/objections, proofs/review, proofs/samples
 must only panic explicitly
 
 import unicode
+import ./core/choices
 import ./core/demand { are_ample, are_two_enough, can_be_met, counted, is_due }
 import ./core/dependency { Dependency, all_permit, permits }
 import ./core/gaps
@@ -26,6 +27,7 @@ pub type Rule = rule.Rule
 pub type Pair = rule.Pair
 pub type Problem = problem.Problem
 pub type Shortage = problem.Shortage
+pub type Limit = choices.Limit
 
 // A column, and the values that may appear in it. A sample that's repeated counts once. A closed
 // field has no more values, so a shortage only names it if the open fields can't help.
@@ -276,8 +278,9 @@ pub fn Design.withdraw(edit self, pair: Pair) -> Bool {
   was_approved
 }
 
-// Proposes rules that would forbid a pair. Nothing changes until one of them is adopted.
-pub fn Design.object_to(self, pair: Pair) -> List<Proposal> fails Problem {
+// Proposes rules that would forbid a pair: every cautious one, and then up to `limit` bold ones,
+// shortest first. Nothing changes until one of them is adopted.
+pub fn Design.object_to(self, pair: Pair, limit: Limit = 100) -> List<Proposal> fails Problem {
   // Every proposal forbids the pair, and allows all that were approved.
   claim if succeeds {
     not result.is_empty() and every proposal in result { @is_remedy(proposal.rule, pair) }
@@ -305,6 +308,8 @@ pub fn Design.object_to(self, pair: Pair) -> List<Proposal> fails Problem {
     }
   }
 
+  claim if succeeds { result.count(proposal => not proposal.is_cautious) <= limit }
+
   claim if not is_whole(@names, pair) {
     fails :wrong_width(width) and width == @names.size
   } else if not all_allow(@names, @rules, pair.first, pair.second) {
@@ -316,7 +321,7 @@ pub fn Design.object_to(self, pair: Pair) -> List<Proposal> fails Problem {
   @check_is_possible(pair)
   rejected = agreed_fields(pair.first, pair.second)
   approved = @approved.map(each => agreed_fields(each.first, each.second))
-  candidates = proposals.find(@dependencies, rejected, approved)
+  candidates = proposals.find(@dependencies, rejected, approved, limit)
   proof remedies_are_found(self, pair, approved, candidates)
   if candidates.is_empty() {
     shields = @approved.filter(each => stands_in_the_way(each, rejected))

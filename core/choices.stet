@@ -2,9 +2,13 @@
 // some sets.
 //
 // There can be very many, so a choice is never compared with another. It's grown a field at a time,
-// and dropped as soon as it has a field to spare, as in Murakami and Uno's algorithm MMCS.
+// and dropped as soon as it has a field to spare, as in Murakami and Uno's algorithm MMCS. Only the
+// first few are wanted, so it's also dropped once it's too long to be among those.
 import ./dependency { escapes }
 import ./sets { FieldSet }
+
+// The most that are wanted.
+pub type Limit = Int where it >= 0
 
 // A choice that may need more fields. Sets are known by their positions.
 type Choice {
@@ -17,8 +21,14 @@ type Choice {
   reasons: List<List<Size>>,
 }
 
-// Returns each least choice of one or more `fields` that's inside none of the `sets`.
-pub fn smallest_escapes(fields: [Size], sets: [FieldSet]) -> List<List<Size>> {
+// Returns the first least choices of one or more `fields` that are inside none of the `sets`, other
+// than `except`. They go by length, and then by their fields.
+pub fn smallest_escapes(
+  fields: [Size],
+  sets: [FieldSet],
+  except: [Size],
+  limit: Limit,
+) -> List<List<Size>> {
   proved require every same in sets {
     every field in fields { field < same.size }
   }
@@ -27,9 +37,13 @@ pub fn smallest_escapes(fields: [Size], sets: [FieldSet]) -> List<List<Size>> {
     (every field in given { fields.has(field) }) and every same in sets { escapes(given, same) }
   }
 
-  if sets.is_empty() { return fields.map(field => [field]) }
+  if limit == 0 { return [] }
+  if sets.is_empty() {
+    singles: List<List<Size>> = fields.map(field => [field])
+    return first_of(singles.filter(given => given != except), limit)
+  }
 
-  var found = List<List<Size>>()
+  var found = List<List<Size>>(), longest = fields.size
   var pending: List<Choice> = [
     Choice { given: [], allowed: fields, inside: List.filled_by(sets.size, at => at), reasons: [] },
   ]
@@ -43,15 +57,36 @@ pub fn smallest_escapes(fields: [Size], sets: [FieldSet]) -> List<List<Size>> {
       (every field in given { fields.has(field) }) and every same in sets { escapes(given, same) }
     }
 
+    // However many are left out, few are held.
+    invariant found.size < 2 * limit
+
+    if choice.given.size + (if choice.inside.is_empty() { 0 } else { 1 }) > longest { continue }
+
     // The set with the fewest ways out leaves the fewest choices to try.
     if choice.inside.min_by(at => choice.allowed.count(field => not sets[at][field])) is some(at) {
       pending.append(choice.widened(sets[at], sets))
-    } else {
-      found.push(choice.given.sorted())
+      continue
+    }
+
+    given = choice.given.sorted()
+    if given != except { found.push(given) }
+
+    // Holding up to twice the limit spares a sort for each one that's found.
+    if found.size / 2 >= limit {
+      found = first_of(found, limit)
+      longest = found[limit - 1].size
     }
   }
 
-  found.sort()
+  first_of(found, limit)
+}
+
+fn first_of(take found: List<List<Size>>, limit: Limit) -> List<List<Size>> {
+  claim result.size == min(old found.size, limit)
+  claim every given in result { (old found).has(given) }
+
+  found.sort_with((a, b) => if a.size == b.size { a < b } else { a.size < b.size })
+  found.truncate(limit)
   found
 }
 

@@ -7,7 +7,10 @@ fn escapes_all(given: [Size], sets: [FieldSet]) -> Bool {
   not given.is_empty() and sets.all(same => given.any(field => not same[field]))
 }
 
-test "the choices are those that trying every one finds" (drawn: [(Position, Lacking)]) {
+test "the choices are the first that trying every one finds" (
+  drawn: [(Position, Lacking)],
+  left_out: Position,
+) {
   sets =
     drawn.map(((one, more)) => List.filled_by(8, field => field != one and not more.has(field)))
   fields: List<Size> = [0, 1, 2, 4, 5, 6, 7]
@@ -19,5 +22,12 @@ test "the choices are those that trying every one finds" (drawn: [(Position, Lac
       and not given.any(spare => escapes_all(given.filter(field => field != spare), sets))
   )
 
-  expect smallest_escapes(fields, sets) == least.sorted()
+  ordered = least.sorted().sorted_by(given => given.size)
+  expect smallest_escapes(fields, sets, [], Int.max_value()) == ordered
+
+  except = ordered.get(left_out) else []
+  others = ordered.filter(given => given != except)
+  for limit in 0..=ordered.size {
+    expect smallest_escapes(fields, sets, except, limit) == others.first_items(limit)
+  }
 }

@@ -1,7 +1,7 @@
 // Finds dependencies that would forbid a rejected pair, and permit the approved ones. Each pair is
 // given as the set of fields in which its rows agree.
 import ./dependency { Dependency, all_permit, closure, escapes, is_about, permits }
-import ./choices { smallest_escapes }
+import ./choices { Limit, smallest_escapes }
 import ./sets { FieldSet, has, is_within, within }
 
 pub data Candidate { dependency: Dependency, is_cautious: Bool }
@@ -26,8 +26,14 @@ pub spec fn determines_all(declared: [Dependency], given: [Size], rejected: [Boo
   }
 }
 
-// Returns a cautious candidate for each open target, and then the bold ones, shortest first.
-pub fn find(declared: [Dependency], rejected: FieldSet, approved: [FieldSet]) -> List<Candidate> {
+// Returns a cautious candidate for each open target, and then up to `limit` bold ones, shortest
+// first.
+pub fn find(
+  declared: [Dependency],
+  rejected: FieldSet,
+  approved: [FieldSet],
+  limit: Limit,
+) -> List<Candidate> {
   proved require every dependency in declared { is_about(dependency, rejected.size) }
   proved require every same in approved {
     same.size == rejected.size and all_permit(declared, same)
@@ -51,6 +57,8 @@ pub fn find(declared: [Dependency], rejected: FieldSet, approved: [FieldSet]) ->
     }
   }
 
+  claim result.count(candidate => not candidate.is_cautious) <= limit
+
   essential = without_implied(declared, members(rejected), rejected.size)
   constant = closure(declared, [], rejected.size)
   varying = members(List.filled_by(rejected.size, field => rejected[field] and not constant[field]))
@@ -59,7 +67,7 @@ pub fn find(declared: [Dependency], rejected: FieldSet, approved: [FieldSet]) ->
   for target in 0..rejected.size {
     invariant every candidate in cautious { is_fair(candidate.dependency, rejected, approved) }
     invariant every candidate in bold { is_fair(candidate.dependency, rejected, approved) }
-    invariant every candidate in bold { not candidate.is_cautious }
+    invariant bold.size <= limit and every candidate in bold { not candidate.is_cautious }
     invariant every at, candidate in cautious {
       candidate.is_cautious
         and candidate.dependency.given == essential
@@ -84,10 +92,13 @@ pub fn find(declared: [Dependency], rejected: FieldSet, approved: [FieldSet]) ->
       is_cautious: true,
     })
 
-    for given in smallest_escapes(varying, differing) {
-      if given != essential {
-        bold.push(Candidate { dependency: Dependency { given, target }, is_cautious: false })
-      }
+    for given in take smallest_escapes(varying, differing, essential, limit) {
+      bold.push(Candidate { dependency: Dependency { given, target }, is_cautious: false })
+    }
+
+    if bold.size > limit {
+      bold.sort_by(candidate => candidate.dependency.given.size)
+      bold.truncate(limit)
     }
   }
 

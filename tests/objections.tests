@@ -1,4 +1,4 @@
-import armstrong { Design, Pair, Proposal, Rule }
+import armstrong { Design, Field, Limit, Pair, Proposal, Rule }
 import ./model { Drawn, field, pair, possible_pair, rule, rule_of }
 
 fn design_of(names: Str, rules: [Rule]) -> Design {
@@ -6,8 +6,9 @@ fn design_of(names: Str, rules: [Rule]) -> Design {
 }
 
 // A cautious proposal is marked with a star.
-fn proposed(design: Design, rejected: Pair) -> List<Text> {
-  design.object_to(rejected).map(each => "{each.rule}{if each.is_cautious { " *" } else { "" }}")
+fn proposed(design: Design, rejected: Pair, limit: Limit = 100) -> List<Text> {
+  design.object_to(rejected, limit)
+    .map(each => "{each.rule}{if each.is_cautious { " *" } else { "" }}")
 }
 
 test "the cautious rule leaves out a field that the others determine" {
@@ -28,6 +29,30 @@ test "approvals rule out the bolder rules" {
     == ["room, slot, day -> course *", "room, slot -> course", "room, day -> course"]
 }
 
+test "the limit counts only the bold rules" {
+  design = Design.new("a b c d".words().map(name => Field { name, samples: ["x", "y"] }), [])
+  rejected = pair("x x x x", "x x y y")
+  all: List<Text> = ["a, b -> c *", "a, b -> d *", "a -> c", "b -> c", "a -> d", "b -> d"]
+  expect proposed(design, rejected, 0) == all[..2]
+  expect proposed(design, rejected, 3) == all[..5]
+  expect proposed(design, rejected, each(4, 5, Int.max_value())) == all
+  expect design.object_to(rejected) == design.object_to(rejected, 4)
+}
+
+test "a cautious rule that's also among the shortest takes no bold rule's place" {
+  design = design_of("room building seats", [rule("room", "building")])
+  expect proposed(design, pair("101 North 30", "101 North 80"), 1)
+    == ["room -> seats *", "building -> seats"]
+}
+
+test "a short rule for a later field comes before a long one for an earlier" {
+  var design = design_of("a b c d e", [])
+  design.approve(pair("1 1 1 1 1", "2 1 1 2 1"))
+  design.approve(pair("1 1 1 1 1", "1 2 2 2 1"))
+  expect proposed(design, pair("1 1 1 1 1", "1 1 1 2 2"), 4)[2..]
+    == ["a -> e", "b -> e", "c -> e", "a, b -> d"]
+}
+
 test "rows with nothing in common can only be forbidden by making a field constant" {
   expect proposed(design_of("a b", []), pair("1 1", "2 2"))
     == ["(nothing) -> a *", "(nothing) -> b *"]
@@ -40,12 +65,15 @@ test "approved pairs that shield a pair between them are named" {
   for each in shields + [pair("1 1 1", "2 1 1"), pair("1 1 1", "1 1 1")] { design.approve(each) }
   expect design.object_to(pair("7 7 7", "7 8 8")) fails :cannot_forbid(shields)
   expect design.object_to(pair("7 7 7", "7 7 7")) fails :cannot_forbid([])
+  expect design.object_to(pair("7 7 7", "7 8 8"), each(0, 1)) fails :cannot_forbid(shields)
 }
 
 test "a pair that couldn't exist needs no objection" {
   design = design_of("a b", [rule("a", "b")])
   expect design.object_to(pair("1 1", "1 2")) fails :already_forbidden(rule("a", "b"))
   expect design.object_to(pair("1 1", "1")) fails :wrong_width(2)
+  expect design.object_to(pair("1 1", "1 2"), 0) fails :already_forbidden(rule("a", "b"))
+  expect design.object_to(pair("1 1", "1"), 0) fails :wrong_width(2)
 }
 
 fn without(whole: Rule, dropped: Str) -> Rule {
@@ -89,6 +117,15 @@ test "proposals agree with trying every rule" (
 
   // The cautious rules come first, and then the shortest.
   expect found.map(each => if each.is_cautious { 0 } else { each.rule.given.size }).is_sorted()
+
+  // Ties go by position, and the names are in the alphabet's order. A limit only cuts the list
+  // short.
+  bold = found.filter(each => not each.is_cautious).map(each => each.rule)
+  expect bold.map(each => (each.given.size, each.determines, each.given)).is_sorted()
+  expect bold.all(each => each.given.is_sorted())
+  for limit in 0..=bold.size + 1 {
+    expect design.object_to(rejected, limit) == found.first_items(found.size - bold.size + limit)
+  }
 
   // The bold rules are the other remedies that use no constant field, and have no field to spare.
   varying = model.shared(rejected.first, rejected.second)

@@ -1,4 +1,4 @@
-import armstrong { Design, Pair, Rule }
+import armstrong { Design, Field, Pair, Proposal, Rule }
 import random
 import ./model { field, rule }
 
@@ -51,7 +51,11 @@ test "hundreds of approvals from real data don't stall an objection" {
     design.approve(pair_that_differs(30, _ => rng.below(2) == 0))
   }
 
-  expect design.object_to(pair_that_differs(30, at => at == 0)).size == 66_573
+  rejected = pair_that_differs(30, at => at == 0)
+  all = design.object_to(rejected, Int.max_value())
+  expect all.size == 66_573
+  expect design.object_to(rejected) == all[..101]
+  expect design.object_to(rejected, 5_000) == all[..5_001]
 }
 
 // Any of forty fields but the first.
@@ -75,4 +79,36 @@ test "an objection with few proposals is quick, whatever was approved on the way
   proposals = design.object_to(pair_that_differs(40, at => at == 0))
   expect proposals.filter(each => not each.is_cautious).map(each => each.rule)
     == [Rule { given: needed.map(at => "f{at}"), determines: "f0" }]
+}
+
+// The fields are a1, b1, a2, b2 and so on, and then z. A rule for z needs one of each pair.
+fn either_of_each(count: Size) -> Design {
+  names = List.filled_by(count, at => at + 1).flat_map(at => ["a{at}", "b{at}"]) + ["z"]
+  var design = Design.new(names.map(name => Field { name, samples: ["x", "y"] }), [])
+  for each in 0..count {
+    design.approve(pair_that_differs(names.size, at => at / 2 == each or at / 2 == count))
+  }
+
+  design
+}
+
+test "of a million bold proposals, the first hundred are returned" {
+  set_time_limit(120s)
+  design = either_of_each(20)
+  proposals = design.object_to(pair_that_differs(41, at => at == 40))
+  expect proposals.size == 101
+  expect proposals[0]
+    == Proposal { rule: Rule { given: design.names[..40], determines: "z" }, is_cautious: true }
+
+  // They count in binary, with a for 0 and b for 1.
+  for rank, proposal in proposals[1..] {
+    given =
+      List.filled_by(20, at => "{if ((rank >> (19 - at)) & 1) == 0 { "a" } else { "b" }}{at + 1}")
+    expect proposal == Proposal { rule: Rule { given, determines: "z" }, is_cautious: false }
+  }
+}
+
+test "with a limit of 0, a trillion bold proposals take no time" {
+  proposals = either_of_each(40).object_to(pair_that_differs(81, at => at == 80), 0)
+  expect proposals.map(each => each.is_cautious) == [true]
 }
