@@ -555,7 +555,7 @@ Design is Shown {
 
 // Keeps each value where it first appears.
 pub spec fn without_repeats(values: [Text]) -> [Text] {
-  claim are_distinct(result)
+  claim are_distinct(result) and result.size <= values.size
   claim every value: Text { result.has(value) == values.has(value) }
 
   last = values.last() else return []

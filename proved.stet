@@ -3,6 +3,7 @@ import ./armstrong { Design, Field, Rule, without_repeats }
 import ./core/demand { are_supplied, counted, supplying_meets }
 import ./core/dependency { Dependency }
 import ./core/naming
+import ./core/rule { are_distinct }
 
 // After a shortage, adding samples until each field has what it asked for lets the rule be adopted.
 pub fn adopt_after_supplying(
@@ -49,6 +50,15 @@ pub fn new_after_supplying(fields: [Field], rules: [Rule], refilled: [Field]) ->
 
   _ = Design.new(fields, rules) catch e {
     :too_few_samples(lacking) = e else return proof_only(true)
+    spec numbered = naming.all_numbered(names_of(fields), rules)
+    proof supplying_meets(
+      lacking,
+      names_of(fields),
+      samples_of(fields),
+      samples_of(refilled),
+      closed_of(fields),
+      numbered,
+    )
     _ = Design.new(refilled, rules) catch _ {
       return proof_only(not are_supplied(lacking, names_of(refilled), samples_of(refilled)))
     }
@@ -73,7 +83,86 @@ pub fn new_with_more_samples(fields: [Field], rules: [Rule], refilled: [Field]) 
   true
 }
 
+// If a shortage names a closed field, then no samples in the open fields would make a design.
+pub fn new_after_closed_is_named(fields: [Field], rules: [Rule], refilled: [Field]) -> Bool {
+  proved require names_of(refilled) == names_of(fields)
+  proved require every at, field in fields {
+    if field.is_closed { refilled[at].samples == field.samples }
+  }
+
+  claim result
+
+  _ = Design.new(fields, rules) catch e {
+    :too_few_samples(lacking) = e else return true
+    if fields.any(field => field.is_closed and lacking.any(each => each.field == field.name)) {
+      spec closed = closed_of(fields)
+      proof marks_are_found(fields)
+      prove demand.names_any(lacking, closed)
+      prove demand.spares_closed(
+        counted(samples_of(refilled)),
+        counted(samples_of(fields)),
+        demand.flags(names_of(fields), closed),
+      )
+      spec numbered = naming.all_numbered(names_of(fields), rules)
+      prove demand.is_due(lacking, names_of(fields), samples_of(fields), closed, numbered)
+      prove not demand.can_open_fields_help(
+        counted(samples_of(fields)),
+        demand.flags(names_of(fields), closed),
+        numbered,
+      )
+      prove every count in counted(samples_of(refilled)) { 0 <= count <= Size.max_items() }
+      prove not demand.can_be_met(counted(samples_of(refilled)), numbered)
+      _ = Design.new(refilled, rules) catch _ { return true }
+      return false
+    }
+  }
+
+  true
+}
+
+// Nor would they let a rule be adopted.
+pub fn adopt_after_closed_is_named(edit design: Design, added: Rule, supplies: [Field]) -> Bool {
+  proved require every supply in supplies { not design.closed.has(supply.name) }
+  claim result
+
+  design.adopt(added) catch e {
+    :too_few_samples(lacking) = e else return true
+    if not lacking.any(each => design.closed.has(each.field)) { return true }
+
+    spec before = design
+    for supply in supplies {
+      invariant design.has_only_gained_samples(before)
+      invariant every at, name in design.names {
+        if design.closed.has(name) { design.samples[at] == before.samples[at] }
+      }
+
+      design.add_samples(supply.name, supply.samples) catch _ {}
+    }
+
+    prove demand.spares_closed(
+      counted(design.samples),
+      counted(before.samples),
+      demand.flags(design.names, design.closed),
+    )
+    design.adopt(added) catch _ { return true }
+    return false
+  }
+
+  true
+}
+
 spec fn names_of(fields: [Field]) -> [Text] { fields.map(field => field.name) }
+
+spec fn closed_of(fields: [Field]) -> [Text] {
+  fields.filter(field => field.is_closed).map(field => field.name)
+}
+
+proof fn marks_are_found(fields: [Field]) {
+  require are_distinct(names_of(fields))
+  claim every at, field in fields {
+    demand.flags(names_of(fields), closed_of(fields))[at] == field.is_closed
+  }
+}
 
 spec fn samples_of(fields: [Field]) -> [List<Text>] {
   fields.map(field => without_repeats(field.samples))

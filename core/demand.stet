@@ -149,11 +149,13 @@ pub spec fn raised(counts: [Int], needs: [Size]) -> [Int] {
 pub spec fn is_just_enough(needs: [Size], counts: [Int], dependencies: [Dependency]) -> Bool {
   needs.size == counts.size
     and can_be_met(raised(counts, needs), dependencies)
-    and every field, count in counts {
-      if count < needs[field] {
-        not can_be_met(raised(counts, needs).with_item_at(field, needs[field] - 1), dependencies)
-      }
-    }
+    and every field in 0..counts.size { is_least(needs, field, counts, dependencies) }
+}
+
+pub spec fn is_least(needs: [Size], field: Int, counts: [Int], dependencies: [Dependency]) -> Bool {
+  0 <= field < min(needs.size, counts.size)
+    and (needs[field] <= counts[field]
+      or not can_be_met(raised(counts, needs).with_item_at(field, needs[field] - 1), dependencies))
 }
 
 // Whether some number of samples in the open fields would get a table, with no more in the closed.
@@ -223,6 +225,21 @@ pub proof fn supplying_meets(
   claim if is_due(lacking, names, before, closed, dependencies)
       and are_supplied(lacking, names, after) {
     can_be_met(counted(after), dependencies)
+  }
+
+  prove every needs: List<Size> {
+    if is_shortfall(lacking, needs, names, before)
+        and are_supplied(lacking, names, after)
+        and is_just_enough(needs, counted(before), dependencies) {
+      can_be_met(counted(after), dependencies)
+    }
+  } by {
+    more_never_hurts(raised(counted(before), needs), counted(after), dependencies)
+  }
+
+  prove if is_nearest(lacking, names, before, dependencies)
+      and are_supplied(lacking, names, after) {
+    fits_an_attempt(counted(after), dependencies)
   }
 }
 

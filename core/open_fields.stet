@@ -1,5 +1,8 @@
 // Works out how many samples the open fields would need, if the closed ones got no more.
-import ./demand { can_be_met, can_open_fields_help, is_just_enough, is_met, raised }
+import ./demand {
+  can_be_met, can_open_fields_help, is_just_enough, is_least, is_met, more_never_hurts, raised,
+  spares_closed,
+}
 import ./dependency { Dependency, is_about }
 import ./sparing
 
@@ -15,7 +18,6 @@ pub data Tables {
 pub spec fn Tables.are_all(self, field_count: Size) -> Bool {
   (every dependency in @dependencies { is_about(dependency, field_count) })
     and demand.gaps_counted(field_count, @dependencies) == @gap_count
-    and @gap_count <= Size.max_items()
     and (every needs in @attempts { needs.size == field_count })
     and every attempt: Size {
       demand.needed(attempt, field_count, @dependencies) == @attempts.get(attempt)
@@ -26,6 +28,7 @@ pub spec fn Tables.are_all(self, field_count: Size) -> Bool {
 // none if there are no such needs.
 pub fn Tables.least_needs(self, counts: [Int], is_closed: [Bool]) -> List<Size>? {
   proved require @are_all(counts.size) and is_closed.size == counts.size
+  proved require @gap_count <= Size.max_items()
   proved require every count in counts { count >= 0 }
   claim (result is not none) == can_open_fields_help(counts, is_closed, @dependencies)
   claim if result is some(needs) {
@@ -38,13 +41,56 @@ pub fn Tables.least_needs(self, counts: [Int], is_closed: [Bool]) -> List<Size>?
   // requests will.
   plenty: List<Size> = List.filled(counts.size, 2 * @gap_count + 1)
   requests = (@attempts + [plenty]).map(needs => only_open(needs, is_closed))
+  prove every more: List<Int> {
+    if spares_closed(more, counts, is_closed) and can_be_met(more, @dependencies) {
+      any needs in requests { can_be_met(raised(counts, needs), @dependencies) }
+    }
+  } by {
+    if @attempts.find_where(used => is_met(used, more)) is some(at) {
+      prove is_met(@attempts[at], raised(counts, requests[at]))
+      prove demand.needed(at, counts.size, @dependencies) == @attempts[at]
+      prove can_be_met(raised(counts, requests[at]), @dependencies)
+    } else {
+      prove not demand.fits_an_attempt(more, @dependencies)
+      prove demand.are_two_enough(more, @gap_count, @dependencies)
+      prove demand.are_two_enough(
+        raised(counts, requests[@attempts.size]),
+        @gap_count,
+        @dependencies,
+      )
+      prove can_be_met(raised(counts, requests[@attempts.size]), @dependencies)
+    }
+  }
+
   enough = requests.filter(needs => @is_enough(needs, counts))
+  prove every needs in enough { can_be_met(raised(counts, needs), @dependencies) }
+  prove every needs in requests {
+    if can_be_met(raised(counts, needs), @dependencies) { enough.has(needs) }
+  }
+
   nearest = try enough.min_by(needs => supplied(counts, needs).sum(count => i128(count)))
+  prove enough.has(nearest)
+  prove requests.has(nearest)
+  prove every needs in requests {
+    needs.size == counts.size and every field, need in needs {
+      if is_closed[field] { need == 0 }
+    }
+  }
+
+  prove every field, need in nearest {
+    if is_closed[field] { need == 0 }
+  }
+
+  prove spares_closed(raised(counts, nearest), counts, is_closed)
   @trimmed(nearest, counts)
 }
 
 fn only_open(needs: [Size], is_closed: [Bool]) -> List<Size> {
   proved require is_closed.size == needs.size
+  claim result.size == needs.size
+  claim every field, need in result {
+    need == if is_closed[field] { 0 } else { needs[field] }
+  }
 
   List.filled_by(needs.size, field => if is_closed[field] { 0 } else { needs[field] })
 }
@@ -57,13 +103,50 @@ fn Tables.trimmed(self, take needs: List<Size>, counts: [Int]) -> List<Size> {
   claim is_just_enough(result, counts, @dependencies)
   claim every field, need in result { need <= (old needs)[field] }
 
-  for field, count in counts {
-    while needs[field] > count {
-      var fewer = copy needs
-      fewer[field] -= 1
-      if not @is_enough(fewer, counts) { break }
-      needs = fewer
+  for field in 0..counts.size {
+    invariant needs.size == counts.size and can_be_met(raised(counts, needs), @dependencies)
+    invariant every at, need in needs { need <= (old needs)[at] }
+    invariant every done in 0..field { is_least(needs, done, counts, @dependencies) }
+
+    spec before = needs
+    needs = @lowered(needs, field, counts)
+    prove every done in 0..field { is_least(needs, done, counts, @dependencies) } by {
+      prove is_least(before, done, counts, @dependencies)
+      if counts[done] < needs[done] {
+        more_never_hurts(
+          raised(counts, needs).with_item_at(done, needs[done] - 1),
+          raised(counts, before).with_item_at(done, before[done] - 1),
+          @dependencies,
+        )
+      }
     }
+  }
+
+  needs
+}
+
+fn Tables.lowered(self, take needs: List<Size>, field: Size, counts: [Int]) -> List<Size> {
+  proved require @are_all(counts.size) and needs.size == counts.size and field < counts.size
+  proved require counts[field] >= 0 and can_be_met(raised(counts, needs), @dependencies)
+  claim result.size == counts.size and can_be_met(raised(counts, result), @dependencies)
+  claim is_least(result, field, counts, @dependencies)
+  claim every at, need in result {
+    need == (old needs)[at] or (at == field and need < (old needs)[at])
+  }
+
+  while needs[field] > counts[field] {
+    invariant needs.size == counts.size and can_be_met(raised(counts, needs), @dependencies)
+    invariant every at, need in needs {
+      need == (old needs)[at] or (at == field and need < (old needs)[at])
+    }
+
+    decreases needs[field]
+
+    var fewer = copy needs
+    fewer[field] -= 1
+    prove raised(counts, fewer) == raised(counts, needs).with_item_at(field, needs[field] - 1)
+    if not @is_enough(fewer, counts) { break }
+    needs = fewer
   }
 
   needs

@@ -102,8 +102,7 @@ proof fn gaps_are_shown(pattern: Pattern, wanted: [FieldSet], rows: [List<Text>]
 }
 
 // Returns the first attempt that the samples can fill, or else a pattern that spares the scarce
-// fields. Without either, it fails with what the nearest attempt lacks, unless that names a closed
-// field and the open ones could do instead.
+// fields. Without either, it fails with a shortage.
 fn affordable_pattern(
   names: [Text],
   samples: [List<Text>],
@@ -162,14 +161,38 @@ fn affordable_pattern(
 
   prove every lacking in misses { total(misses[nearest]) <= total(lacking) }
   proof least_miss_is_nearest(misses, nearest, names, samples, dependencies)
-  if misses[nearest].any(each => closed.has(each.field)) {
-    tables = Tables { attempts, gap_count: wanted.size, dependencies }
-    if tables.least_needs(counts, names.map(name => closed.has(name))) is some(needs) {
-      fail :too_few_samples(shortages(names, samples, needs))
-    }
-  }
+  tables = Tables { attempts, gap_count: wanted.size, dependencies }
+  fail :too_few_samples(reported(misses[nearest], tables, names, samples, closed))
+}
 
-  fail :too_few_samples(misses[nearest])
+// Returns the nearest shortage, unless it names a closed field and the open ones could do instead.
+fn reported(
+  nearest: [Shortage],
+  tables: Tables,
+  names: [Text],
+  samples: [List<Text>],
+  closed: [Text],
+) -> List<Shortage> {
+  proved require samples.size == names.size and tables.are_all(names.size)
+  proved require tables.gap_count <= Size.max_items()
+  proved require not can_be_met(counted(samples), tables.dependencies)
+  proved require are_real(nearest, names, samples)
+  proved require is_nearest(nearest, names, samples, tables.dependencies)
+  claim are_real(result, names, samples)
+  claim is_due(result, names, samples, closed, tables.dependencies)
+
+  if not nearest.any(each => closed.has(each.field)) { return nearest }
+  counts = samples.map(values => values.size)
+  is_closed = names.map(name => closed.has(name))
+  prove counts == counted(samples) and is_closed == demand.flags(names, closed)
+  prove demand.names_any(nearest, closed)
+  needs = tables.least_needs(counts, is_closed) else return nearest
+  lacking = shortages(names, samples, needs)
+  prove demand.raised(counts, needs) != counts
+  prove not lacking.is_empty()
+  prove not demand.names_any(lacking, closed)
+  proof just_enough_is_due(lacking, needs, nearest, names, samples, closed, tables.dependencies)
+  lacking
 }
 
 spec fn total(lacking: [Shortage]) -> Int { lacking.sum(each => each.needs - each.has) }
@@ -208,11 +231,31 @@ proof fn least_miss_is_nearest(
   claim is_nearest(misses[least], names, samples, dependencies)
 }
 
+proof fn just_enough_is_due(
+  lacking: [Shortage],
+  needs: [Size],
+  nearest: [Shortage],
+  names: [Text],
+  samples: [List<Text>],
+  closed: [Text],
+  dependencies: [Dependency],
+) {
+  require is_nearest(nearest, names, samples, dependencies), demand.names_any(nearest, closed)
+  require demand.can_open_fields_help(counted(samples), demand.flags(names, closed), dependencies)
+  require not demand.names_any(lacking, closed), is_shortfall(lacking, needs, names, samples)
+  require demand.is_just_enough(needs, counted(samples), dependencies)
+  claim is_due(lacking, names, samples, closed, dependencies)
+}
+
 fn shortages(names: [Text], samples: [List<Text>], used: [Size]) -> List<Shortage> {
   proved require samples.size == names.size and used.size == names.size
   claim is_shortfall(result, used, names, samples)
   claim total(result) == values_lacking(used, samples)
   claim result.is_empty() or are_real(result, names, samples)
+  claim every each in result {
+    any at, name in names { each.field == name and samples[at].size < used[at] }
+  }
+
   claim result.is_empty() == every field in 0..used.size { used[field] <= samples[field].size }
 
   List
