@@ -97,21 +97,12 @@ pub fn new_after_closed_is_named(fields: [Field], rules: [Rule], refilled: [Fiel
     if fields.any(field => field.is_closed and lacking.any(each => each.field == field.name)) {
       spec closed = closed_of(fields)
       proof marks_are_found(fields)
-      prove demand.names_any(lacking, closed)
       prove demand.spares_closed(
         counted(samples_of(refilled)),
         counted(samples_of(fields)),
         demand.flags(names_of(fields), closed),
       )
-      spec numbered = naming.all_numbered(names_of(fields), rules)
-      prove demand.is_due(lacking, names_of(fields), samples_of(fields), closed, numbered)
-      prove not demand.can_open_fields_help(
-        counted(samples_of(fields)),
-        demand.flags(names_of(fields), closed),
-        numbered,
-      )
       prove every count in counted(samples_of(refilled)) { 0 <= count <= Size.max_items() }
-      prove not demand.can_be_met(counted(samples_of(refilled)), numbered)
       _ = Design.new(refilled, rules) catch _ { return true }
       return false
     }
@@ -131,7 +122,6 @@ pub fn adopt_after_closed_is_named(edit design: Design, added: Rule, supplies: [
 
     spec before = design
     for supply in supplies {
-      invariant design.has_only_gained_samples(before)
       invariant every at, name in design.names {
         if design.closed.has(name) { design.samples[at] == before.samples[at] }
       }
@@ -139,11 +129,6 @@ pub fn adopt_after_closed_is_named(edit design: Design, added: Rule, supplies: [
       design.add_samples(supply.name, supply.samples) catch _ {}
     }
 
-    prove demand.spares_closed(
-      counted(design.samples),
-      counted(before.samples),
-      demand.flags(design.names, design.closed),
-    )
     design.adopt(added) catch _ { return true }
     return false
   }

@@ -48,41 +48,37 @@ pub fn Tables.least_needs(self, counts: [Int], is_closed: [Bool]) -> List<Size>?
   } by {
     if @attempts.find_where(used => is_met(used, more)) is some(at) {
       prove is_met(@attempts[at], raised(counts, requests[at]))
-      prove demand.needed(at, counts.size, @dependencies) == @attempts[at]
       prove can_be_met(raised(counts, requests[at]), @dependencies)
     } else {
-      prove not demand.fits_an_attempt(more, @dependencies)
+      spec flooded = raised(counts, requests[@attempts.size])
       prove demand.are_two_enough(more, @gap_count, @dependencies)
-      prove demand.are_two_enough(
-        raised(counts, requests[@attempts.size]),
-        @gap_count,
-        @dependencies,
-      )
-      prove can_be_met(raised(counts, requests[@attempts.size]), @dependencies)
+      prove demand.are_two_enough(flooded, @gap_count, @dependencies)
+      prove can_be_met(flooded, @dependencies)
     }
   }
 
+  nearest = try @nearest_enough(requests, counts)
+  prove spares_closed(raised(counts, nearest), counts, is_closed)
+  @trimmed(nearest, counts)
+}
+
+// Of the requests that would get a table, returns the one that asks for the fewest values.
+fn Tables.nearest_enough(self, requests: [List<Size>], counts: [Int]) -> List<Size>? {
+  proved require @are_all(counts.size) and every needs in requests { needs.size == counts.size }
+  claim if result is some(needs) {
+    requests.has(needs) and can_be_met(raised(counts, needs), @dependencies)
+  } else {
+    every needs in requests { not can_be_met(raised(counts, needs), @dependencies) }
+  }
+
   enough = requests.filter(needs => @is_enough(needs, counts))
+  prove every needs in enough { requests.has(needs) }
   prove every needs in enough { can_be_met(raised(counts, needs), @dependencies) }
   prove every needs in requests {
     if can_be_met(raised(counts, needs), @dependencies) { enough.has(needs) }
   }
 
-  nearest = try enough.min_by(needs => supplied(counts, needs).sum(count => i128(count)))
-  prove enough.has(nearest)
-  prove requests.has(nearest)
-  prove every needs in requests {
-    needs.size == counts.size and every field, need in needs {
-      if is_closed[field] { need == 0 }
-    }
-  }
-
-  prove every field, need in nearest {
-    if is_closed[field] { need == 0 }
-  }
-
-  prove spares_closed(raised(counts, nearest), counts, is_closed)
-  @trimmed(nearest, counts)
+  enough.min_by(needs => supplied(counts, needs).sum(count => i128(count)))
 }
 
 fn only_open(needs: [Size], is_closed: [Bool]) -> List<Size> {
@@ -104,14 +100,11 @@ fn Tables.trimmed(self, take needs: List<Size>, counts: [Int]) -> List<Size> {
   claim every field, need in result { need <= (old needs)[field] }
 
   for field in 0..counts.size {
-    invariant needs.size == counts.size and can_be_met(raised(counts, needs), @dependencies)
-    invariant every at, need in needs { need <= (old needs)[at] }
     invariant every done in 0..field { is_least(needs, done, counts, @dependencies) }
 
     spec before = needs
     needs = @lowered(needs, field, counts)
     prove every done in 0..field { is_least(needs, done, counts, @dependencies) } by {
-      prove is_least(before, done, counts, @dependencies)
       if counts[done] < needs[done] {
         more_never_hurts(
           raised(counts, needs).with_item_at(done, needs[done] - 1),
@@ -125,6 +118,7 @@ fn Tables.trimmed(self, take needs: List<Size>, counts: [Int]) -> List<Size> {
   needs
 }
 
+// Takes values off one field's need for as long as there would still be a table.
 fn Tables.lowered(self, take needs: List<Size>, field: Size, counts: [Int]) -> List<Size> {
   proved require @are_all(counts.size) and needs.size == counts.size and field < counts.size
   proved require counts[field] >= 0 and can_be_met(raised(counts, needs), @dependencies)
@@ -135,11 +129,6 @@ fn Tables.lowered(self, take needs: List<Size>, field: Size, counts: [Int]) -> L
   }
 
   while needs[field] > counts[field] {
-    invariant needs.size == counts.size and can_be_met(raised(counts, needs), @dependencies)
-    invariant every at, need in needs {
-      need == (old needs)[at] or (at == field and need < (old needs)[at])
-    }
-
     decreases needs[field]
 
     var fewer = copy needs

@@ -22,10 +22,6 @@ fn Supply.of(counts: [Int], gap_count: Size, dependencies: [Dependency]) -> Supp
   }
 
   constant = closure(dependencies, [], counts.size)
-  prove every field in 0..counts.size {
-    constant[field] == is_constant(field, counts.size, dependencies)
-  }
-
   plentiful =
     List.filled_by(counts.size, field => not constant[field] and counts[field] > 2 * gap_count)
   Supply { constant, plentiful }

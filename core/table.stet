@@ -185,13 +185,9 @@ fn reported(
   counts = samples.map(values => values.size)
   is_closed = names.map(name => closed.has(name))
   prove counts == counted(samples) and is_closed == demand.flags(names, closed)
-  prove demand.names_any(nearest, closed)
   needs = tables.least_needs(counts, is_closed) else return nearest
   lacking = shortages(names, samples, needs)
   prove demand.raised(counts, needs) != counts
-  prove not lacking.is_empty()
-  prove not demand.names_any(lacking, closed)
-  proof just_enough_is_due(lacking, needs, nearest, names, samples, closed, tables.dependencies)
   lacking
 }
 
@@ -229,22 +225,6 @@ proof fn least_miss_is_nearest(
 
   claim not fits_an_attempt(counted(samples), dependencies)
   claim is_nearest(misses[least], names, samples, dependencies)
-}
-
-proof fn just_enough_is_due(
-  lacking: [Shortage],
-  needs: [Size],
-  nearest: [Shortage],
-  names: [Text],
-  samples: [List<Text>],
-  closed: [Text],
-  dependencies: [Dependency],
-) {
-  require is_nearest(nearest, names, samples, dependencies), demand.names_any(nearest, closed)
-  require demand.can_open_fields_help(counted(samples), demand.flags(names, closed), dependencies)
-  require not demand.names_any(lacking, closed), is_shortfall(lacking, needs, names, samples)
-  require demand.is_just_enough(needs, counted(samples), dependencies)
-  claim is_due(lacking, names, samples, closed, dependencies)
 }
 
 fn shortages(names: [Text], samples: [List<Text>], used: [Size]) -> List<Shortage> {
