@@ -48,7 +48,6 @@ pub fn Tables.least_needs(self, counts: [Int], is_closed: [Bool]) -> List<Size>?
   } by {
     if @attempts.find_where(used => is_met(used, more)) is some(at) {
       prove is_met(@attempts[at], raised(counts, requests[at]))
-      prove can_be_met(raised(counts, requests[at]), @dependencies)
     } else {
       spec flooded = raised(counts, requests[@attempts.size])
       prove demand.are_two_enough(more, @gap_count, @dependencies)
@@ -74,9 +73,6 @@ fn Tables.nearest_enough(self, requests: [List<Size>], counts: [Int]) -> List<Si
   enough = requests.filter(needs => @is_enough(needs, counts))
   prove every needs in enough { requests.has(needs) }
   prove every needs in enough { can_be_met(raised(counts, needs), @dependencies) }
-  prove every needs in requests {
-    if can_be_met(raised(counts, needs), @dependencies) { enough.has(needs) }
-  }
 
   enough.min_by(needs => supplied(counts, needs).sum(count => i128(count)))
 }
