@@ -13,25 +13,33 @@ pub data Tables {
   // These two decide what the last resort needs.
   gap_count: Size,
   dependencies: List<Dependency>,
+} where gap_count <= Size.max_items()
+
+pub spec fn Tables.are_for(self, field_count: Int) -> Bool {
+  (every dependency in @dependencies { is_about(dependency, field_count) })
+    and every needs in @attempts { needs.size == field_count }
 }
 
+// This is a condition of the claims below, and not a `proved require`. One that speaks of the
+// attempts would have an importer's proofs assume that they return, and those couldn't lift a
+// guard.
 pub spec fn Tables.are_all(self, field_count: Size) -> Bool {
-  (every dependency in @dependencies { is_about(dependency, field_count) })
-    and demand.gaps_counted(field_count, @dependencies) == @gap_count
-    and (every needs in @attempts { needs.size == field_count })
-    and every attempt: Size {
-      demand.needed(attempt, field_count, @dependencies) == @attempts.get(attempt)
-    }
+  demand.gaps_counted(field_count, @dependencies) == @gap_count and every attempt: Size {
+    demand.needed(attempt, field_count, @dependencies) == @attempts.get(attempt)
+  }
 }
 
 // Returns needs that get a table with no value to spare, and ask nothing of a closed field. It's
 // none if there are no such needs.
 pub fn Tables.least_needs(self, counts: [Int], is_closed: [Bool]) -> List<Size>? {
-  proved require @are_all(counts.size) and is_closed.size == counts.size
-  proved require @gap_count <= Size.max_items()
+  proved require @are_for(counts.size) and is_closed.size == counts.size
   proved require every count in counts { count >= 0 }
-  claim (result is not none) == can_open_fields_help(counts, is_closed, @dependencies)
-  claim if result is some(needs) {
+  claim if @are_all(counts.size) {
+    (result is not none) == can_open_fields_help(counts, is_closed, @dependencies)
+  }
+
+  claim if result is some(needs) { needs.size == counts.size }
+  claim if @are_all(counts.size) and result is some(needs) {
     is_just_enough(needs, counts, @dependencies) and every field, need in needs {
       if is_closed[field] { need == 0 }
     }
@@ -42,7 +50,9 @@ pub fn Tables.least_needs(self, counts: [Int], is_closed: [Bool]) -> List<Size>?
   plenty: List<Size> = List.filled(counts.size, 2 * @gap_count + 1)
   requests = (@attempts + [plenty]).map(needs => only_open(needs, is_closed))
   prove every more: List<Int> {
-    if spares_closed(more, counts, is_closed) and can_be_met(more, @dependencies) {
+    if @are_all(counts.size)
+        and spares_closed(more, counts, is_closed)
+        and can_be_met(more, @dependencies) {
       any needs in requests { can_be_met(raised(counts, needs), @dependencies) }
     }
   } by {
@@ -63,16 +73,27 @@ pub fn Tables.least_needs(self, counts: [Int], is_closed: [Bool]) -> List<Size>?
 
 // Of the requests that would get a table, returns the one that asks for the fewest values.
 fn Tables.nearest_enough(self, requests: [List<Size>], counts: [Int]) -> List<Size>? {
-  proved require @are_all(counts.size) and every needs in requests { needs.size == counts.size }
-  claim if result is some(needs) {
-    requests.has(needs) and can_be_met(raised(counts, needs), @dependencies)
-  } else {
-    every needs in requests { not can_be_met(raised(counts, needs), @dependencies) }
+  proved require @are_for(counts.size) and every needs in requests { needs.size == counts.size }
+  claim if result is some(needs) { requests.has(needs) }
+  claim if @are_all(counts.size) {
+    if result is some(needs) {
+      can_be_met(raised(counts, needs), @dependencies)
+    } else {
+      every needs in requests { not can_be_met(raised(counts, needs), @dependencies) }
+    }
   }
 
   enough = requests.filter(needs => @is_enough(needs, counts))
   prove every needs in enough { requests.has(needs) }
-  prove every needs in enough { can_be_met(raised(counts, needs), @dependencies) }
+  prove if @are_all(counts.size) {
+    every needs in enough { can_be_met(raised(counts, needs), @dependencies) }
+  }
+
+  prove every needs in requests {
+    if @are_all(counts.size) and can_be_met(raised(counts, needs), @dependencies) {
+      enough.has(needs)
+    }
+  }
 
   enough.min_by(needs => supplied(counts, needs).sum(count => i128(count)))
 }
@@ -89,18 +110,24 @@ fn only_open(needs: [Size], is_closed: [Bool]) -> List<Size> {
 
 // Lowers each need as far as it can go. Fewer samples never gain a table, so one pass will do.
 fn Tables.trimmed(self, take needs: List<Size>, counts: [Int]) -> List<Size> {
-  proved require @are_all(counts.size) and needs.size == counts.size
+  proved require @are_for(counts.size) and needs.size == counts.size
   proved require every count in counts { count >= 0 }
-  proved require can_be_met(raised(counts, needs), @dependencies)
-  claim is_just_enough(result, counts, @dependencies)
+  spec is_fit = @are_all(counts.size) and can_be_met(raised(counts, old needs), @dependencies)
+  claim result.size == counts.size
+  claim if is_fit { is_just_enough(result, counts, @dependencies) }
   claim every field, need in result { need <= (old needs)[field] }
 
   for field in 0..counts.size {
-    invariant every done in 0..field { is_least(needs, done, counts, @dependencies) }
+    invariant if is_fit {
+      can_be_met(raised(counts, needs), @dependencies)
+        and every done in 0..field { is_least(needs, done, counts, @dependencies) }
+    }
 
     spec before = needs
     needs = @lowered(needs, field, counts)
-    prove every done in 0..field { is_least(needs, done, counts, @dependencies) } by {
+    prove every done in 0..field {
+      if is_fit { is_least(needs, done, counts, @dependencies) }
+    } by {
       if counts[done] < needs[done] {
         more_never_hurts(
           raised(counts, needs).with_item_at(done, needs[done] - 1),
@@ -116,15 +143,21 @@ fn Tables.trimmed(self, take needs: List<Size>, counts: [Int]) -> List<Size> {
 
 // Takes values off one field's need for as long as there would still be a table.
 fn Tables.lowered(self, take needs: List<Size>, field: Size, counts: [Int]) -> List<Size> {
-  proved require @are_all(counts.size) and needs.size == counts.size and field < counts.size
-  proved require counts[field] >= 0 and can_be_met(raised(counts, needs), @dependencies)
-  claim result.size == counts.size and can_be_met(raised(counts, result), @dependencies)
-  claim is_least(result, field, counts, @dependencies)
+  proved require @are_for(counts.size) and needs.size == counts.size and field < counts.size
+  proved require counts[field] >= 0
+  spec is_fit = @are_all(counts.size) and can_be_met(raised(counts, old needs), @dependencies)
+  claim result.size == counts.size
+  claim if is_fit {
+    can_be_met(raised(counts, result), @dependencies)
+      and is_least(result, field, counts, @dependencies)
+  }
+
   claim every at, need in result {
     need == (old needs)[at] or (at == field and need < (old needs)[at])
   }
 
   while needs[field] > counts[field] {
+    invariant if is_fit { can_be_met(raised(counts, needs), @dependencies) }
     decreases needs[field]
 
     var fewer = copy needs
@@ -139,8 +172,8 @@ fn Tables.lowered(self, take needs: List<Size>, field: Size, counts: [Int]) -> L
 
 // Whether there would be a table, once each field had what it needs.
 fn Tables.is_enough(self, needs: [Size], counts: [Int]) -> Bool {
-  proved require @are_all(counts.size) and needs.size == counts.size
-  claim result == can_be_met(raised(counts, needs), @dependencies)
+  proved require @are_for(counts.size) and needs.size == counts.size
+  claim if @are_all(counts.size) { result == can_be_met(raised(counts, needs), @dependencies) }
 
   after = supplied(counts, needs)
   @attempts.any(used => fits(used, after)) or sparing.is_possible(after, @gap_count, @dependencies)

@@ -162,6 +162,7 @@ fn affordable_pattern(
   prove every lacking in misses { total(misses[nearest]) <= total(lacking) }
   proof least_miss_is_nearest(misses, nearest, names, samples, dependencies)
   tables = Tables { attempts, gap_count: wanted.size, dependencies }
+  prove tables.are_all(names.size) and not can_be_met(counted(samples), dependencies)
   fail :too_few_samples(reported(misses[nearest], tables, names, samples, closed))
 }
 
@@ -173,13 +174,14 @@ fn reported(
   samples: [List<Text>],
   closed: [Text],
 ) -> List<Shortage> {
-  proved require samples.size == names.size and tables.are_all(names.size)
-  proved require tables.gap_count <= Size.max_items()
-  proved require not can_be_met(counted(samples), tables.dependencies)
+  proved require samples.size == names.size and tables.are_for(names.size)
   proved require are_real(nearest, names, samples)
-  proved require is_nearest(nearest, names, samples, tables.dependencies)
-  claim are_real(result, names, samples)
-  claim is_due(result, names, samples, closed, tables.dependencies)
+  spec is_short =
+    tables.are_all(names.size) and not can_be_met(counted(samples), tables.dependencies)
+  claim if is_short { are_real(result, names, samples) }
+  claim if is_short and is_nearest(nearest, names, samples, tables.dependencies) {
+    is_due(result, names, samples, closed, tables.dependencies)
+  }
 
   if not nearest.any(each => closed.has(each.field)) { return nearest }
   counts = samples.map(values => values.size)
@@ -187,7 +189,7 @@ fn reported(
   prove counts == counted(samples) and is_closed == demand.flags(names, closed)
   needs = tables.least_needs(counts, is_closed) else return nearest
   lacking = shortages(names, samples, needs)
-  prove demand.raised(counts, needs) != counts
+  prove if is_short { demand.raised(counts, needs) != counts }
   lacking
 }
 
