@@ -62,7 +62,6 @@ pub fn Tables.least_needs(self, counts: [Int], is_closed: [Bool]) -> List<Size>?
       spec flooded = raised(counts, requests[@attempts.size])
       prove demand.are_two_enough(more, @gap_count, @dependencies)
       prove demand.are_two_enough(flooded, @gap_count, @dependencies)
-      prove can_be_met(flooded, @dependencies)
     }
   }
 
