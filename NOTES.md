@@ -33,15 +33,15 @@
 - A field is open unless it's declared closed. The mark changes only which shortage is reported, and
   never whether a table is built, or which. A closed field can be given samples, and stays closed.
 - If the nearest attempt's shortage names a closed field, and more samples in the open fields alone
-  would get a table, then the shortage lists only open fields. With one value fewer in any of them it
-  wouldn't be enough. The same request always gets the same list.
+  would get a table, then the shortage lists only open fields. With one value fewer in any of them
+  it wouldn't be enough. The same request always gets the same list.
 - A pair needn't come from the table or use the samples, and the order of its rows doesn't matter.
   One that already breaks a declared rule can be neither approved nor objected to.
 - An approval outlasts a rebuild, and settles every pair that agrees in just the same fields.
 - An objection changes nothing. The table is rebuilt when a rule is adopted.
-- An objection returns every cautious proposal, and then the first bold ones, up to its limit. That's
-  any whole number from 0 up, and 100 if none is given. The bold ones go by fewest given fields, then
-  by the position of the determined field, then by the positions of the given fields.
+- An objection returns every cautious proposal, and then the first bold ones, up to its limit.
+  That's any whole number from 0 up, and 100 if none is given. The bold ones go by fewest given
+  fields, then by the position of the determined field, then by the positions of the given fields.
 - An objection's memory doesn't grow with the proposals that are left out, and with a limit of 0 no
   time goes on bold ones. The limit never changes a refusal.
 - An objection isn't remembered. Its pair stays unreviewed until it's approved or a rule forbids it.
