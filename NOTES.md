@@ -11,6 +11,12 @@
    and supplying those is enough, whichever fields are closed.
 7. A request that's refused changes nothing.
 8. A shortage names a closed field only if more samples in the open fields couldn't get me a table.
+9. Whatever I answer, a narrowing's finished rule forbids my pair, and allows every approved pair,
+   including those approved on the way.
+10. If my blame, answers and approvals are true of some rules that include the declared ones, the
+    finished rule follows from those, and wouldn't without any one of its given fields.
+11. No question breaks a declared rule or is settled by an approval, and there's at most one for
+    each suspect.
 
 ## Other rules
 - Names and values are compared exactly, so "Room" and "room" differ. Two fields can't share a name.
@@ -19,8 +25,8 @@
   Letters of different alphabets that look alike aren't noticed.
 - A sample that's repeated counts once. Samples are used in the order in which they were given.
 - A table has at least one row, so even a constant field needs a sample.
-- A rule with no given fields makes its field constant. One is proposed only when the rejected rows
-  share nothing but constant fields.
+- A rule with no given fields makes its field constant. An objection proposes one only when the
+  rejected rows share nothing but constant fields. A narrowing ends in one if it keeps no suspect.
 - A rule that's trivial, repeated or already follows is accepted.
 - The same fields and rules always give the same table, as do other rules that say the same, in any
   order. A rebuild may change any row.
@@ -35,8 +41,9 @@
 - If the nearest attempt's shortage names a closed field, and more samples in the open fields alone
   would get a table, then the shortage lists only open fields. With one value fewer in any of them
   it wouldn't be enough. The same request always gets the same list.
-- A pair needn't come from the table or use the samples, and the order of its rows doesn't matter.
-  One that already breaks a declared rule can be neither approved nor objected to.
+- A pair needn't come from the table or use the samples, and the order of its rows doesn't matter,
+  except to the values in a narrowing's questions. One that already breaks a declared rule can't be
+  approved, objected to or narrowed.
 - An approval outlasts a rebuild, and settles every pair that agrees in just the same fields.
 - An objection changes nothing. The table is rebuilt when a rule is adopted.
 - An objection returns every cautious proposal, and then the first bold ones, up to its limit.
@@ -45,3 +52,21 @@
 - An objection's memory doesn't grow with the proposals that are left out, and with a limit of 0 no
   time goes on bold ones. The limit never changes a refusal.
 - An objection isn't remembered. Its pair stays unreviewed until it's approved or a rule forbids it.
+- A narrowing is refused for the first of these that applies: the pair has the wrong width, it
+  breaks a declared rule, the blamed field is unknown, the rows agree in it, or some approved pairs
+  agree in every suspect and differ in it. Just those pairs are listed.
+- Each suspect is tried once. "The others" are the other suspects that haven't been dropped. The
+  next is the first untried one, in the fields' order, that the others don't determine. It's kept
+  without a question if an approved pair agrees in all the others and differs in the blamed field.
+- If the others determine each untried suspect, one is dropped without a question: that which alone
+  determines the most fields, and the last of those on a tie.
+- A question's rows agree in just the others and whatever those determine. The first is my first
+  row. The second is my second, but wherever it agreed and must now differ, it has that field's
+  first sample that does differ.
+- Only the answer "fine" changes the design, by approving the question's pair. A narrowing adopts
+  nothing, never meets a shortage, and takes no noticeable time for a step on sixty fields.
+- An answer is out of date if the fields' names, the rules or the approvals aren't what they were
+  when its question was asked. Samples and closed marks don't count, and nor does the order of the
+  approvals or of their rows. Any adoption counts, even of a rule that's repeated or already follows.
+- An earlier question can be answered again, unless it's out of date, and the narrowing then goes
+  on from there.
