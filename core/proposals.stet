@@ -2,7 +2,7 @@
 // given as the set of fields in which its rows agree.
 import ./dependency { Dependency, all_permit, closure, escapes, is_about, permits }
 import ./choices { Limit, smallest_escapes }
-import ./sets { FieldSet, has, is_within, within }
+import ./sets { FieldSet, has, is_within, members, within }
 
 pub data Candidate { dependency: Dependency, is_cautious: Bool }
 
@@ -104,20 +104,6 @@ pub fn find(
 
   bold.sort_by(candidate => candidate.dependency.given.size)
   cautious + bold
-}
-
-fn members(set: [Bool]) -> List<Size> {
-  claim every field in result { has(set, field) }
-  claim every field in 0..set.size {
-    if set[field] { result.has(field) }
-  }
-
-  var found = List<Size>()
-  for field, is_in in set {
-    if is_in { found.push(field) }
-  }
-
-  found
 }
 
 // Drops each field that the rest determine, so that "room, building" becomes "room".

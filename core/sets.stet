@@ -67,3 +67,17 @@ pub fn agreed_fields<T: Equal>(a: [T], b: [T]) -> FieldSet {
 
   List.filled_by(a.size, field => a[field] == b[field])
 }
+
+pub fn members(set: [Bool]) -> List<Size> {
+  claim every field in result { has(set, field) }
+  claim every field in 0..set.size {
+    if set[field] { result.has(field) }
+  }
+
+  var found = List<Size>()
+  for field, is_in in set {
+    if is_in { found.push(field) }
+  }
+
+  found
+}
