@@ -3,15 +3,16 @@
 
 pub module
 
-part proofs/objections, proofs/review, proofs/samples
+part narrowing, proofs/objections, proofs/review, proofs/samples
 
 must only panic explicitly
 
 import unicode
 import ./core/choices
 import ./core/demand { are_ample, are_two_enough, can_be_met, counted, is_due }
-import ./core/dependency { Dependency, all_permit, permits }
+import ./core/dependency { Dependency, all_permit, closure, permits }
 import ./core/gaps
+import ./core/inquiry { Inquiry }
 import ./core/naming { are_named }
 import ./core/problem
 import ./core/proposals
@@ -20,7 +21,7 @@ import ./core/rule {
   agree_on, all_allow, allows, are_distinct, follows, holds, is_armstrong, is_known, is_unknown_in,
   is_whole,
 }
-import ./core/sets { FieldSet, agreed_fields, agreement, has, is_within, within }
+import ./core/sets { FieldSet, agreed_fields, agreement, has, is_within, members, within }
 import ./core/table { are_real, are_used_in_order, is_drawn_from, shows_every_gap }
 
 pub type Rule = rule.Rule

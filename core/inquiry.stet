@@ -10,6 +10,9 @@ pub data Inquiry {
   untried: List<Size>,
 }
 
+// The rule as far as it has been narrowed.
+pub fn Inquiry.rule(self) -> Dependency { Dependency { given: @standing, target: @blamed } }
+
 pub fn Inquiry.others(self, suspect: Size) -> List<Size> {
   @standing.filter(each => each != suspect)
 }

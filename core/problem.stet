@@ -19,6 +19,10 @@ pub type Problem =
   // Any rule that forbade the pair would forbid one of these approved pairs too. If there are none,
   // then its two rows are the same.
   | cannot_forbid(List<Pair>)
+  // The rows agree in this field, so it can't be blamed.
+  | already_same(Text)
+  // These approved pairs agree wherever the rejected one does, and differ in this blamed field.
+  | cannot_blame(Text, List<Pair>)
 
 Shortage is Shown {
   fn text(self) -> Text {
@@ -39,6 +43,11 @@ Problem is Shown {
       :cannot_forbid(pairs) => {
         listed = pairs.map(pair => "{pair}").join("; ")
         "no rule can forbid the pair and still allow these approved ones: {listed}"
+      }
+      :already_same(name) => "the rows already have the same {name}"
+      :cannot_blame(name, pairs) => {
+        listed = pairs.map(pair => "{pair}").join("; ")
+        "no rule for {name} can forbid the pair and still allow these approved ones: {listed}"
       }
     }
   }

@@ -46,9 +46,16 @@ test sentence {
   :already_forbidden(rule("a b", "c"))  => "the pair already breaks the rule a, b -> c"
   :forbids_approved(pair("1 2", "1 3")) => "the rule forbids the approved pair (1, 2) and (1, 3)"
   :cannot_forbid([])                    => "no rule can forbid two rows that are the same"
+  :already_same("room")                 => "the rows already have the same room"
 }
 
 test "a refused objection lists each pair in its way" {
   expect sentence(:cannot_forbid([pair("1", "2"), pair("3", "4")]))
     == "no rule can forbid the pair and still allow these approved ones: (1) and (2); (3) and (4)"
+}
+
+test "a refused narrowing names the blamed field, and lists each pair in its way" {
+  expect sentence(:cannot_blame("a", [pair("1", "2"), pair("3", "4")]))
+    == "no rule for a can forbid the pair and still allow these approved ones: "
+      + "(1) and (2); (3) and (4)"
 }
