@@ -13,7 +13,19 @@ pub type Question {
   // The suspect that's being tried.
   pub readonly suspect: Text,
   pub readonly blamed: Text,
+  // The pair that the narrowing started from.
+  pub readonly rejected: Pair,
+  inquiry: Inquiry,
+  tried: Size,
 }
+
+pub type Answer =
+  // The blamed field should be the same here too. The suspect is dropped.
+  | still_wrong
+  // These rows could exist together. The suspect is kept, and the pair is approved.
+  | fine
+  // The blamed field could differ, whatever else is wrong. The suspect is kept.
+  | may_differ
 
 // Starts to narrow a pair whose rows should have been the same in the `blamed` field.
 pub fn Design.narrow(self, pair: Pair, blamed: Text) -> Step fails Problem {
@@ -29,6 +41,18 @@ pub fn Design.narrow(self, pair: Pair, blamed: Text) -> Step fails Problem {
   @next_step(pair, Inquiry { blamed: target, standing: suspects, untried: suspects })
 }
 
+// Answers a question, and returns the next step. Only `:fine` changes the design.
+pub fn Design.answer(edit self, question: Question, answer: Answer) -> Step fails Problem {
+  var inquiry = copy question.inquiry
+  match answer {
+    :still_wrong => inquiry.drop(question.tried)
+    :fine | :may_differ => inquiry.keep(question.tried)
+  }
+
+  if answer is :fine { @approve(question.pair) }
+  @next_step(question.rejected, inquiry)
+}
+
 fn Design.next_step(self, rejected: Pair, take inquiry: Inquiry) -> Step {
   approved = @approved.map(each => agreed_fields(each.first, each.second))
   tried = inquiry.advance(@dependencies, approved, @names.size)
@@ -40,6 +64,9 @@ fn Design.next_step(self, rejected: Pair, take inquiry: Inquiry) -> Step {
     shared: members(same).map(field => @names[field]),
     suspect: @names[tried],
     blamed: @names[inquiry.blamed],
+    rejected,
+    inquiry,
+    tried,
   })
 }
 

@@ -1,4 +1,4 @@
-import armstrong { Design, Field, Pair, Question, Rule, Step }
+import armstrong { Answer, Design, Field, Pair, Question, Rule, Step }
 import ./model { pair, rule }
 
 fn rooms() -> Design {
@@ -56,4 +56,71 @@ test "case 5: a pair that's impossible is refused, whatever is blamed" {
       rule("room", "building")
     )
   expect rooms().narrow(pair("A1 North 30 Mon", "A1 South 80"), blamed) fails :wrong_width(4)
+}
+
+// Gives the answers in turn, and returns each question's second row and then the finished rule.
+fn transcript(edit design: Design, wrong: Pair, blamed: Text, answers: [Answer]) -> List<Text> {
+  var lines = List<Text>(), step = design.narrow(wrong, blamed)
+  for answer in answers {
+    question = question_in(step)
+    expect question.pair.first == wrong.first and question.rejected == wrong
+    lines.push("{question.suspect}: {question.pair.second.join(" ")}")
+    step = design.answer(question, answer)
+  }
+
+  lines + ["{rule_in(step) else panic("every question has been answered")}"]
+}
+
+test "case 1: the room determines the seats" {
+  var design = rooms()
+  expect transcript(edit design, two_sizes(), "seats", [:fine, :still_wrong])
+    == ["room: A2 North 80 Mon", "day: A1 North 80 Tue", "room -> seats"]
+  expect design.approved == [pair("A1 North 30 Mon", "A2 North 80 Mon")]
+  expect design.rules == rooms().rules and design.rows == rooms().rows
+}
+
+test "case 1: an earlier approval saves a question" {
+  var design = rooms()
+  design.approve(pair("B1 South 30 Tue", "B2 South 80 Tue"))
+  expect transcript(edit design, two_sizes(), "seats", [:still_wrong])
+    == ["day: A1 North 80 Tue", "room -> seats"]
+}
+
+test "case 2: with values of my own, and no suspect kept" {
+  var design = rooms()
+  wrong = pair("Z9 East 5 Sun", "Z9 East 7 Sat")
+  expect transcript(edit design, wrong, "seats", [:still_wrong, :still_wrong])
+    == ["room: A1 East 7 Sat", "building: A1 North 7 Sat", "(nothing) -> seats"]
+}
+
+// Each field's samples are its initial and a number, as in z1 to z6.
+fn lettered(names: Str, rules: [Rule]) -> Design {
+  fields = names.words()
+    .map(name => Field { name, samples: List.filled_by(6, at => "{name[..1]}{at + 1}") })
+
+  Design.new(fields, rules)
+}
+
+test "case 3: a chain is tried from its head" {
+  var design = lettered("zip buyer order city", [rule("order", "buyer"), rule("buyer", "zip")])
+  wrong = pair("z1 b1 o1 c1", "z1 b1 o1 c2")
+  expect transcript(edit design, wrong, "city", [:still_wrong, :still_wrong, :may_differ])
+    == ["order: z1 b1 o2 c2", "buyer: z1 b2 o2 c2", "zip: z2 b2 o2 c2", "zip -> city"]
+  expect design.approved.is_empty()
+}
+
+test "case 4: of two keys, only the first is tried" {
+  rules = [rule("person", "login"), rule("login", "person"), rule("person", "dept")]
+  var design = lettered("person login dept manager", rules)
+  wrong = pair("p1 l1 d1 m1", "p1 l1 d1 m2")
+  expect transcript(edit design, wrong, "manager", [:may_differ])
+    == ["person: p2 l2 d1 m2", "person -> manager"]
+  expect transcript(edit design, wrong, "manager", [:still_wrong, :fine])
+    == ["person: p2 l2 d1 m2", "dept: p2 l2 d2 m2", "dept -> manager"]
+}
+
+test "a narrowing meets no shortage, though adopting its rule may" {
+  var design = Design.new([model.field("a", 2), model.field("b", 2)], [])
+  expect transcript(edit design, pair("a0 b0", "a0 b1"), "b", [:fine]) == ["a: a1 b1", "a -> b"]
+  expect design.adopt(rule("a", "b")) fails :too_few_samples(_)
 }
