@@ -18,8 +18,8 @@ import ./core/problem
 import ./core/proposals
 import ./core/quoting { has_lookalikes, quoted }
 import ./core/rule {
-  agree_on, all_allow, allows, are_distinct, follows, holds, is_armstrong, is_known, is_unknown_in,
-  is_whole,
+  agree_on, all_allow, allows, are_distinct, are_same_pairs, follows, holds, is_armstrong, is_known,
+  is_unknown_in, is_whole,
 }
 import ./core/sets { FieldSet, agreed_fields, agreement, has, is_within, members, within }
 import ./core/table { are_real, are_used_in_order, is_drawn_from, shows_every_gap }

@@ -17,6 +17,10 @@ pub type Question {
   pub readonly rejected: Pair,
   inquiry: Inquiry,
   tried: Size,
+  // What the design had when this was asked.
+  names: List<Text>,
+  rules: List<Rule>,
+  approved: List<Pair>,
 }
 
 pub type Answer =
@@ -43,6 +47,11 @@ pub fn Design.narrow(self, pair: Pair, blamed: Text) -> Step fails Problem {
 
 // Answers a question, and returns the next step. Only `:fine` changes the design.
 pub fn Design.answer(edit self, question: Question, answer: Answer) -> Step fails Problem {
+  is_current = @names == question.names
+    and @rules == question.rules
+    and are_same_pairs(@approved, question.approved)
+  if not is_current { fail :out_of_date }
+
   var inquiry = copy question.inquiry
   match answer {
     :still_wrong => inquiry.drop(question.tried)
@@ -67,6 +76,9 @@ fn Design.next_step(self, rejected: Pair, take inquiry: Inquiry) -> Step {
     rejected,
     inquiry,
     tried,
+    names: @names,
+    rules: @rules,
+    approved: @approved,
   })
 }
 

@@ -23,6 +23,8 @@ pub type Problem =
   | already_same(Text)
   // These approved pairs agree wherever the rejected one does, and differ in this blamed field.
   | cannot_blame(Text, List<Pair>)
+  // The fields, rules or approvals have changed since the question was asked.
+  | out_of_date
 
 Shortage is Shown {
   fn text(self) -> Text {
@@ -49,6 +51,7 @@ Problem is Shown {
         listed = pairs.map(pair => "{pair}").join("; ")
         "no rule for {name} can forbid the pair and still allow these approved ones: {listed}"
       }
+      :out_of_date => "the design has changed since the question was asked, so start again"
     }
   }
 }

@@ -39,6 +39,13 @@ pub fn Pair.is_same_as(self, other: Pair) -> Bool {
   self == other or (@first == other.second and @second == other.first)
 }
 
+// Whether two lists have the same pairs, whatever their order or that of their rows.
+pub fn are_same_pairs(a: [Pair], b: [Pair]) -> Bool { a == b or both_ways(a) == both_ways(b) }
+
+fn both_ways(pairs: [Pair]) -> Set<Pair> {
+  Set.of(pairs + pairs.map(pair => Pair { first: pair.second, second: pair.first }))
+}
+
 // The package's claims are written in terms of these definitions.
 
 pub spec fn are_distinct(texts: [Text]) -> Bool {

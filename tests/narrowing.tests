@@ -124,3 +124,67 @@ test "a narrowing meets no shortage, though adopting its rule may" {
   expect transcript(edit design, pair("a0 b0", "a0 b1"), "b", [:fine]) == ["a: a1 b1", "a -> b"]
   expect design.adopt(rule("a", "b")) fails :too_few_samples(_)
 }
+
+test "case 6: after an approval or an adoption, any answer is out of date" {
+  var design = rooms()
+  question = question_in(design.narrow(two_sizes(), "seats"))
+  if each(true, false) {
+    design.approve(pair("B1 South 30 Mon", "B1 South 80 Tue"))
+  } else {
+    design.adopt(each(rule("room", "day"), rule("room", "building")))
+  }
+
+  before = copy design.approved
+  expect design.answer(question, each(Answer.all)) fails :out_of_date
+  expect design.approved == before
+}
+
+test "case 6: after more samples, the narrowing goes on" {
+  var design = rooms()
+  first = question_in(design.narrow(two_sizes(), "seats"))
+  design.add_samples("room", ["C1"])
+  second = question_in(design.answer(first, :fine))
+  expect second.pair == pair("A1 North 30 Mon", "A1 North 80 Tue")
+  expect rule_in(design.answer(second, :still_wrong)) == rule("room", "seats")
+}
+
+test "an answer is out of date for a design whose fields are in another order" {
+  question = question_in(lettered("a b c", []).narrow(pair("1 1 1", "1 1 2"), "c"))
+  var other = lettered(each("b a c", "a b", "a b c d"), [])
+  expect other.answer(question, each(Answer.all)) fails :out_of_date
+}
+
+test "it's the approvals that count, and not how many there are or how they came to be" {
+  var design = rooms()
+  design.approve(pair("B1 South 30 Mon", "B1 South 30 Tue"))
+  design.approve(pair("B1 South 30 Mon", "B2 South 30 Mon"))
+  question = question_in(design.narrow(two_sizes(), "seats"))
+
+  expect design.withdraw(pair("B1 South 30 Mon", "B1 South 30 Tue"))
+  expect design.answer(question, :may_differ) fails :out_of_date
+
+  design.approve(pair("B2 South 30 Mon", "B2 South 30 Tue"))
+  expect design.answer(question, :may_differ) fails :out_of_date
+
+  expect design.withdraw(pair("B2 South 30 Mon", "B2 South 30 Tue"))
+  design.approve(pair("B1 South 30 Tue", "B1 South 30 Mon"))
+  expect question_in(design.answer(question, :may_differ)).suspect == "day"
+}
+
+test "two narrowings go on side by side, until one approves a pair" {
+  var design = rooms()
+  seats = question_in(design.narrow(two_sizes(), "seats"))
+  day = question_in(design.narrow(pair("A1 North 30 Mon", "A1 North 30 Tue"), "day"))
+  later_seats = question_in(design.answer(seats, :may_differ))
+  later_day = question_in(design.answer(day, :fine))
+  expect design.answer(later_seats, :still_wrong) fails :out_of_date
+  expect rule_in(design.answer(later_day, :still_wrong)) == rule("room", "day")
+}
+
+test "a question can be answered again, until the answer is fine" {
+  var design = rooms()
+  question = question_in(design.narrow(two_sizes(), "seats"))
+  expect question_in(design.answer(question, :still_wrong)).suspect == "building"
+  expect question_in(design.answer(question, :fine)).suspect == "day"
+  expect design.answer(question, :still_wrong) fails :out_of_date
+}

@@ -47,6 +47,7 @@ test sentence {
   :forbids_approved(pair("1 2", "1 3")) => "the rule forbids the approved pair (1, 2) and (1, 3)"
   :cannot_forbid([])                    => "no rule can forbid two rows that are the same"
   :already_same("room")                 => "the rows already have the same room"
+  :out_of_date                          => "the design has changed since the question was asked, so start again"
 }
 
 test "a refused objection lists each pair in its way" {
