@@ -95,3 +95,15 @@ fn Design.agreeing_in(self, same: FieldSet, pair: Pair) -> Pair {
 
   Pair { first: pair.first, second }
 }
+
+Question is Shown {
+  fn text(self) -> Text {
+    alike = if @shared.is_empty() {
+      "have nothing in common, not even {@suspect}"
+    } else {
+      "have the same {@shared.join(", ")}, but not the same {@suspect}"
+    }
+
+    "{@pair} {alike}. Should they still have the same {@blamed}?"
+  }
+}
