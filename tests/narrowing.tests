@@ -201,3 +201,57 @@ test "a sample that looks like my value is quoted in a question" {
     == `("A1", "30") and ("A1 ", "80") have nothing in common, not even room. `
       + "Should they still have the same seats?"
 }
+
+// Returns the fields in which two rows have to agree, if they agree in `given`.
+fn implied_by(given: [Text], rules: [Rule]) -> Set<Text> {
+  var known = Set.of(given)
+  for _ in rules {
+    for each in rules {
+      if each.given.all(name => known.has(name)) { known.add(each.determines) }
+    }
+  }
+
+  known
+}
+
+test "case 7: three narrowings recover three forgotten rules on twelve fields" {
+  names = "order date customer cname city zip product pname price qty line paid"
+  declared: List<Rule> = [
+    rule("order", "date"),
+    rule("order", "customer"),
+    rule("customer", "cname"),
+    rule("customer", "zip"),
+    rule("product", "pname"),
+    rule("order line", "product"),
+    rule("order line", "qty"),
+  ]
+
+  forgotten: List<Rule> = [rule("zip", "city"), rule("product", "price"), rule("order", "paid")]
+  truth = declared + forgotten
+  var design = Design.new(names.words().map(name => model.field(name, 300)), declared)
+  while design.unreviewed().first() is some(example) {
+    due = implied_by(example.shared, truth)
+    blamed = design.names.first_where(name => due.has(name) and not example.shared.has(name)) else {
+      design.approve(example.pair)
+      continue
+    }
+
+    var step = design.narrow(example.pair, blamed)
+    while step is :question(question) {
+      implied = implied_by(question.shared, truth)
+      answer: Answer = if implied.has(blamed) {
+        :still_wrong
+      } else if implied.size == question.shared.size {
+        :fine
+      } else {
+        :may_differ
+      }
+
+      step = design.answer(question, answer)
+    }
+
+    design.adopt(rule_in(step) else panic("there are no more questions"))
+  }
+
+  expect design.rules.size == truth.size and Set.of(design.rules) == Set.of(truth)
+}

@@ -112,3 +112,16 @@ test "with a limit of 0, a trillion bold proposals take no time" {
   proposals = either_of_each(40).object_to(pair_that_differs(81, at => at == 80), 0)
   expect proposals.map(each => each.is_cautious) == [true]
 }
+
+test "case 8: thirty questions find one of a billion rules" {
+  var design = either_of_each(30)
+  var step = design.narrow(pair_that_differs(61, at => at == 60), "z")
+  for at in 1..=30 {
+    :question(question) = step else panic("there's a question for each a")
+    expect question.suspect == "a{at}"
+    step = design.answer(question, :still_wrong)
+  }
+
+  :finished(found) = step else panic("the approvals keep each b")
+  expect found == Rule { given: List.filled_by(30, at => "b{at + 1}"), determines: "z" }
+}
