@@ -31,6 +31,8 @@ pub fn Inquiry.advance(
   approved: [FieldSet],
   count: Size,
 ) -> Size? {
+  // How many fields each one determines alone.
+  reach = List.filled_by(count, field => closure(declared, [field], count).count(is_in => is_in))
   while not @untried.is_empty() {
     if @first_undetermined(declared, count) is some(suspect) {
       without = Dependency { given: @others(suspect), target: @blamed }
@@ -38,7 +40,8 @@ pub fn Inquiry.advance(
       @keep(suspect)
     } else {
       // Two rows can't differ in any of these alone, so there's nothing to ask.
-      @drop(most_determining(declared, @untried, count))
+      widest = @untried.max_by(each => (reach[each], each)) else panic("some are untried")
+      @drop(widest)
     }
   }
 
@@ -47,10 +50,4 @@ pub fn Inquiry.advance(
 
 fn Inquiry.first_undetermined(self, declared: [Dependency], count: Size) -> Size? {
   @untried.first_where(suspect => not closure(declared, @others(suspect), count)[suspect])
-}
-
-// Returns the field that alone determines the most, and the last of those on a tie.
-fn most_determining(declared: [Dependency], fields: [Size], count: Size) -> Size {
-  fields.max_by(field => (closure(declared, [field], count).count(is_in => is_in), field))
-    else panic("there's a field to choose")
 }
