@@ -3,14 +3,14 @@
 
 pub module
 
-part narrowing, proofs/objections, proofs/review, proofs/samples
+part narrowing, proofs/questions, proofs/objections, proofs/review, proofs/samples
 
 must only panic explicitly
 
 import unicode
 import ./core/choices
 import ./core/demand { are_ample, are_two_enough, can_be_met, counted, is_due }
-import ./core/dependency { Dependency, all_permit, closure, permits }
+import ./core/dependency { Dependency, all_permit, closure, escapes, permits }
 import ./core/gaps
 import ./core/inquiry { Inquiry }
 import ./core/naming { are_named }
@@ -18,8 +18,8 @@ import ./core/problem
 import ./core/proposals
 import ./core/quoting { has_lookalikes, quoted }
 import ./core/rule {
-  agree_on, all_allow, allows, are_distinct, are_same_pairs, follows, holds, is_armstrong, is_known,
-  is_unknown_in, is_whole,
+  agree_on, all_allow, allows, are_among, are_distinct, are_same_pairs, follows, holds,
+  is_armstrong, is_known, is_unknown_in, is_whole,
 }
 import ./core/sets { FieldSet, agreed_fields, agreement, has, is_within, members, within }
 import ./core/table { are_real, are_used_in_order, is_drawn_from, shows_every_gap }
@@ -159,12 +159,19 @@ fn Design.example_at(self, first: Size, second: Size) -> Example {
   claim @is_in_table(result) and result.positions == (first, second)
 
   pair = Pair { first: @rows[first], second: @rows[second] }
+  Example { positions: (first, second), pair, shared: @shared_by(pair) }
+}
+
+fn Design.shared_by(self, pair: Pair) -> List<Text> {
+  proved require is_whole(@names, pair)
+  claim result == @names.filter(name => agree_on(@names, name, pair.first, pair.second))
+
   var shared = List<Text>()
   for at, name in @names {
     if pair.first[at] == pair.second[at] { shared.push(name) }
   }
 
-  Example { positions: (first, second), pair, shared }
+  shared
 }
 
 // Returns two rows that break a rule, or none if the rule follows from those declared.

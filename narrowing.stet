@@ -22,6 +22,13 @@ pub type Question {
   rules: List<Rule>,
   approved: List<Pair>,
 }
+  claim is_whole(@names, @rejected) and is_narrowing(@inquiry, @names, @rules, @rejected)
+  claim @inquiry.untried.has(@tried)
+  claim @names.get(@tried) == @suspect and @names.get(@inquiry.blamed) == @blamed
+  claim tries(@pair, @inquiry, @tried, @names, @rules)
+  claim every each in @approved {
+    not @inquiry.needs(@tried, agreement(each.first, each.second))
+  }
 
 pub type Answer =
   // The blamed field should be the same here too. The suspect is dropped.
@@ -33,6 +40,22 @@ pub type Answer =
 
 // Starts to narrow a pair whose rows should have been the same in the `blamed` field.
 pub fn Design.narrow(self, pair: Pair, blamed: Text) -> Step fails Problem {
+  claim if not is_whole(@names, pair) {
+    fails :wrong_width(width) and width == @names.size
+  } else if not all_allow(@names, @rules, pair.first, pair.second) {
+    fails :already_forbidden(broken) and @is_broken_by(broken, pair)
+  } else if not @names.has(blamed) {
+    fails :unknown_field(name) and name == blamed
+  } else if agree_on(@names, blamed, pair.first, pair.second) {
+    fails :already_same(name) and name == blamed
+  } else if any each in @approved { @clears(each, pair, blamed) } {
+    fails :cannot_blame(name, shields) and name == blamed and every each: Pair {
+      shields.has(each) == (@approved.has(each) and @clears(each, pair, blamed))
+    }
+  } else {
+    succeeds and @is_fair_step(result, pair, blamed)
+  }
+
   @check_is_possible(pair)
   target = naming.position(@names, blamed)
   if pair.first[target] == pair.second[target] { fail :already_same(blamed) }
@@ -47,10 +70,31 @@ pub fn Design.narrow(self, pair: Pair, blamed: Text) -> Step fails Problem {
 
 // Answers a question, and returns the next step. Only `:fine` changes the design.
 pub fn Design.answer(edit self, question: Question, answer: Answer) -> Step fails Problem {
-  is_current = @names == question.names
+  claim if (old self).is_current(question) {
+    succeeds and @is_fair_step(result, question.rejected, question.blamed)
+  } else {
+    fails :out_of_date
+  }
+
+  claim if succeeds and answer is :fine {
+    @approved == old @approved + [question.pair]
+  } else {
+    identical(self, old self)
+  }
+
+  claim identical(self, Design { ..old self, approved: @approved })
+
+  // This question's suspect never comes up again, and nor does one that was tried before it.
+  claim if succeeds and result is :question(next) {
+    every name: Text {
+      if next.is_untried(name) { question.is_untried(name) and name != question.suspect }
+    }
+  }
+
+  is_unchanged = @names == question.names
     and @rules == question.rules
     and are_same_pairs(@approved, question.approved)
-  if not is_current { fail :out_of_date }
+  if not is_unchanged { fail :out_of_date }
 
   var inquiry = copy question.inquiry
   match answer {
@@ -63,14 +107,30 @@ pub fn Design.answer(edit self, question: Question, answer: Answer) -> Step fail
 }
 
 fn Design.next_step(self, rejected: Pair, take inquiry: Inquiry) -> Step {
+  proved require is_whole(@names, rejected) and is_narrowing(inquiry, @names, @rules, rejected)
+  proved require @is_spared_by(inquiry)
+  claim @is_fair_step(result, rejected, @names[(old inquiry).blamed])
+  claim if result is :question(next) {
+    every field in next.inquiry.untried { (old inquiry).untried.has(field) }
+  }
+
+  spec before = inquiry
   approved = @approved.map(each => agreed_fields(each.first, each.second))
-  tried = inquiry.advance(@dependencies, approved, @names.size)
-    else return :finished(naming.named(@names, inquiry.rule()))
+  next = inquiry.advance(@dependencies, approved, @names.size)
+  proof advancing_spares(self, before, inquiry, approved)
+  tried = next else {
+    found = naming.named(@names, inquiry.rule())
+    proof fair_is_remedy(self, rejected, approved, inquiry.rule(), found)
+    return :finished(found)
+  }
 
   same = closure(@dependencies, inquiry.others(tried), @names.size)
+  proof naming.all_mean_the_same(@names, @dependencies, @rules, rejected.first, rejected.second)
+  pair = @agreeing_in(same, rejected)
+  proof closure_tries(self, pair, inquiry, tried)
   :question(Question {
-    pair: @agreeing_in(same, rejected),
-    shared: members(same).map(field => @names[field]),
+    pair,
+    shared: @shared_by(pair),
     suspect: @names[tried],
     blamed: @names[inquiry.blamed],
     rejected,
@@ -84,6 +144,12 @@ fn Design.next_step(self, rejected: Pair, take inquiry: Inquiry) -> Step {
 
 // Changes the second row, so that the pair agrees in just `same`.
 fn Design.agreeing_in(self, same: FieldSet, pair: Pair) -> Pair {
+  proved require is_whole(@names, pair) and within(same, agreement(pair.first, pair.second))
+  proved require same.size == @names.size and all_permit(@dependencies, same)
+  claim is_whole(@names, result) and agreement(result.first, result.second) == same
+  claim @is_made_from(result, pair)
+
+  proof varying_have_two_samples(self, same)
   second = List.filled_by(@names.size, field => {
     value = pair.second[field]
     if same[field] or value != pair.first[field] { return value }
@@ -94,6 +160,63 @@ fn Design.agreeing_in(self, same: FieldSet, pair: Pair) -> Pair {
   })
 
   Pair { first: pair.first, second }
+}
+
+// Whether an approved pair agrees in every suspect of the rejected one, and differs in `blamed`.
+pub spec fn Design.clears(self, approved: Pair, rejected: Pair, blamed: Text) -> Bool {
+  within(agreement(rejected.first, rejected.second), agreement(approved.first, approved.second))
+    and not agree_on(@names, blamed, approved.first, approved.second)
+}
+
+pub spec fn Design.is_current(self, question: Question) -> Bool {
+  @names == question.names
+    and @rules == question.rules
+    and are_among(@approved, question.approved)
+    and are_among(question.approved, @approved)
+}
+
+pub spec fn Question.is_untried(self, name: Text) -> Bool {
+  any field in @inquiry.untried { @names.get(field) == name }
+}
+
+// A finished rule forbids the rejected pair, and allows every approved one.
+pub spec fn Design.is_fair_step(self, step: Step, rejected: Pair, blamed: Text) -> Bool {
+  match step {
+    :finished(found) => found.determines == blamed and @is_remedy(found, rejected)
+    :question(question) => question.rejected == rejected
+      and question.blamed == blamed
+      and question.is_untried(question.suspect)
+      and @is_current(question)
+      and @is_worth_asking(question)
+      and @is_made_from(question.pair, rejected)
+  }
+}
+
+// Whether the rows obey the declared rules, differ in a suspect and in the blamed field, and don't
+// agree in the same fields as an approved pair.
+pub spec fn Design.is_worth_asking(self, question: Question) -> Bool {
+  Pair { first, second } = question.pair
+  is_whole(@names, question.pair)
+    and all_allow(@names, @rules, first, second)
+    and (every each in @approved {
+      agreement(each.first, each.second) != agreement(first, second)
+    })
+    and question.shared == @names.filter(name => agree_on(@names, name, first, second))
+    and agree_on(@names, question.suspect, question.rejected.first, question.rejected.second)
+    and not agree_on(@names, question.suspect, first, second)
+    and not agree_on(@names, question.blamed, first, second)
+}
+
+// Whether `asked` is `rejected`, but for values of its second row that agreed and are now the first
+// sample that differs.
+pub spec fn Design.is_made_from(self, asked: Pair, rejected: Pair) -> Bool {
+  asked.first == rejected.first
+    and asked.second.size == @names.size
+    and every at, value in asked.second {
+      rejected.second.get(at) == value
+        or (rejected.second.get(at) == rejected.first.get(at)
+          and @samples[at].first_where(sample => rejected.first.get(at) != sample) == value)
+    }
 }
 
 Question is Shown {

@@ -47,6 +47,7 @@ pub fn closure(declared: [Dependency], given: [Size], count: Size) -> FieldSet {
   proved require every dependency in declared { is_about(dependency, count) }
   claim terminates
   claim result.size == count and all_permit(declared, result)
+  claim every field in given { field >= count or result[field] }
   claim every same: FieldSet {
     if all_permit(declared, same) and not escapes(given, same) { within(result, same) }
   }

@@ -40,13 +40,29 @@ pub fn Pair.is_same_as(self, other: Pair) -> Bool {
 }
 
 // Whether two lists have the same pairs, whatever their order or that of their rows.
-pub fn are_same_pairs(a: [Pair], b: [Pair]) -> Bool { a == b or both_ways(a) == both_ways(b) }
+pub fn are_same_pairs(a: [Pair], b: [Pair]) -> Bool {
+  claim result == (are_among(a, b) and are_among(b, a))
+
+  a == b or both_ways(a) == both_ways(b)
+}
 
 fn both_ways(pairs: [Pair]) -> Set<Pair> {
+  claim every pair: Pair { result.has(pair) == is_among(pair, pairs) }
+
   Set.of(pairs + pairs.map(pair => Pair { first: pair.second, second: pair.first }))
 }
 
 // The package's claims are written in terms of these definitions.
+
+pub spec fn is_among(pair: Pair, pairs: [Pair]) -> Bool {
+  any each in pairs {
+    each == pair or (each.first == pair.second and each.second == pair.first)
+  }
+}
+
+pub spec fn are_among(some_pairs: [Pair], pairs: [Pair]) -> Bool {
+  every pair in some_pairs { is_among(pair, pairs) }
+}
 
 pub spec fn are_distinct(texts: [Text]) -> Bool {
   every i in 0..texts.size {

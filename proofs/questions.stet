@@ -1,0 +1,90 @@
+// What stays true from one step of a narrowing to the next, whatever is answered.
+part of armstrong
+
+// Whether the declared rules allow the rejected pair, and the rule so far forbids it.
+spec fn is_narrowing(inquiry: Inquiry, names: [Text], rules: [Rule], rejected: Pair) -> Bool {
+  same = agreement(rejected.first, rejected.second)
+  inquiry.is_for(names.size)
+    and all_allow(names, rules, rejected.first, rejected.second)
+    and not has(same, inquiry.blamed)
+    and not escapes(inquiry.standing, same)
+}
+
+// Whether the rule so far allows a pair that agrees in just `same`.
+spec fn spares(inquiry: Inquiry, same: [Bool]) -> Bool {
+  has(same, inquiry.blamed) or escapes(inquiry.standing, same)
+}
+
+spec fn Design.is_spared_by(self, inquiry: Inquiry) -> Bool {
+  every each in @approved { spares(inquiry, agreement(each.first, each.second)) }
+}
+
+// Whether a pair agrees in the other suspects, and in nothing that they don't determine.
+spec fn tries(pair: Pair, inquiry: Inquiry, suspect: Int, names: [Text], rules: [Rule]) -> Bool {
+  same = agreement(pair.first, pair.second)
+  is_whole(names, pair)
+    and all_allow(names, rules, pair.first, pair.second)
+    and inquiry.needs(suspect, same)
+    and not has(same, suspect)
+    and every other: rule.AnyPair {
+      if other.obeys(names, rules)
+          and inquiry.needs(suspect, agreement(other.first, other.second)) {
+        within(same, agreement(other.first, other.second))
+      }
+    }
+}
+
+proof fn advancing_spares(design: Design, before: Inquiry, after: Inquiry, approved: [FieldSet]) {
+  require after.comes_from(before, design.dependencies, approved), design.is_spared_by(before)
+  claim design.is_spared_by(after)
+
+  prove every each in design.approved { spares(after, agreement(each.first, each.second)) } by {
+    naming.all_mean_the_same(
+      design.names, design.dependencies, design.rules, each.first, each.second,
+    )
+  }
+}
+
+proof fn closure_tries(design: Design, pair: Pair, inquiry: Inquiry, suspect: Size) {
+  spec same = agreement(pair.first, pair.second)
+
+  require is_whole(design.names, pair), all_permit(design.dependencies, same)
+  require inquiry.needs(suspect, same), not has(same, suspect)
+  require every other: FieldSet {
+    if all_permit(design.dependencies, other) and inquiry.needs(suspect, other) {
+      within(same, other)
+    }
+  }
+
+  claim tries(pair, inquiry, suspect, design.names, design.rules)
+
+  naming.all_mean_the_same(design.names, design.dependencies, design.rules, pair.first, pair.second)
+  prove every other: rule.AnyPair {
+    if other.obeys(design.names, design.rules) {
+      all_permit(design.dependencies, agreement(other.first, other.second))
+    }
+  } by {
+    naming.all_mean_the_same(
+      design.names, design.dependencies, design.rules, other.first, other.second,
+    )
+  }
+}
+
+// If two rows may differ in a field, then two of the table's do, and those hold only samples.
+proof fn varying_have_two_samples(design: Design, same: FieldSet) {
+  require same.size == design.names.size, all_permit(design.dependencies, same)
+  claim every at, values in design.samples { same[at] or values.size >= 2 }
+
+  pair = rule.AnyPair {
+    first: same.map(_ => "x"),
+    second: same.map(is_same => if is_same { "x" } else { "y" }),
+  }
+
+  prove agreement(pair.first, pair.second) == same
+  naming.all_mean_the_same(design.names, design.dependencies, design.rules, pair.first, pair.second)
+  prove every at, values in design.samples { same[at] or values.size >= 2 } by {
+    constant = Rule { given: [], determines: design.names[at] }
+    prove same[at] or not allows(design.names, constant, pair.first, pair.second)
+    prove same[at] or not holds(design.names, constant, design.rows)
+  }
+}
