@@ -3,7 +3,7 @@
 
 pub module
 
-part narrowing, proofs/questions, proofs/objections, proofs/review, proofs/samples
+part narrowing, proofs/objections, proofs/questions, proofs/review, proofs/samples, proofs/truth
 
 must only panic explicitly
 

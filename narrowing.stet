@@ -25,6 +25,8 @@ pub type Question {
   claim is_whole(@names, @rejected) and is_narrowing(@inquiry, @names, @rules, @rejected)
   claim @inquiry.untried.has(@tried)
   claim @names.get(@tried) == @suspect and @names.get(@inquiry.blamed) == @blamed
+  claim are_distinct(@names)
+  claim @shared == @names.filter(name => agree_on(@names, name, @pair.first, @pair.second))
   claim tries(@pair, @inquiry, @tried, @names, @rules)
   claim every each in @approved {
     not @inquiry.needs(@tried, agreement(each.first, each.second))
@@ -48,12 +50,18 @@ pub fn Design.narrow(self, pair: Pair, blamed: Text) -> Step fails Problem {
     fails :unknown_field(name) and name == blamed
   } else if agree_on(@names, blamed, pair.first, pair.second) {
     fails :already_same(name) and name == blamed
-  } else if any each in @approved { @clears(each, pair, blamed) } {
+  } else if any each in @approved { @blocks_blame(each, pair, blamed) } {
     fails :cannot_blame(name, shields) and name == blamed and every each: Pair {
-      shields.has(each) == (@approved.has(each) and @clears(each, pair, blamed))
+      shields.has(each) == (@approved.has(each) and @blocks_blame(each, pair, blamed))
     }
   } else {
     succeeds and @is_fair_step(result, pair, blamed)
+  }
+
+  claim if succeeds {
+    every truth: List<Rule> {
+      if @is_true_of(truth) and @is_true_blame(pair, blamed, truth) { @is_on_track(result, truth) }
+    }
   }
 
   @check_is_possible(pair)
@@ -65,7 +73,14 @@ pub fn Design.narrow(self, pair: Pair, blamed: Text) -> Step fails Problem {
   shields = @approved.filter(each => widest.forbids(agreed_fields(each.first, each.second)))
   if not shields.is_empty() { fail :cannot_blame(blamed, shields) }
 
-  @next_step(pair, Inquiry { blamed: target, standing: suspects, untried: suspects })
+  inquiry = Inquiry { blamed: target, standing: suspects, untried: suspects }
+  prove every truth: List<Rule> {
+    if @is_true_blame(pair, blamed, truth) { is_right(inquiry, @names, truth) }
+  } by {
+    true_blame_is_right(self, pair, inquiry, truth)
+  }
+
+  @next_step(pair, inquiry)
 }
 
 // Answers a question, and returns the next step. Only `:fine` changes the design.
@@ -91,6 +106,16 @@ pub fn Design.answer(edit self, question: Question, answer: Answer) -> Step fail
     }
   }
 
+  claim if succeeds {
+    every truth: List<Rule> {
+      if (old self).is_true_of(truth)
+          and @is_on_track(:question(question), truth)
+          and question.is_true_answer(answer, truth) {
+        @is_true_of(truth) and @is_on_track(result, truth)
+      }
+    }
+  }
+
   is_unchanged = @names == question.names
     and @rules == question.rules
     and are_same_pairs(@approved, question.approved)
@@ -100,6 +125,20 @@ pub fn Design.answer(edit self, question: Question, answer: Answer) -> Step fail
   match answer {
     :still_wrong => inquiry.drop(question.tried)
     :fine | :may_differ => inquiry.keep(question.tried)
+  }
+
+  prove every truth: List<Rule> {
+    if @is_true_of(truth)
+        and is_right(question.inquiry, @names, truth)
+        and question.is_true_answer(answer, truth) {
+      is_right(inquiry, @names, truth)
+    }
+  } by {
+    if answer is :still_wrong {
+      true_drop_is_right(question, inquiry, truth)
+    } else {
+      true_keep_is_right(question, answer, inquiry, truth)
+    }
   }
 
   if answer is :fine { @approve(question.pair) }
@@ -114,21 +153,50 @@ fn Design.next_step(self, rejected: Pair, take inquiry: Inquiry) -> Step {
     every field in next.inquiry.untried { (old inquiry).untried.has(field) }
   }
 
+  claim every truth: List<Rule> {
+    if @is_true_of(truth) and is_right(old inquiry, @names, truth) { @is_on_track(result, truth) }
+  }
+
   spec before = inquiry
   approved = @approved.map(each => agreed_fields(each.first, each.second))
   next = inquiry.advance(@dependencies, approved, @names.size)
   proof advancing_spares(self, before, inquiry, approved)
+  prove every truth: List<Rule> {
+    if @is_true_of(truth) and is_right(before, @names, truth) { is_right(inquiry, @names, truth) }
+  } by {
+    advancing_is_right(self, before, inquiry, approved, truth)
+  }
+
   tried = next else {
     found = naming.named(@names, inquiry.rule())
     proof fair_is_remedy(self, rejected, approved, inquiry.rule(), found)
+    prove every truth: List<Rule> {
+      if is_right(inquiry, @names, truth) { is_least(@names, found, truth) }
+    } by {
+      finished_is_least(@names, inquiry, found, truth)
+    }
+
     return :finished(found)
   }
+
+  :question(@question_about(tried, rejected, inquiry))
+}
+
+fn Design.question_about(self, tried: Size, rejected: Pair, inquiry: Inquiry) -> Question {
+  proved require is_whole(@names, rejected) and is_narrowing(inquiry, @names, @rules, rejected)
+  proved require inquiry.can_ask(tried, @dependencies)
+  proved require every each in @approved {
+    not inquiry.needs(tried, agreement(each.first, each.second))
+  }
+
+  claim @is_fair_step(:question(result), rejected, @names[inquiry.blamed])
+  claim result.inquiry == inquiry
 
   same = closure(@dependencies, inquiry.others(tried), @names.size)
   proof naming.all_mean_the_same(@names, @dependencies, @rules, rejected.first, rejected.second)
   pair = @agreeing_in(same, rejected)
   proof closure_tries(self, pair, inquiry, tried)
-  :question(Question {
+  Question {
     pair,
     shared: @shared_by(pair),
     suspect: @names[tried],
@@ -139,7 +207,7 @@ fn Design.next_step(self, rejected: Pair, take inquiry: Inquiry) -> Step {
     names: @names,
     rules: @rules,
     approved: @approved,
-  })
+  }
 }
 
 // Changes the second row, so that the pair agrees in just `same`.
@@ -163,7 +231,7 @@ fn Design.agreeing_in(self, same: FieldSet, pair: Pair) -> Pair {
 }
 
 // Whether an approved pair agrees in every suspect of the rejected one, and differs in `blamed`.
-pub spec fn Design.clears(self, approved: Pair, rejected: Pair, blamed: Text) -> Bool {
+pub spec fn Design.blocks_blame(self, approved: Pair, rejected: Pair, blamed: Text) -> Bool {
   within(agreement(rejected.first, rejected.second), agreement(approved.first, approved.second))
     and not agree_on(@names, blamed, approved.first, approved.second)
 }
@@ -217,6 +285,39 @@ pub spec fn Design.is_made_from(self, asked: Pair, rejected: Pair) -> Bool {
         or (rejected.second.get(at) == rejected.first.get(at)
           and @samples[at].first_where(sample => rejected.first.get(at) != sample) == value)
     }
+}
+
+// Whether `truth` includes the declared rules, and allows every approved pair.
+pub spec fn Design.is_true_of(self, truth: [Rule]) -> Bool {
+  (every declared in @rules { truth.has(declared) })
+    and every each in @approved { all_allow(@names, truth, each.first, each.second) }
+}
+
+pub spec fn Design.is_true_blame(self, rejected: Pair, blamed: Text, truth: [Rule]) -> Bool {
+  suspects = @names.filter(name => agree_on(@names, name, rejected.first, rejected.second))
+  follows(@names, Rule { given: suspects, determines: blamed }, truth)
+}
+
+pub spec fn Question.is_true_answer(self, answer: Answer, truth: [Rule]) -> Bool {
+  match answer {
+    :still_wrong => follows(@names, Rule { given: @shared, determines: @blamed }, truth)
+    :fine => all_allow(@names, truth, @pair.first, @pair.second)
+    :may_differ => not follows(@names, Rule { given: @shared, determines: @blamed }, truth)
+  }
+}
+
+pub spec fn Design.is_on_track(self, step: Step, truth: [Rule]) -> Bool {
+  match step {
+    :finished(found) => is_least(@names, found, truth)
+    :question(question) => is_right(question.inquiry, @names, truth)
+  }
+}
+
+// Whether a rule follows from `truth`, and wouldn't without any one of its given fields.
+pub spec fn is_least(names: [Text], found: Rule, truth: [Rule]) -> Bool {
+  follows(names, found, truth) and every spared in found.given {
+    not follows(names, Rule { ..found, given: found.given.filter(name => name != spared) }, truth)
+  }
 }
 
 Question is Shown {

@@ -1,5 +1,5 @@
 // Laws about several calls. This file is only here for its proofs, and users can't import it.
-import ./armstrong { Design, Field, Rule, without_repeats }
+import ./armstrong { Answer, Design, Field, Pair, Rule, is_least, without_repeats }
 import ./core/demand { are_supplied, counted, supplying_meets }
 import ./core/dependency { Dependency }
 import ./core/naming
@@ -134,6 +134,63 @@ pub fn adopt_after_closed_is_named(edit design: Design, added: Rule, supplies: [
   }
 
   true
+}
+
+// Whatever is answered, no answer is refused, each question is worth asking, no suspect gets two,
+// and the finished rule forbids the pair and allows all that are approved by then.
+pub fn narrow_with_any_answers(
+  edit design: Design,
+  pair: Pair,
+  blamed: Text,
+  answers: [Answer],
+) -> ProofOnly<Bool> {
+  claim result
+
+  var step = design.narrow(pair, blamed) catch _ { return proof_only(true) }
+  var asked = Set<Text>()
+  for answer in answers {
+    invariant design.is_fair_step(step, pair, blamed)
+    invariant if step is :question(next) {
+      every name: Text { not (asked.has(name) and next.is_untried(name)) }
+    }
+
+    :question(question) = step else break
+    if asked.has(question.suspect) { return proof_only(false) }
+    asked.add(question.suspect)
+    step = design.answer(question, answer) catch _ { return proof_only(false) }
+  }
+
+  proof_only(
+    match step {
+      :question(question) => design.is_worth_asking(question)
+      :finished(found) => design.is_remedy(found, pair)
+    }
+  )
+}
+
+// If the approvals, the blame and every answer are true of some rules, then the finished rule
+// follows from those, and has no field to spare.
+pub fn narrow_with_true_answers(
+  edit design: Design,
+  pair: Pair,
+  blamed: Text,
+  answers: [Answer],
+  truth: [Rule],
+) -> ProofOnly<Bool> {
+  claim result
+
+  spec var is_true = design.is_true_of(truth) and design.is_true_blame(pair, blamed, truth)
+  var step = design.narrow(pair, blamed) catch _ { return proof_only(true) }
+  for answer in answers {
+    invariant if is_true { design.is_true_of(truth) and design.is_on_track(step, truth) }
+
+    :question(question) = step else break
+    spec is_true = is_true and question.is_true_answer(answer, truth)
+    step = design.answer(question, answer) catch _ { return proof_only(true) }
+  }
+
+  :finished(found) = step else return proof_only(true)
+  proof_only(not is_true or is_least(design.names, found, truth))
 }
 
 spec fn names_of(fields: [Field]) -> [Text] { fields.map(field => field.name) }

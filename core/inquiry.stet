@@ -21,6 +21,20 @@ pub spec fn Inquiry.needs(self, suspect: Int, same: [Bool]) -> Bool {
   not has(same, @blamed) and every field in @standing { field == suspect or has(same, field) }
 }
 
+// Whether any permitted pair that agrees in the other suspects agrees in this one too.
+spec fn Inquiry.is_determined(self, suspect: Size, declared: [Dependency]) -> Bool {
+  every same: FieldSet {
+    if all_permit(declared, same)
+        and every field in @standing { field == suspect or has(same, field) } {
+      has(same, suspect)
+    }
+  }
+}
+
+pub spec fn Inquiry.can_ask(self, suspect: Size, declared: [Dependency]) -> Bool {
+  @untried.has(suspect) and not @is_determined(suspect, declared)
+}
+
 pub spec fn Inquiry.has_tried(self, suspect: Size, before: Inquiry) -> Bool {
   @blamed == before.blamed
     and (@untried.size < before.untried.size or not before.untried.has(suspect))
@@ -90,9 +104,7 @@ pub fn Inquiry.advance(
   claim @is_for(count) and @comes_from(old self, declared, approved)
   claim (result is none) == @untried.is_empty()
   claim if result is some(suspect) {
-    @untried.has(suspect)
-      and not has(closure(declared, @others(suspect), count), suspect)
-      and every same in approved { not @needs(suspect, same) }
+    @can_ask(suspect, declared) and every same in approved { not @needs(suspect, same) }
   }
 
   // How many fields each one determines alone.
@@ -122,22 +134,11 @@ fn Inquiry.first_undetermined(self, declared: [Dependency], count: Size) -> Size
   proved require @is_for(count) and every dependency in declared { is_about(dependency, count) }
   claim terminates
   claim match result {
-    some(suspect) =>
-      @untried.has(suspect) and not has(closure(declared, @others(suspect), count), suspect)
+    some(suspect) => @can_ask(suspect, declared)
     none => every suspect in @untried { @is_determined(suspect, declared) }
   }
 
   @untried.first_where(suspect => not closure(declared, @others(suspect), count)[suspect])
-}
-
-// Whether any permitted pair that agrees in the other suspects agrees in this one too.
-spec fn Inquiry.is_determined(self, suspect: Size, declared: [Dependency]) -> Bool {
-  every same: FieldSet {
-    if all_permit(declared, same)
-        and every field in @standing { field == suspect or has(same, field) } {
-      has(same, suspect)
-    }
-  }
 }
 
 proof fn keeping_follows(
