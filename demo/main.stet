@@ -1,10 +1,14 @@
 // A timetable's designer has declared that a room is in one building, and forgotten that it can
 // only hold one course at a time. The table shows it.
-import armstrong { Design, Example, Field, Rule }
+import armstrong { Answer, Design, Field, Question, Rule }
 
-// This stands in for the person who looks at two rows.
-fn looks_wrong(example: Example) -> Bool {
-  example.shared.has("room") and example.shared.has("slot") and not example.shared.has("course")
+// These two stand in for the person who looks at two rows.
+fn looks_wrong(shared: [Text]) -> Bool {
+  shared.has("room") and shared.has("slot") and not shared.has("course")
+}
+
+fn answer_to(question: Question) -> Answer {
+  if looks_wrong(question.shared) { :still_wrong } else { :fine }
 }
 
 fn main() {
@@ -20,21 +24,25 @@ fn main() {
 
   while design.unreviewed().first() is some(example) {
     (first, second) = example.positions
-    question = "Rows {first} and {second} have the same {example.shared.join(", ")}."
-    if not looks_wrong(example) {
-      Console.print("{question} That's fine.")
+    seen = "Rows {first} and {second} have the same {example.shared.join(", ")}."
+    if not looks_wrong(example.shared) {
+      Console.print("{seen} That's fine.")
       design.approve(example.pair)
       continue
     }
 
-    Console.print("{question} That's wrong! These rules would forbid it:")
-    proposals = design.object_to(example.pair)
-    for proposal in proposals {
-      Console.print("  {proposal.rule}{if proposal.is_cautious { " (cautious)" } else { "" }}")
+    Console.print("{seen} That's wrong! They should have the same course.")
+    var step = design.narrow(example.pair, "course")
+    while step is :question(question) {
+      answer = answer_to(question)
+      Console.print("  {question}\n  Answer: {answer.name.replace("_", " ")}")
+      step = design.answer(question, answer)
     }
 
-    design.adopt(proposals[0].rule)
-    Console.print("Adopting {proposals[0].rule} gives this table:\n\n{design}")
+    if step is :finished(rule) {
+      design.adopt(rule)
+      Console.print("Adopting {rule} gives this table:\n\n{design}")
+    }
   }
 
   Console.print("\nNothing is left to review. The rules are:")
