@@ -142,6 +142,9 @@ pub fn Design.answer(edit self, question: Question, answer: Answer) -> Step fail
   }
 
   if answer is :fine { @approve(question.pair) }
+
+  // The package's own proof can do without this, but an importer's can't.
+  proof answering_spares(self, question, inquiry)
   @next_step(question.rejected, inquiry)
 }
 

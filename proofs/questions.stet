@@ -45,6 +45,28 @@ proof fn advancing_spares(design: Design, before: Inquiry, after: Inquiry, appro
   }
 }
 
+// No earlier approval needs the suspect that was tried, and the question's own pair differs in it.
+proof fn answering_spares(design: Design, question: Question, after: Inquiry) {
+  require after.blamed == question.inquiry.blamed, design.names == question.names
+  require every field in question.inquiry.standing {
+    field == question.tried or after.standing.has(field)
+  }
+
+  require every each in design.approved {
+    rule.is_among(each, question.approved)
+      or (each == question.pair and after.standing.has(question.tried))
+  }
+
+  claim design.is_spared_by(after)
+
+  prove every each in design.approved { spares(after, agreement(each.first, each.second)) } by {
+    prove agreement(each.first, each.second) == agreement(each.second, each.first)
+    if rule.is_among(each, question.approved) {
+      prove not question.inquiry.needs(question.tried, agreement(each.first, each.second))
+    }
+  }
+}
+
 proof fn closure_tries(design: Design, pair: Pair, inquiry: Inquiry, suspect: Size) {
   spec same = agreement(pair.first, pair.second)
 
