@@ -1,5 +1,5 @@
 # armstrong
-Designers notice a wrong example faster than a missing rule. Give this Stet package your fields, some sample values, and rules such as "the room determines the building". It builds an *Armstrong table*: a small table that obeys exactly those rules, and in which some pair of rows breaks every other. If two rows look wrong together, you've forgotten a rule. Object to them, adopt one of the rules that it proposes, and it rebuilds the table.
+Designers notice a wrong example faster than a missing rule. Give this Stet package your fields, some sample values, and rules such as "the room determines the building". It builds an *Armstrong table*: a small table that obeys exactly those rules, and in which some pair of rows breaks every other. If two rows look wrong together, you've forgotten a rule. Say which field should have been the same, and it *narrows* the pair down to that rule by showing you a few more. Adopt the rule, and it rebuilds the table.
 
 Add it to a program with `stet add PATH/TO/THIS/FOLDER design/armstrong`, and then:
 
@@ -11,37 +11,46 @@ fn main() {
     Field { name: "room", samples: ["A1", "A2", "B1", "B2"] },
     Field { name: "building", samples: ["North", "South"] },
     Field { name: "seats", samples: ["30", "80"] },
+    Field { name: "day", samples: ["Mon", "Tue"] },
   ]
 
   var design = Design.new(fields, [Rule { given: ["room"], determines: "building" }])
   Console.print("{design}")
 
-  // Two rooms in one building are fine, but one room can't have two sizes.
-  two_rooms = design.example(0, 1) else panic("the table has four rows")
-  two_sizes = design.example(0, 2) else panic("the table has four rows")
-  design.approve(two_rooms.pair)
-  proposals = design.object_to(two_sizes.pair)
-  for proposal in proposals { Console.print("{proposal.rule}") }
+  // One room can't have two sizes, so these rows should have had the same seats.
+  two_sizes = design.example(0, 2) else panic("the table has five rows")
+  var step = design.narrow(two_sizes.pair, "seats")
+  while step is :question(question) {
+    // A real program would wait for the designer's answer here.
+    Console.print("{question}")
+    step = design.answer(question, if question.shared.has("room") { :still_wrong } else { :fine })
+  }
 
-  design.adopt(proposals[0].rule)
-  Console.print("\n{design}")
+  if step is :finished(rule) {
+    design.adopt(rule)
+    Console.print("\n{rule}\n\n{design}")
+  }
 }
 ```
 ```
-#  room  building  seats
-0  A1    North     30
-1  A2    North     30
-2  A1    North     80
-3  B1    South     30
+#  room  building  seats  day
+0  A1    North     30     Mon
+1  A2    North     30     Mon
+2  A1    North     80     Mon
+3  A1    North     30     Tue
+4  B1    South     30     Mon
+
+(A1, North, 30, Mon) and (A2, North, 80, Mon) have the same building, day, but not the same room. Should they still have the same seats?
+(A1, North, 30, Mon) and (A1, North, 80, Tue) have the same room, building, but not the same day. Should they still have the same seats?
 
 room -> seats
-building -> seats
 
-#  room  building  seats
-0  A1    North     30
-1  A2    North     30
-2  B1    South     30
-3  B2    North     80
+#  room  building  seats  day
+0  A1    North     30     Mon
+1  A2    North     30     Mon
+2  A1    North     30     Tue
+3  B1    South     30     Mon
+4  B2    North     80     Mon
 ```
 demo/main.stet goes through a whole review of a timetable.
 
@@ -53,17 +62,37 @@ demo/main.stet goes through a whole review of a timetable.
 | `example(i, j)` | Returns any two rows, and the fields in which they agree. |
 | `counterexample(rule)` | Returns two rows that break a rule, or none if it follows from yours. |
 | `approve(pair)`, `withdraw(pair)` | Records that two rows could exist together, or takes that back. |
-| `object_to(pair, limit)` | Proposes rules that forbid the pair and allow every approved one. `limit` is the most bold ones to return, from 0 up, and is 100 if it's left out. |
-| `adopt(rule)` | Declares a proposed rule, or one of your own, and rebuilds the table. |
+| `narrow(pair, blamed)` | Starts to look for the rule behind a wrong pair, whose rows should have been the same in the `blamed` field. Returns a `Step`: either `:question(question)` or `:finished(rule)`. |
+| `answer(question, answer)` | Answers a question, and returns the next `Step`. |
+| `object_to(pair, limit)` | Asks no questions, and proposes rules that forbid the pair and allow every approved one. `limit` is the most bold ones to return, from 0 up, and is 100 if it's left out. |
+| `adopt(rule)` | Declares a finished or proposed rule, or one of your own, and rebuilds the table. |
 | `add_samples(name, values)` | Gives a field more values, for the next rebuild. A closed field takes them too, and stays closed. |
 
-The first proposals are *cautious*, one for each field that could be to blame. If some missing rule determines that field and forbids the pair, then the cautious rule is true too. When there are several, the first may be false, so the designer has to choose. After those come bolder rules, with as few given fields as the approvals allow. Those go by fewest given fields, then by the position of the determined field, then by the positions of the given fields, and stop at the limit. The cautious ones don't count towards it. To undo an adoption, keep a copy of the design from before it.
+To undo an adoption, keep a copy of the design from before it.
 
-A call that's refused fails with a `Problem`, which prints as a sentence. Two are part of ordinary use:
+A call that's refused fails with a `Problem`, which prints as a sentence. These are part of ordinary use:
 - `:too_few_samples(shortages)` lists each field that's short, with how many values it has and needs. Supply them, and make the call again.
 - `:cannot_forbid(pairs)` means that no rule can forbid the rejected pair without forbidding one of these approved pairs.
+- `:cannot_blame(field, pairs)` means the same of the rules for the blamed field. These approved pairs agree in every suspect, and differ in that field. A field in which the rows agree gets `:already_same(field)`.
+- `:out_of_date` means that the design's fields, rules or approvals aren't what they were when the question was asked, so start again. Adding samples doesn't matter.
 
 If a field has no more values, mark it *closed*, as in `Field { name: "is_lab", samples: ["yes", "no"], is_closed: true }`. A shortage that would have named it then asks for just enough in the open fields, which can be many more values. If a shortage still names a closed field, adding samples elsewhere is no use: give that field a placeholder, and go on. The mark never changes whether a table is built, or which.
+
+## Narrowing
+The fields in which the wrong pair agrees are the *suspects*, and each is tried once. A question is your pair, with its second row changed to differ in one suspect, and to agree in just the others that haven't been dropped and whatever those determine. Print it, or read its `pair`, its `shared` fields, the `suspect` being tried, the `blamed` field and the `rejected` pair that you began with.
+
+| Answer | What it says | What happens |
+|-|-|-|
+| `:still_wrong` | The blamed field should be the same here too. | The suspect is dropped. |
+| `:fine` | These rows could exist together. | The suspect is kept, and the pair is approved. |
+| `:may_differ` | The blamed field could differ, but you don't vouch for the rest. | The suspect is kept. |
+
+The finished rule is that the kept suspects determine the blamed field. If none is kept, it makes that field constant. You aren't asked about a suspect that an approved pair shows to be needed, or one that the others still determine when its turn comes. NOTES.md gives the order.
+
+Only `:fine` changes the design, so to give up, just stop answering. Narrowing never meets a shortage, though adopting its rule may.
+
+## Objections
+`object_to` suits a designer who would know the rule on sight. The first proposals are *cautious*, one for each field that could be to blame. If some missing rule determines that field and forbids the pair, then the cautious rule is true too. When there are several, the first may be false, so the designer has to choose. After those come bolder rules, with as few given fields as the approvals allow. Those go by fewest given fields, then by the position of the determined field, then by the positions of the given fields, and stop at the limit. The cautious ones don't count towards it.
 
 ## Size
 There's no limit on fields or rules, but the rows and the time can grow exponentially. With random rules of one to three given fields:
@@ -85,6 +114,8 @@ Many approvals from real data can allow millions of bold proposals. An objection
 
 The limit doesn't bound the time, since every proposal that's as short as the last one returned is still looked at. With 25 approvals that each double them, the first 100 took 35 s, and so did sixty fields with 3,000 random approvals. With a limit of 0, no bold ones are looked for, and each objection in the table takes under a millisecond.
 
+A step of a narrowing on sixty suspects usually takes under a millisecond. The slowest took 15 ms with 3,000 approvals, since each question keeps a copy of them, and 70 ms with 1,889 rules. test/sixty_fields.stet times those.
+
 The search is quick and not exhaustive, so the table may be far from the smallest. Twelve separate pairs of fields that each determine one other get 4,121 rows, where 152 would do. Nor does a shortage prove that no table exists: its `needs` is what this package needs, and from four fields up that can be more than the least.
 
 ## What's proved
@@ -98,6 +129,14 @@ Reviewing:
 - `approve` records its pair once, and changes nothing else. `withdraw` removes only its own pair. No declared rule forbids an approved pair.
 - Every proposed rule forbids the rejected pair, and allows every approved pair. If any rule could do that for a pair that the declared rules allow, a cautious one that determines the same field is proposed, whatever the limit. There are never more bold ones than the limit.
 - A cautious proposal follows from the declared rules and any one rule that determines its field and forbids the pair. The cautious ones come first, and no field has two.
+
+Narrowing:
+- Whatever you answer, the finished rule determines the blamed field, forbids your pair, and allows every approved pair, including those approved on the way.
+- If your blame, answers and approvals are true of some rules that include the declared ones, the finished rule follows from those, and wouldn't without any one of its given fields.
+- No question breaks a declared rule, or agrees in just the same fields as an approved pair. There's at most one for each suspect.
+- A question's rows differ in its suspect and in the blamed field, and its `shared` fields are just those in which they agree. Its first row is yours. So is its second, but for values that agreed and are now the field's first sample that differs. There's always such a sample.
+- The start is refused for the first of these that applies, and for nothing else: the wrong width, a broken rule, an unknown field, a field in which the rows agree, or approved pairs that agree in every suspect and differ in the blamed field. It lists just those.
+- An answer is refused exactly when the fields' names, the rules or the approvals aren't what they were for its question. `:fine` adds the question's pair to the approvals, and nothing else changes the design.
 
 Shortages. The package makes a series of attempts at a table, which don't depend on the samples.
 - Call a largest set of fields that doesn't determine some field a *gap*. There's never a shortage if each field has one sample, and another for each gap that lacks it. The table then has at most one row more than there are gaps.
@@ -120,7 +159,8 @@ These cover the calls that return. That every call ends isn't proved, and nor is
 - That the first attempt which fits is the one that's used. That closing a field changes neither the table, nor which of several equally near shortages is reported.
 - That rules which say the same give the same table, whether they're declared or adopted, and so that a rule which already follows never meets a shortage.
 - Which bold proposals are offered, and in what order, so also that a limit keeps the first of them, and no fewer than it allows. That a limit of 0 skips the search for them. That a cautious one has no field to spare, and when a proposal has no given fields.
-- That going through `unreviewed()` comes to an end, with just the forgotten rules recovered.
+- The order in which suspects are tried, and which are kept or dropped without a question. That a question's rows agree in just the other suspects and what those determine, and that the finished rule's given fields are in order.
+- That going through `unreviewed()` comes to an end, with just the forgotten rules recovered, by narrowing or by objections.
 - All printing, including that values which differ look different.
 
 Most of these are compared with a plain model over five fields. An objection's memory is only measured by hand. slow/readme.sh runs the example above in a program that adds the package, and proves the package again there.
