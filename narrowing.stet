@@ -163,6 +163,8 @@ fn Design.next_step(self, rejected: Pair, take inquiry: Inquiry) -> Step {
   spec before = inquiry
   approved = @approved.map(each => agreed_fields(each.first, each.second))
   next = inquiry.advance(@dependencies, approved, @names.size)
+
+  // The steps that need no question keep the rule fair to the approvals, and true if it was.
   proof advancing_spares(self, before, inquiry, approved)
   prove every truth: List<Rule> {
     if @is_true_of(truth) and is_right(before, @names, truth) { is_right(inquiry, @names, truth) }

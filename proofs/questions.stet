@@ -38,6 +38,7 @@ proof fn advancing_spares(design: Design, before: Inquiry, after: Inquiry, appro
   require after.comes_from(before, design.dependencies, approved), design.is_spared_by(before)
   claim design.is_spared_by(after)
 
+  // An approved pair obeys the declared rules, so it agrees in whatever was dropped as determined.
   prove every each in design.approved { spares(after, agreement(each.first, each.second)) } by {
     naming.all_mean_the_same(
       design.names, design.dependencies, design.rules, each.first, each.second,
@@ -59,12 +60,7 @@ proof fn answering_spares(design: Design, question: Question, after: Inquiry) {
 
   claim design.is_spared_by(after)
 
-  prove every each in design.approved { spares(after, agreement(each.first, each.second)) } by {
-    prove agreement(each.first, each.second) == agreement(each.second, each.first)
-    if rule.is_among(each, question.approved) {
-      prove not question.inquiry.needs(question.tried, agreement(each.first, each.second))
-    }
-  }
+  prove every each in design.approved { spares(after, agreement(each.first, each.second)) }
 }
 
 proof fn closure_tries(design: Design, pair: Pair, inquiry: Inquiry, suspect: Size) {
@@ -81,15 +77,6 @@ proof fn closure_tries(design: Design, pair: Pair, inquiry: Inquiry, suspect: Si
   claim tries(pair, inquiry, suspect, design.names, design.rules)
 
   naming.all_mean_the_same(design.names, design.dependencies, design.rules, pair.first, pair.second)
-  prove every other: rule.AnyPair {
-    if other.obeys(design.names, design.rules) {
-      all_permit(design.dependencies, agreement(other.first, other.second))
-    }
-  } by {
-    naming.all_mean_the_same(
-      design.names, design.dependencies, design.rules, other.first, other.second,
-    )
-  }
 }
 
 // If two rows may differ in a field, then two of the table's do, and those hold only samples.

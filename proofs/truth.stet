@@ -71,13 +71,10 @@ proof fn true_drop_is_right(question: Question, after: Inquiry, truth: [Rule]) {
   prove every pair: rule.AnyPair {
     if pair.obeys(question.names, truth) { spares(after, agreement(pair.first, pair.second)) }
   } by {
-    prove pair.obeys(question.names, question.rules)
     prove allows(question.names, asked, pair.first, pair.second)
     same = agreement(pair.first, pair.second)
     if question.inquiry.needs(question.tried, same) {
       prove within(agreement(question.pair.first, question.pair.second), same)
-    } else {
-      prove spares(after, same)
     }
   }
 
@@ -97,21 +94,12 @@ proof fn true_keep_is_right(question: Question, answer: Answer, after: Inquiry, 
   require after.standing == question.inquiry.standing
   claim is_right(after, question.names, truth)
 
-  if answer is :fine {
-    pair_shows_need(question.pair, question.tried, after, question.names, truth)
-  } else {
+  // A fine pair itself shows that the suspect is needed. Otherwise some other pair does.
+  if answer is :may_differ {
     asked = Rule { given: question.shared, determines: question.blamed }
     shared_means_within(question.names, question.pair, asked, after.blamed)
     prove is_needed(question.tried, after, question.names, truth)
   }
-}
-
-proof fn pair_shows_need(pair: Pair, suspect: Int, inquiry: Inquiry, names: [Text], truth: [Rule]) {
-  require is_whole(names, pair), all_allow(names, truth, pair.first, pair.second)
-  require inquiry.needs(suspect, agreement(pair.first, pair.second))
-  claim is_needed(suspect, inquiry, names, truth)
-
-  prove rule.AnyPair { first: pair.first, second: pair.second }.obeys(names, truth)
 }
 
 proof fn advancing_is_right(
@@ -128,18 +116,6 @@ proof fn advancing_is_right(
 
   prove every pair: rule.AnyPair {
     if pair.obeys(design.names, truth) { spares(after, agreement(pair.first, pair.second)) }
-  } by {
-    naming.all_mean_the_same(
-      design.names, design.dependencies, design.rules, pair.first, pair.second,
-    )
-  }
-
-  prove every field in after.standing {
-    after.untried.has(field) or is_needed(field, after, design.names, truth)
-  } by {
-    if approved.find_where(same => after.needs(field, same)) is some(at) {
-      pair_shows_need(design.approved[at], field, after, design.names, truth)
-    }
   }
 }
 
@@ -148,16 +124,9 @@ proof fn finished_is_least(names: [Text], inquiry: Inquiry, found: Rule, truth: 
   require inquiry.untried.is_empty(), is_right(inquiry, names, truth)
   claim is_least(names, found, truth)
 
-  prove every pair: rule.AnyPair {
-    if pair.obeys(names, truth) { allows(names, found, pair.first, pair.second) }
-  } by {
-    naming.means_the_same(names, inquiry.rule(), found, pair.first, pair.second)
-  }
-
   prove every at, spared in found.given {
     not follows(names, Rule { ..found, given: found.given.filter(name => name != spared) }, truth)
   } by {
-    prove is_needed(inquiry.standing[at], inquiry, names, truth)
     shorter = Rule { ..found, given: found.given.filter(name => name != spared) }
     prove every pair: rule.AnyPair {
       if pair.obeys(names, truth)
