@@ -67,6 +67,6 @@
   nothing, never meets a shortage, and takes no noticeable time for a step on sixty fields.
 - An answer is out of date if the fields' names, the rules or the approvals aren't what they were
   when its question was asked. Samples and closed marks don't count, and nor does the order of the
-  approvals or of their rows. Any adoption counts, even of a rule that's repeated or already follows.
+  approvals or of their rows. Any adoption counts, even of a rule that already follows.
 - An earlier question can be answered again, unless it's out of date, and the narrowing then goes
   on from there.

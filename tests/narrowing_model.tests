@@ -1,6 +1,5 @@
 // Compares narrowing with a plain account of its rules, over five fields.
 import armstrong { Answer, Design, Pair, Rule }
-import arrays
 import ./model { Drawn, Name, names, possible_pair, rule_of }
 
 type Plain {
@@ -45,10 +44,10 @@ fn Plain.next(edit self) -> Text? {
   @next()
 }
 
-// The rows differ in the flagged fields, unless the rest determine them. The first has either a
+// The rows agree in the flagged fields, and in whatever those determine. The first has either a
 // field's first sample, its second, or a value that isn't a sample.
-fn pair_of(differs: [Bool; 5], is_sample: [Bool?; 5], rules: [Rule]) -> Pair {
-  shape = possible_pair(arrays.map(differs, flag => not flag), rules)
+fn pair_of(agrees: [Bool; 5], is_sample: [Bool?; 5], rules: [Rule]) -> Pair {
+  shape = possible_pair(agrees, rules)
   first = List.filled_by(5, at => match is_sample[at] {
     some(is_first) => "{names[at]}{if is_first { 0 } else { 1 }}"
     none => "own"
@@ -76,9 +75,10 @@ test "a narrowing takes just the steps that the plain account does, whatever is 
   var start = Design.new(model.ample_fields(), rules)
   for flags in approvals { start.approve(possible_pair(flags, rules)) }
   for at, blamed in names {
-    var flags = differs
-    flags[at] = true
-    compare(start, pair_of(flags, is_sample, rules), blamed, answers)
+    // Drawn flags lean to false, and a pair needs many suspects to be of interest.
+    var agrees = [true; 5]
+    for field, is_different in differs { agrees[field] = field != at and not is_different }
+    compare(start, pair_of(agrees, is_sample, rules), blamed, answers)
   }
 }
 
