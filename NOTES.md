@@ -1,5 +1,11 @@
 # Notes
 
+## Open question
+What should a correction do when the field already has the new spelling? The ticket doesn't say.
+Making two values one can break rule 1, 2 or 4 below, so just those corrections are refused, and any
+other merges the two. So if "Nroth" and "North" are both in the table, the correction is usually
+refused, and the design has to be declared again. A rebuild would avoid that, but would move rows.
+
 ## Rules that must always hold
 1. The table never breaks a rule that I declared, or one that follows from those.
 2. Every rule that doesn't follow from mine is broken by two rows that I can see.
@@ -17,6 +23,9 @@
     finished rule follows from those, and wouldn't without any one of its given fields.
 11. No question breaks a declared rule or is settled by an approval, and there's at most one for
     each suspect.
+12. Once a correction is made, the new spelling stands wherever the old one stood in that field: in
+    the samples, the table and the approved pairs.
+13. A correction moves no row, and changes no other value and no rule.
 
 ## Other rules
 - Names and values are compared exactly, so "Room" and "room" differ. Two fields can't share a name.
@@ -27,8 +36,9 @@
 - A table has at least one row, so even a constant field needs a sample.
 - A rule with no given fields makes its field constant. An objection proposes one only when the
   rejected rows share nothing but constant fields. A narrowing ends in one if it keeps no suspect.
-- A rule that's trivial, repeated or already follows is accepted.
-- The same fields and rules always give the same table, as do other rules that say the same, in any
+- A rule that's trivial, repeated or already follows is accepted. It can only meet a shortage if a
+  correction has merged two samples since the table was built.
+- The same fields and rules always build the same table, as do other rules that say the same, in any
   order. A rebuild may change any row.
 - If the first table that's tried needs too many samples, the next one that fits is used, which may
   be longer or shorter. If none fits, the last resort is a table with up to two rows for each gap,
@@ -66,7 +76,16 @@
 - Only the answer "fine" changes the design, by approving the question's pair. A narrowing adopts
   nothing, never meets a shortage, and takes no noticeable time for a step on sixty fields.
 - An answer is out of date if the fields' names, the rules or the approvals aren't what they were
-  when its question was asked. Samples and closed marks don't count, and nor does the order of the
-  approvals or of their rows. Any adoption counts, even of a rule that already follows.
+  when its question was asked. Added samples and closed marks don't count, and nor does the order of
+  the approvals or of their rows. Any adoption counts, even of a rule that already follows. So does
+  any correction that changed something, even if it's corrected back.
 - An earlier question can be answered again, unless it's out of date, and the narrowing then goes
   on from there.
+- A correction's old spelling has to be a sample of its field, or that field's value in an approved
+  pair. It never adds a sample, rebuilds the table or changes which fields are closed.
+- A correction is refused for the first of these that applies: the field is unknown, the old spelling
+  is unknown, an approved pair or two rows of the table would break a declared rule, or the table
+  would obey a rule that doesn't follow. Otherwise, the same spelling twice changes nothing.
+- Two samples that a correction makes the same count once, in the earlier one's place. So do two
+  approvals. An approved pair whose rows come to agree in the field stays approved, and then settles
+  the pairs that agree as it now does.
