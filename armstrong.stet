@@ -3,7 +3,8 @@
 
 pub module
 
-part narrowing, proofs/objections, proofs/questions, proofs/review, proofs/samples, proofs/truth
+part correcting, narrowing
+part proofs/objections, proofs/questions, proofs/review, proofs/samples, proofs/truth
 
 must only panic explicitly
 
@@ -22,6 +23,7 @@ import ./core/rule {
   is_armstrong, is_known, is_unknown_in, is_whole,
 }
 import ./core/sets { FieldSet, agreed_fields, agreement, has, is_within, members, within }
+import ./core/spelling { Correction }
 import ./core/table { are_real, are_used_in_order, is_drawn_from, shows_every_gap }
 
 pub type Rule = rule.Rule

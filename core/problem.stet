@@ -1,4 +1,5 @@
 // The reasons for which a request is refused.
+import ./quoting { quoted }
 import ./rule { Pair, Rule }
 
 // A field that has too few distinct samples.
@@ -25,6 +26,8 @@ pub type Problem =
   | cannot_blame(Text, List<Pair>)
   // The fields, rules or approvals have changed since the question was asked.
   | out_of_date
+  // This field has this spelling neither as a sample, nor in an approved pair.
+  | unknown_value(Text, Text)
 
 Shortage is Shown {
   fn text(self) -> Text {
@@ -52,6 +55,7 @@ Problem is Shown {
         "no rule for {name} can forbid the pair and still allow these approved ones: {listed}"
       }
       :out_of_date => "the design has changed since the question was asked, so start again"
+      :unknown_value(name, value) => "{name} has no sample or approved value {quoted(value)}"
     }
   }
 }

@@ -60,3 +60,10 @@ test "a refused narrowing names the blamed field, and lists each pair in its way
     == "no rule for a can forbid the pair and still allow these approved ones: "
       + "(1) and (2); (3) and (4)"
 }
+
+test "an unknown spelling is quoted, so that what's wrong with it shows" {
+  expect sentence(:unknown_value("building", "Nroth "))
+    == `building has no sample or approved value "Nroth "`
+  expect sentence(:unknown_value("building", "Nroth\u{a0}"))
+    == `building has no sample or approved value "Nroth\u{a0}"`
+}

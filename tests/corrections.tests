@@ -1,0 +1,102 @@
+import armstrong { Design, Field }
+import ./model { pair, rule }
+
+fn rooms() -> Design {
+  fields = [
+    Field { name: "room", samples: ["A1", "A2", "B1", "B2"] },
+    Field { name: "building", samples: ["Nroth", "South"] },
+    Field { name: "seats", samples: ["30", "80"] },
+    Field { name: "day", samples: ["Mon", "Tue"] },
+  ]
+
+  Design.new(fields, [rule("room", "building")])
+}
+
+fn lines_of(design: Design) -> List<Text> { design.rows.map(row => row.join(" ")) }
+
+fn are_alike(a: Design, b: Design) -> Bool {
+  (a.names, a.samples, a.closed, a.rules, a.rows, a.approved)
+    == (b.names, b.samples, b.closed, b.rules, b.rows, b.approved)
+}
+
+test "case 1: the samples, the table and the approvals are corrected" {
+  var design = rooms()
+  design.approve(pair("A1 Nroth 30 Mon", "A2 Nroth 30 Mon"))
+  unreviewed = design.unreviewed().map(example => example.positions)
+
+  design.correct("building", "Nroth", "North")
+  expect design.samples[1] == ["North", "South"]
+  expect lines_of(design) == [
+    "A1 North 30 Mon", "A2 North 30 Mon", "A1 North 80 Mon", "A1 North 30 Tue", "B1 South 30 Mon",
+  ]
+  expect design.approved == [pair("A1 North 30 Mon", "A2 North 30 Mon")]
+  expect design.unreviewed().map(example => example.positions) == unreviewed
+  expect design.rules == rooms().rules
+}
+
+test "case 2: a sample that isn't used yet is corrected for later tables" {
+  var design = rooms()
+  design.correct("room", "B2", "C7")
+  expect design.rows == rooms().rows and design.samples[0] == ["A1", "A2", "B1", "C7"]
+
+  design.adopt(rule("room", "seats"))
+  expect lines_of(design)[4] == "C7 Nroth 80 Mon"
+}
+
+test "case 3: a value that's only in an approved pair adds no sample" {
+  var design = rooms()
+  design.approve(pair("Z9 Esat 5 Sun", "Z8 Esat 7 Sat"))
+  design.correct("building", "Esat", "East")
+  expect design.approved == [pair("Z9 East 5 Sun", "Z8 East 7 Sat")]
+  expect design.samples == rooms().samples and design.rows == rooms().rows
+}
+
+test "a value is found in either row of an approved pair" {
+  var design = rooms()
+  design.approve(pair("Z9 East 5 Sun", "Z8 East 7 Sat"))
+  design.correct("room", "Z9", "Y9")
+  design.correct("room", "Z8", "Y8")
+  expect design.approved == [pair("Y9 East 5 Sun", "Y8 East 7 Sat")]
+}
+
+test "case 4: only whole values of that field change, and it stays closed" {
+  fields = [
+    Field { name: "origin", samples: ["Lyon", "Lyon Est", "lyon"], is_closed: true },
+    Field { name: "destination", samples: ["Lyon", "Oslo"] },
+  ]
+
+  var design = Design.new(fields, [])
+  design.correct("origin", "Lyon", "Lille")
+  expect design.samples == [["Lille", "Lyon Est", "lyon"], ["Lyon", "Oslo"]]
+  expect design.closed == ["origin"]
+  expect design.rows == [["Lille", "Lyon"], ["Lyon Est", "Lyon"], ["Lille", "Oslo"]]
+}
+
+fn make_idle_requests(edit design: Design) {
+  expect design.correct("floor", "1", "2") fails :unknown_field("floor")
+  expect design.correct("building", "Nroth ", "North") fails :unknown_value("building", "Nroth ")
+  expect design.correct("building", "Mon", "Monday") fails :unknown_value("building", "Mon")
+  expect design.correct("building", "West", "West") fails :unknown_value("building", "West")
+  design.correct("building", "Nroth", "Nroth")
+}
+
+test "case 5: refusals, and the same spelling twice, change nothing" {
+  var design = rooms()
+  if each(false, true) { design.approve(pair("A1 Nroth 30 Mon", "A2 Nroth 30 Mon")) }
+  before = copy design
+  make_idle_requests(edit design)
+  expect are_alike(design, before)
+}
+
+test "case 7: the table isn't rebuilt" {
+  fields = [
+    Field { name: "a", samples: ["a1", "a2", "a3"] },
+    Field { name: "b", samples: ["b1", "b2"] },
+    Field { name: "c", samples: ["c1", "c2"] },
+  ]
+
+  var design = Design.new(fields, [rule("a", "c"), rule("b c", "a")])
+  design.add_samples("b", ["b3"])
+  design.correct("c", "c2", "k2")
+  expect lines_of(design) == ["a1 b1 c1", "a2 b1 k2", "a3 b2 k2", "a1 b2 c1"]
+}
