@@ -54,6 +54,9 @@ pub type Design {
   // The Armstrong table for those rules.
   pub readonly rows: List<List<Text>>,
   pub readonly approved: List<Pair> = [],
+  // Those that changed something. A count couldn't tell apart two copies of a design, each of which
+  // has had a correction of its own.
+  corrections: List<Correction> = [],
 }
   // A rule holds in the table exactly when it follows from those declared.
   claim is_armstrong(@names, @rules, @rows)

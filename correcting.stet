@@ -14,4 +14,5 @@ pub fn Design.correct(edit self, name: Text, wrong: Text, right: Text) fails Pro
   @samples[field] = distinct(@samples[field].map(value => correction.of_value(value)))
   @rows = @rows.map(row => correction.of_row(row))
   @approved = @approved.map(pair => correction.of_pair(pair))
+  @corrections.push(correction)
 }

@@ -21,6 +21,7 @@ pub type Question {
   names: List<Text>,
   rules: List<Rule>,
   approved: List<Pair>,
+  corrections: List<Correction>,
 }
   claim is_whole(@names, @rejected) and is_narrowing(@inquiry, @names, @rules, @rejected)
   claim @inquiry.untried.has(@tried)
@@ -118,6 +119,7 @@ pub fn Design.answer(edit self, question: Question, answer: Answer) -> Step fail
 
   is_unchanged = @names == question.names
     and @rules == question.rules
+    and @corrections == question.corrections
     and are_same_pairs(@approved, question.approved)
   if not is_unchanged { fail :out_of_date }
 
@@ -212,6 +214,7 @@ fn Design.question_about(self, tried: Size, rejected: Pair, inquiry: Inquiry) ->
     names: @names,
     rules: @rules,
     approved: @approved,
+    corrections: @corrections,
   }
 }
 
@@ -244,6 +247,7 @@ pub spec fn Design.blocks_blame(self, approved: Pair, rejected: Pair, blamed: Te
 pub spec fn Design.is_current(self, question: Question) -> Bool {
   @names == question.names
     and @rules == question.rules
+    and @corrections == question.corrections
     and are_among(@approved, question.approved)
     and are_among(question.approved, @approved)
 }

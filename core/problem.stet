@@ -24,7 +24,8 @@ pub type Problem =
   | already_same(Text)
   // These approved pairs agree wherever the rejected one does, and differ in this blamed field.
   | cannot_blame(Text, List<Pair>)
-  // The fields, rules or approvals have changed since the question was asked.
+  // The fields, rules or approvals have changed, or a spelling was corrected, since the question
+  // was asked.
   | out_of_date
   // This field has this spelling neither as a sample, nor in an approved pair.
   | unknown_value(Text, Text)

@@ -1,4 +1,4 @@
-import armstrong { Design, Field }
+import armstrong { Answer, Design, Field, Question }
 import ./model { pair, rule }
 
 fn rooms() -> Design {
@@ -86,6 +86,56 @@ test "case 5: refusals, and the same spelling twice, change nothing" {
   before = copy design
   make_idle_requests(edit design)
   expect are_alike(design, before)
+}
+
+// Starts to narrow rows 0 and 2, blaming seats.
+fn first_question(design: Design) -> Question {
+  two_sizes = design.example(0, 2) else panic("the table has five rows")
+  :question(question) = design.narrow(two_sizes.pair, "seats") else panic("there are suspects")
+  question
+}
+
+test "case 6: after a correction, a narrowing has to start again" {
+  var design = rooms()
+  question = first_question(design)
+  design.correct("building", "Nroth", "North")
+  expect design.answer(question, each(Answer.all)) fails :out_of_date
+  expect design.approved.is_empty()
+
+  again = first_question(design)
+  expect again.pair == pair("A1 North 30 Mon", "A2 North 80 Mon")
+  _ = design.answer(again, :fine)
+  expect design.approved == [again.pair]
+}
+
+test "case 6: after requests that change nothing, the narrowing goes on" {
+  var design = rooms()
+  question = first_question(design)
+  make_idle_requests(edit design)
+  expect design.answer(question, each(Answer.all)) is :question(_)
+}
+
+test "an answer is out of date even if its rows weren't corrected, or were corrected back" {
+  var design = rooms()
+  question = first_question(design)
+  design.correct("room", "B2", "C7")
+  if each(false, true) { design.correct("room", "C7", "B2") }
+  expect design.answer(question, each(Answer.all)) fails :out_of_date
+}
+
+test "an answer is out of date for an earlier copy that's been corrected differently" {
+  var design = rooms()
+  var kept = copy design
+  design.correct("building", "Nroth", "Norht")
+  question = first_question(design)
+  kept.correct("building", "Nroth", "North")
+  expect kept.answer(question, each(Answer.all)) fails :out_of_date
+}
+
+test "later questions use the corrected samples" {
+  var design = rooms()
+  design.correct("room", "A2", "C7")
+  expect first_question(design).pair == pair("A1 Nroth 30 Mon", "C7 Nroth 80 Mon")
 }
 
 test "case 7: the table isn't rebuilt" {
