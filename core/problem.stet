@@ -29,6 +29,9 @@ pub type Problem =
   | out_of_date
   // This field has this spelling neither as a sample, nor in an approved pair.
   | unknown_value(Text, Text)
+  // This pair, which is approved or in the table, has both spellings. With just the new one, it
+  // would break this declared rule.
+  | would_break(Rule, Pair)
 
 Shortage is Shown {
   fn text(self) -> Text {
@@ -57,6 +60,7 @@ Problem is Shown {
       }
       :out_of_date => "the design has changed since the question was asked, so start again"
       :unknown_value(name, value) => "{name} has no sample or approved value {quoted(value)}"
+      :would_break(rule, pair) => "with one spelling for both, {pair} would break the rule {rule}"
     }
   }
 }

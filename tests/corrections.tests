@@ -150,3 +150,65 @@ test "case 7: the table isn't rebuilt" {
   design.correct("c", "c2", "k2")
   expect lines_of(design) == ["a1 b1 c1", "a2 b1 k2", "a3 b2 k2", "a1 b2 c1"]
 }
+
+// In the rest of these, the field already has the new spelling.
+
+test "a slip in an approved pair is corrected to a sample" {
+  var design = rooms()
+  design.approve(pair("Z9 Suoth 5 Sun", "Z8 South 7 Sat"))
+  design.correct("building", "Suoth", "South")
+  expect design.approved == [pair("Z9 South 5 Sun", "Z8 South 7 Sat")]
+  expect design.samples == rooms().samples and design.rows == rooms().rows
+}
+
+test "a sample is corrected to one that was added later, and keeps its place" {
+  var design = rooms(), plain = rooms()
+  design.add_samples("building", ["East", "North"])
+  design.correct("building", "Nroth", "North")
+  plain.correct("building", "Nroth", "North")
+  expect design.samples[1] == ["North", "South", "East"] and design.rows == plain.rows
+}
+
+test "an unused sample is corrected to one that's in the table, and counts once" {
+  var design = rooms()
+  design.correct("room", "B2", "A1")
+  expect design.samples[0] == ["A1", "A2", "B1"] and design.rows == rooms().rows
+}
+
+test "two approvals that become the same count once, whichever row comes first" {
+  var design = rooms()
+  design.approve(pair("Z9 Esat 5 Sun", "Z8 Esat 7 Sat"))
+  design.approve(pair("A1 Nroth 30 Mon", "A2 Nroth 30 Mon"))
+  design.approve(
+    each(pair("Z9 East 5 Sun", "Z8 East 7 Sat"), pair("Z8 East 7 Sat", "Z9 East 5 Sun"))
+  )
+  design.correct("building", "Esat", "East")
+  expect design.approved
+    == [pair("Z9 East 5 Sun", "Z8 East 7 Sat"), pair("A1 Nroth 30 Mon", "A2 Nroth 30 Mon")]
+}
+
+test "a correction can't put one of the table's rooms in two buildings" {
+  var design = rooms()
+  question = first_question(design)
+  (wrong, right) = each(("A2", "B1"), ("B1", "A2"))
+  expect design.correct("room", wrong, right) fails :would_break(
+    rule("room", "building"),
+    pair("A2 Nroth 30 Mon", "B1 South 30 Mon"),
+  )
+  expect are_alike(design, rooms())
+  expect design.answer(question, :fine) is :question(_)
+}
+
+test "nor one of an approved pair's, until the approval is withdrawn" {
+  var design = rooms()
+  apart = pair("B2 South 5 Sun", "Z9 East 5 Sun")
+  design.approve(pair("A1 Nroth 30 Mon", "Z9 Nroth 30 Mon"))
+  design.approve(apart)
+  before = copy design
+  expect design.correct("room", "Z9", "B2") fails :would_break(rule("room", "building"), apart)
+  expect are_alike(design, before)
+
+  expect design.withdraw(apart)
+  design.correct("room", "Z9", "B2")
+  expect design.approved == [pair("A1 Nroth 30 Mon", "B2 Nroth 30 Mon")]
+}

@@ -67,3 +67,8 @@ test "an unknown spelling is quoted, so that what's wrong with it shows" {
   expect sentence(:unknown_value("building", "Nroth\u{a0}"))
     == `building has no sample or approved value "Nroth\u{a0}"`
 }
+
+test "a refused correction names the pair and the rule that it would break" {
+  expect sentence(:would_break(rule("a", "b"), pair("1 2", "3 4")))
+    == "with one spelling for both, (1, 2) and (3, 4) would break the rule a -> b"
+}
