@@ -13,16 +13,40 @@ pub fn Design.correct(edit self, name: Text, wrong: Text, right: Text) fails Pro
 
   correction = Correction { field, wrong, right }
   for pair in @approved { @check_stays_possible(pair.first, pair.second, correction) }
-  for at, first in @rows {
-    if first[field] == wrong or first[field] == right {
-      for second in @rows[at + 1..] { @check_stays_possible(first, second, correction) }
-    }
+  rows = @rows.map(row => correction.of_row(row))
+  if @rows.any(row => row[field] == wrong) and @rows.any(row => row[field] == right) {
+    @check_stays_exact(rows, correction)
   }
 
   @samples[field] = distinct(@samples[field].map(value => correction.of_value(value)))
-  @rows = @rows.map(row => correction.of_row(row))
+  @rows = rows
   @approved = distinct_pairs(@approved.map(pair => correction.of_pair(pair)))
   @corrections.push(correction)
+}
+
+// Checks the corrected `rows` of a table that has both spellings.
+fn Design.check_stays_exact(self, rows: [List<Text>], correction: Correction) fails Problem {
+  for first in @rows {
+    if first[correction.field] == correction.wrong {
+      for second in @rows { @check_stays_possible(first, second, correction) }
+    }
+  }
+
+  // Rows only come to agree in the corrected field, so a gap that's lost is one of that field's.
+  if unshown(gaps.find(@names.size, @dependencies), rows) is some(gap) {
+    hidden = Dependency { given: members(gap), target: correction.field }
+    fail :would_hide(naming.named(@names, hidden))
+  }
+}
+
+// Returns one of the sets in which no two of the rows agree exactly, if there are any.
+fn unshown(sets: [FieldSet], rows: [List<Text>]) -> FieldSet? {
+  var left = Set.of(sets)
+  for at, first in rows {
+    for second in rows[at + 1..] { _ = left.swap_remove(agreed_fields(first, second)) }
+  }
+
+  sets.first_where(set => left.has(set))
 }
 
 // Two rows that come to agree in the corrected field may have to agree in others too.

@@ -32,6 +32,9 @@ pub type Problem =
   // This pair, which is approved or in the table, has both spellings. With just the new one, it
   // would break this declared rule.
   | would_break(Rule, Pair)
+  // The table has both spellings. With just the new one, it would obey this rule, which doesn't
+  // follow from those declared.
+  | would_hide(Rule)
 
 Shortage is Shown {
   fn text(self) -> Text {
@@ -61,6 +64,9 @@ Problem is Shown {
       :out_of_date => "the design has changed since the question was asked, so start again"
       :unknown_value(name, value) => "{name} has no sample or approved value {quoted(value)}"
       :would_break(rule, pair) => "with one spelling for both, {pair} would break the rule {rule}"
+      :would_hide(rule) => {
+        "with one spelling for both, the table would obey {rule}, though the rules don't say so"
+      }
     }
   }
 }

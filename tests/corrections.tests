@@ -1,5 +1,5 @@
 import armstrong { Answer, Design, Field, Question }
-import ./model { pair, rule }
+import ./model { field, pair, rule }
 
 fn rooms() -> Design {
   fields = [
@@ -190,10 +190,13 @@ test "two approvals that become the same count once, whichever row comes first" 
 test "a correction can't put one of the table's rooms in two buildings" {
   var design = rooms()
   question = first_question(design)
-  (wrong, right) = each(("A2", "B1"), ("B1", "A2"))
-  expect design.correct("room", wrong, right) fails :would_break(
+  expect design.correct("room", "A2", "B1") fails :would_break(
     rule("room", "building"),
     pair("A2 Nroth 30 Mon", "B1 South 30 Mon"),
+  )
+  expect design.correct("room", "B1", "A2") fails :would_break(
+    rule("room", "building"),
+    pair("B1 South 30 Mon", "A2 Nroth 30 Mon"),
   )
   expect are_alike(design, rooms())
   expect design.answer(question, :fine) is :question(_)
@@ -211,4 +214,24 @@ test "nor one of an approved pair's, until the approval is withdrawn" {
   expect design.withdraw(apart)
   design.correct("room", "Z9", "B2")
   expect design.approved == [pair("A1 Nroth 30 Mon", "B2 Nroth 30 Mon")]
+}
+
+test "a correction can't take away the only rows that break a rule" {
+  var design = rooms()
+  expect design.correct("room", "A2", "A1") fails :would_hide(rule("building seats day", "room"))
+  expect design.correct("building", "Nroth", "South") fails :would_hide(
+    rule("seats day", "building")
+  )
+  expect are_alike(design, rooms())
+}
+
+test "two of the table's values are merged, if it still obeys just the declared rules" {
+  fields = [field("a", 3), field("b", 6), field("c", 2), field("d", 6)]
+  var design = Design.new(fields, [rule("c d", "b"), rule("b", "a")])
+  before = lines_of(design)
+  expect design.rows.map(row => row[0]) == ["a0", "a0", "a1", "a1", "a1", "a0", "a2"]
+
+  design.correct("a", "a0", "a2")
+  expect lines_of(design) == before.map(line => line.replace("a0", "a2"))
+  expect design.samples[0] == ["a2", "a1"]
 }

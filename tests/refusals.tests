@@ -72,3 +72,8 @@ test "a refused correction names the pair and the rule that it would break" {
   expect sentence(:would_break(rule("a", "b"), pair("1 2", "3 4")))
     == "with one spelling for both, (1, 2) and (3, 4) would break the rule a -> b"
 }
+
+test "a refused correction names the rule that it would hide" {
+  expect sentence(:would_hide(rule("a", "b")))
+    == "with one spelling for both, the table would obey a -> b, though the rules don't say so"
+}
