@@ -1,5 +1,6 @@
 // Runs a designer's calls, in any order, on both a Design and plain lists.
 import armstrong { Design, Field, Pair, Rule }
+import random
 import ./model { Drawn, Name, rule_of }
 
 type Value = x | y | z | w
@@ -11,6 +12,7 @@ type Step =
   | object_to([Bool; 5])
   | adopt(Drawn)
   | add_samples(Name, List<Value>)
+  | correct(Name, Value, Value)
 
 type Session {
   design: Design,
@@ -87,6 +89,68 @@ fn Session.adopt(edit self, added: Rule) {
   expect @design.rows == Design.new(@fields, @rules).rows
 }
 
+fn respelled(take row: List<Text>, at: Size, wrong: Text, right: Text) -> List<Text> {
+  if row[at] == wrong { row[at] = right }
+  row
+}
+
+// A correction is made on the plain lists, and stands if the table and the approvals are still
+// true.
+fn Session.correct(edit self, at: Size, wrong: Text, right: Text) {
+  name = model.names[at]
+  before = copy @design.rows
+  rows = before.map(row => respelled(row, at, wrong, right))
+  pairs = @approved.map(pair => Pair {
+    first: respelled(pair.first, at, wrong, right),
+    second: respelled(pair.second, at, wrong, right),
+  })
+
+  is_known = @fields[at].samples.has(wrong)
+    or @approved.any(pair => [pair.first[at], pair.second[at]].has(wrong))
+  is_obeyed =
+    @rules.all(rule => model.holds(rule, rows) and not pairs.any(pair => forbids(rule, pair)))
+
+  @design.correct(name, wrong, right) catch e {
+    expect @design.rows == before
+    match e {
+      :would_break(broken, pair) => {
+        expect is_known and @rules.has(broken)
+        expect @approved.has(pair) or (before.has(pair.first) and before.has(pair.second))
+        expect model.breaks(
+          broken,
+          respelled(pair.first, at, wrong, right),
+          respelled(pair.second, at, wrong, right),
+        )
+      }
+      :would_hide(hidden) => {
+        expect is_known and is_obeyed
+        expect model.holds(hidden, rows) and not model.follows(hidden, @rules)
+      }
+      else => expect not is_known and e == :unknown_value(name, wrong)
+    }
+
+    return
+  }
+
+  expect is_known and is_obeyed and @design.rows == rows
+  expect rows == before
+    or model.every_rule().all(asked => model.holds(asked, rows) == model.holds(asked, before))
+
+  for value in replace(edit @fields[at].samples, []) {
+    @fields[at].samples.push_unique(if value == wrong { right } else { value })
+  }
+
+  @approved.clear()
+  for pair in pairs {
+    if not @approved.has(flipped(pair)) { @approved.push_unique(pair) }
+  }
+}
+
+fn Session.compare_lists(self) {
+  expect @design.rules == @rules and @design.approved == @approved
+  expect @design.samples == @fields.map(field => field.samples)
+}
+
 test "a design agrees with plain lists, whatever is asked of it" (steps: [Step], marks: [Bool; 5]) {
   fields = List.filled_by(5, at => Field {
     name: model.names[at],
@@ -112,15 +176,37 @@ test "a design agrees with plain lists, whatever is asked of it" (steps: [Step],
         session.design.add_samples(name.name, values.map(value => copy value.name))
         for value in values { session.fields[Int(name)].samples.push_unique(value.name) }
       }
+      :correct(name, wrong, right) => session.correct(Int(name), wrong.name, right.name)
     }
 
-    expect step is :adopt(_) or session.design.rows == before
-    expect session.design.rules == session.rules and session.design.approved == session.approved
-    expect session.design.samples == session.fields.map(field => field.samples)
+    expect step is :adopt(_) | :correct(_, _, _) or session.design.rows == before
+    session.compare_lists()
     expect session.design.closed == model.names.filter(name => marks[name[0] - 'a'])
   }
 
   for asked in model.every_rule() {
     expect model.holds(asked, session.design.rows) == model.follows(asked, session.rules)
+  }
+}
+
+// Few merges of two values in a table are harmless, so this tries them all. Scarce samples make
+// tables that have more of those.
+test "any sample is corrected to any other, unless a rule is broken or hidden" (seed: Int) {
+  var rng = random.new(seed)
+  rules = List.filled_by(1 + rng.below(4), _ => Rule {
+    given: model.names.filter(_ => rng.below(5) < 2),
+    determines: model.names[rng.below(5)],
+  })
+
+  fields = model.names.map(name => model.field(name, 3 + rng.below(4)))
+  design = Design.new(fields, rules) catch :too_few_samples(_) { return }
+  for at, field in fields {
+    for wrong in field.samples {
+      for right in field.samples {
+        var session = Session { design, fields, rules }
+        session.correct(at, wrong, right)
+        session.compare_lists()
+      }
+    }
   }
 }
