@@ -4,7 +4,12 @@
 pub module
 
 part correcting, narrowing
-part proofs/objections, proofs/questions, proofs/review, proofs/samples, proofs/truth
+part proofs/corrections
+part proofs/objections
+part proofs/questions
+part proofs/review
+part proofs/samples
+part proofs/truth
 
 must only panic explicitly
 
@@ -12,6 +17,7 @@ import unicode
 import ./core/choices
 import ./core/demand { are_ample, are_two_enough, can_be_met, counted, is_due }
 import ./core/dependency { Dependency, all_permit, closure, escapes, permits }
+import ./core/exactness
 import ./core/gaps
 import ./core/inquiry { Inquiry }
 import ./core/naming { are_named }

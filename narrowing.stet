@@ -252,6 +252,10 @@ pub spec fn Design.is_current(self, question: Question) -> Bool {
     and are_among(question.approved, @approved)
 }
 
+pub spec fn Design.is_corrected_since(self, question: Question) -> Bool {
+  question.corrections.size < @corrections.size
+}
+
 pub spec fn Question.is_untried(self, name: Text) -> Bool {
   any field in @inquiry.untried { @names.get(field) == name }
 }

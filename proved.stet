@@ -1,5 +1,5 @@
 // Laws about several calls. This file is only here for its proofs, and users can't import it.
-import ./armstrong { Answer, Design, Field, Pair, Rule, is_least, without_repeats }
+import ./armstrong { Answer, Design, Field, Pair, Question, Rule, is_least, without_repeats }
 import ./core/demand { are_supplied, counted, supplying_meets }
 import ./core/dependency { Dependency }
 import ./core/naming
@@ -191,6 +191,33 @@ pub fn narrow_with_true_answers(
 
   :finished(found) = step else return proof_only(true)
   proof_only(not is_true or is_least(design.names, found, truth))
+}
+
+// Whatever corrections are asked for after a question, its answer is refused just if one of them
+// changed something. It's no matter if a later one changed that back.
+pub fn answer_after_corrections(
+  edit design: Design,
+  question: Question,
+  requests: [(Text, Text, Text)],
+  answer: Answer,
+) -> Bool {
+  proved require design.is_current(question)
+  claim result
+
+  var is_changed = false
+  for (name, wrong, right) in requests {
+    invariant if is_changed {
+      design.is_corrected_since(question)
+    } else {
+      design.is_current(question)
+    }
+
+    design.correct(name, wrong, right) catch _ { continue }
+    is_changed = is_changed or wrong != right
+  }
+
+  _ = design.answer(question, answer) catch e { return is_changed and e is :out_of_date }
+  not is_changed
 }
 
 spec fn names_of(fields: [Field]) -> [Text] { fields.map(field => field.name) }

@@ -1,6 +1,6 @@
 // The proof that a table which obeys the declared rules, and shows every gap, is an Armstrong
 // table. Nothing here runs.
-import ./dependency { all_permit }
+import ./dependency { Dependency, all_permit }
 import ./gaps { cover, separates }
 import ./naming { all_mean_the_same, are_named }
 import ./pattern { Pattern, shows }
@@ -40,11 +40,42 @@ pub proof fn is_exact(
     all_mean_the_same(names, pattern.dependencies, rules, rows[i], rows[j])
   }
 
+  prove every gap in wanted {
+    any a in rows {
+      any b in rows { agreement(a, b) == gap }
+    }
+  }
+
+  showing_is_exact(names, rules, pattern.dependencies, wanted, rows)
+}
+
+pub proof fn showing_is_exact(
+  names: [Text],
+  rules: [Rule],
+  dependencies: [Dependency],
+  wanted: [FieldSet],
+  rows: [List<Text>],
+) {
+  require are_distinct(names), are_named(names, dependencies, rules), names.size <= Size.max_items()
+  require every a in rows {
+    a.size == names.size and every b in rows { all_allow(names, rules, a, b) }
+  }
+
+  require every field in 0..names.size { cover(wanted, names.size, dependencies, field) }
+  require every gap in wanted {
+    any a in rows {
+      any b in rows { agreement(a, b) == gap }
+    }
+  }
+
+  claim is_armstrong(names, rules, rows)
+
   // If any permitted pair breaks a rule, then so does the pair of rows that shows its gap.
   prove every pair: AnyPair {
     if pair.obeys(names, rules) { is_mirrored(rows, pair) }
   } by {
-    gaps_mirror(pattern, wanted, rows, pair)
+    all_mean_the_same(names, dependencies, rules, pair.first, pair.second)
+    gaps_mirror(dependencies, wanted, rows, pair)
   }
 
   prove every rule: Rule {
@@ -70,21 +101,22 @@ spec fn is_mirrored(rows: [List<Text>], pair: AnyPair) -> Bool {
   }
 }
 
-proof fn gaps_mirror(pattern: Pattern, wanted: [FieldSet], rows: [List<Text>], pair: AnyPair) {
-  require is_alike(rows, pattern), pair.first.size == pattern.used.size
-  require all_permit(pattern.dependencies, agreement(pair.first, pair.second))
-  require every field in 0..pattern.used.size {
-    cover(wanted, pattern.used.size, pattern.dependencies, field)
-  }
-
-  require every gap in wanted { shows(pattern.rows, gap) }
-  claim is_mirrored(rows, pair)
-
-  prove every gap in wanted {
+proof fn gaps_mirror(
+  dependencies: [Dependency],
+  wanted: [FieldSet],
+  rows: [List<Text>],
+  pair: AnyPair,
+) {
+  require pair.first.size <= Size.max_items()
+  require all_permit(dependencies, agreement(pair.first, pair.second))
+  require every field in 0..pair.first.size { cover(wanted, pair.first.size, dependencies, field) }
+  require every gap in wanted {
     any a in rows {
       any b in rows { agreement(a, b) == gap }
     }
   }
+
+  claim is_mirrored(rows, pair)
 }
 
 proof fn mirror_allows(names: [Text], rows: [List<Text>], rule: Rule, pair: AnyPair) {
