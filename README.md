@@ -67,6 +67,7 @@ demo/main.stet goes through a whole review of a timetable.
 | `object_to(pair, limit)` | Asks no questions, and proposes rules that forbid the pair and allow every approved one. `limit` is the most bold ones to return, from 0 up, and is 100 if it's left out. |
 | `adopt(rule)` | Declares a finished or proposed rule, or one of your own, and rebuilds the table. |
 | `add_samples(name, values)` | Gives a field more values, for the next rebuild. A closed field takes them too, and stays closed. |
+| `correct(name, wrong, right)` | Corrects a value's spelling in one field: in its samples, the table and the approved pairs. No row moves. |
 
 To undo an adoption, keep a copy of the design from before it.
 
@@ -74,7 +75,7 @@ A call that's refused fails with a `Problem`, which prints as a sentence. These 
 - `:too_few_samples(shortages)` lists each field that's short, with how many values it has and needs. Supply them, and make the call again.
 - `:cannot_forbid(pairs)` means that no rule can forbid the rejected pair without forbidding one of these approved pairs.
 - `:cannot_blame(field, pairs)` means the same of the rules for the blamed field. These approved pairs agree in every suspect, and differ in that field. A field in which the rows agree gets `:already_same(field)`.
-- `:out_of_date` means that the design's fields, rules or approvals aren't what they were when the question was asked, so start again. Adding samples doesn't matter.
+- `:out_of_date` means that the design's fields, rules or approvals aren't what they were when the question was asked, or that a spelling has been corrected since, so start again. Adding samples doesn't matter.
 
 If a field has no more values, mark it *closed*, as in `Field { name: "is_lab", samples: ["yes", "no"], is_closed: true }`. A shortage that would have named it then asks for just enough in the open fields, which can be many more values. If a shortage still names a closed field, adding samples elsewhere is no use: give that field a placeholder, and go on. The mark never changes whether a table is built, or which.
 
@@ -93,6 +94,17 @@ Only `:fine` changes the design, so to give up, just stop answering. Narrowing n
 
 ## Objections
 `object_to` suits a designer who would know the rule on sight. The first proposals are *cautious*, one for each field that could be to blame. If some missing rule determines that field and forbids the pair, then the cautious rule is true too. When there are several, the first may be false, so the designer has to choose. After those come bolder rules, with as few given fields as the approvals allow. Those go by fewest given fields, then by the position of the determined field, then by the positions of the given fields, and stop at the limit. The cautious ones don't count towards it.
+
+## Correcting a spelling
+`design.correct("building", "Nroth", "North")` puts North in Nroth's place in building's samples, in its column of the table, and in that field of both rows of every approved pair. The table isn't rebuilt, so the row numbers that you've noted stay good. Later tables and questions use the corrected samples. A narrowing that was under way has to start again, from the corrected rows.
+
+Spellings are compared exactly, as whole values, and other fields are left alone. The old one may be a sample that the table doesn't use yet, or a value that's only in approved pairs, which adds no sample. Anything else is refused with `:unknown_value(field, spelling)`. Otherwise, giving the same spelling twice changes nothing. A closed field can be corrected, and stays closed.
+
+If the field already has the new spelling, the two become one value. Samples or approvals that are then the same count once, in the earlier one's place, so the next rebuild may ask for another sample. Rows that had one spelling each now agree in that field, and the correction is refused if that does harm:
+- `:would_break(rule, pair)` means that this pair would break a declared rule. If it's an approved pair that isn't in the table, you can withdraw it and try again.
+- `:would_hide(rule)` means that the table would obey this rule, which doesn't follow from yours.
+
+If both spellings are in the table, one of those is likely, and you then have to declare the design again.
 
 ## Size
 There's no limit on fields or rules, but the rows and the time can grow exponentially. With random rules of one to three given fields:
@@ -116,6 +128,8 @@ The limit doesn't bound the time, since every proposal that's as short as the la
 
 A step of a narrowing on sixty suspects usually takes under a millisecond. The slowest took 15 ms with 3,000 approvals, since each question keeps a copy of them, and 70 ms with 1,889 rules. test/sixty_fields.stet times those.
 
+A correction took 20 ms with 4,121 rows and 3,000 approvals. If both spellings are in the table, it looks at every pair of rows as `unreviewed()` does, which took 1.5 s there. test/large_corrections.stet times those.
+
 The search is quick and not exhaustive, so the table may be far from the smallest. Twelve separate pairs of fields that each determine one other get 4,121 rows, where 152 would do. Nor does a shortage prove that no table exists: its `needs` is what this package needs, and from four fields up that can be more than the least.
 
 ## What's proved
@@ -136,7 +150,13 @@ Narrowing:
 - No question breaks a declared rule, or agrees in just the same fields as an approved pair. There's at most one for each suspect.
 - A question's rows differ in its suspect and in the blamed field, and its `shared` fields are just those in which they agree. Its first row is yours. So is its second, but for values that agreed and are now the field's first sample that differs. There's always such a sample.
 - The start is refused for the first of these that applies, and for nothing else: the wrong width, a broken rule, an unknown field, a field in which the rows agree, or approved pairs that agree in every suspect and differ in the blamed field. It lists just those.
-- An answer is refused exactly when the fields' names, the rules or the approvals aren't what they were for its question. `:fine` adds the question's pair to the approvals, and nothing else changes the design.
+- An answer is refused exactly when the fields' names, the rules, the approvals or the corrections made so far aren't what they were for its question. `:fine` adds the question's pair to the approvals, and nothing else changes the design.
+
+Corrections:
+- Once a correction is made, the new spelling stands wherever the old one stood in that field: in the samples, the table and the approved pairs. The old one is nowhere in that field, unless the two are the same, and then nothing changes.
+- It moves no row, and changes no other value and no rule. No sample or approval is added or lost, except that those which are now the same count once.
+- An unknown field or old spelling is refused. Otherwise, a spelling that's new to the field is always accepted, and each two rows then agree just where they did. One that the field already has is refused only if the table or an approved pair would break a declared rule, or the table would obey a rule that doesn't follow.
+- If a question could be answered, then after any series of corrections its answer is refused just if one of them changed something, even if another changed it back.
 
 Shortages. The package makes a series of attempts at a table, which don't depend on the samples.
 - Call a largest set of fields that doesn't determine some field a *gap*. There's never a shortage if each field has one sample, and another for each gap that lacks it. The table then has at most one row more than there are gaps.
@@ -157,10 +177,11 @@ These cover the calls that return. That every call ends isn't proved, and nor is
 ## What's only tested
 - That a table is found with fewer samples than the bounds above, and that tables are smaller than the first promises. With three fields of up to four samples each, a search of every possible table confirms every shortage, for every set of rules.
 - That the first attempt which fits is the one that's used. That closing a field changes neither the table, nor which of several equally near shortages is reported.
-- That rules which say the same give the same table, whether they're declared or adopted, and so that a rule which already follows never meets a shortage.
+- That rules which say the same give the same table, whether they're declared or adopted, and so that a rule which already follows never meets a shortage, unless a correction has merged samples.
 - Which bold proposals are offered, and in what order, so also that a limit keeps the first of them, and no fewer than it allows. That a limit of 0 skips the search for them. That a cautious one has no field to spare, and when a proposal has no given fields.
 - The order in which suspects are tried, and which are kept or dropped without a question. That a question's rows agree in just the other suspects and what those determine, and that the finished rule's given fields are in order.
 - That going through `unreviewed()` comes to an end, with just the forgotten rules recovered, by narrowing or by objections.
+- That a correction keeps the approvals in order, and that `:would_break` comes before `:would_hide`.
 - All printing, including that values which differ look different.
 
 Most of these are compared with a plain model over five fields. An objection's memory is only measured by hand. slow/readme.sh runs the example above in a program that adds the package, and proves the package again there.
