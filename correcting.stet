@@ -76,7 +76,6 @@ fn Design.check_stays_exact(self, rows: [List<Text>], correction: Correction) fa
       or (fails :would_hide(hidden) and @would_hide(correction, hidden))
   }
 
-  proof table_obeys(self)
   for at, first in @rows {
     invariant every done in @rows[..at] {
       every other in @rows {
@@ -121,8 +120,6 @@ fn unshown(wanted: [FieldSet], rows: [List<Text>]) -> FieldSet? {
 
   var left = Set.of(wanted)
   for first, a in rows {
-    invariant every set in wanted { left.has(set) != is_shown(set, rows, first) }
-
     for second in first + 1..rows.size {
       invariant every set in wanted {
         left.has(set)
@@ -153,7 +150,6 @@ fn Design.check_stays_possible(self, first: [Text], second: [Text], correction: 
       and not allows(@names, broken, correction.corrected(first), correction.corrected(second))
   }
 
-  proof naming.all_mean_the_same(@names, @dependencies, @rules, first, second)
   proof naming.all_mean_the_same(
     @names,
     @dependencies,

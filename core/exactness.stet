@@ -40,12 +40,6 @@ pub proof fn is_exact(
     all_mean_the_same(names, pattern.dependencies, rules, rows[i], rows[j])
   }
 
-  prove every gap in wanted {
-    any a in rows {
-      any b in rows { agreement(a, b) == gap }
-    }
-  }
-
   showing_is_exact(names, rules, pattern.dependencies, wanted, rows)
 }
 
@@ -73,9 +67,6 @@ pub proof fn showing_is_exact(
   // If any permitted pair breaks a rule, then so does the pair of rows that shows its gap.
   prove every pair: AnyPair {
     if pair.obeys(names, rules) { is_mirrored(rows, pair) }
-  } by {
-    all_mean_the_same(names, dependencies, rules, pair.first, pair.second)
-    gaps_mirror(dependencies, wanted, rows, pair)
   }
 
   prove every rule: Rule {
@@ -99,24 +90,6 @@ spec fn is_mirrored(rows: [List<Text>], pair: AnyPair) -> Bool {
       }
     }
   }
-}
-
-proof fn gaps_mirror(
-  dependencies: [Dependency],
-  wanted: [FieldSet],
-  rows: [List<Text>],
-  pair: AnyPair,
-) {
-  require pair.first.size <= Size.max_items()
-  require all_permit(dependencies, agreement(pair.first, pair.second))
-  require every field in 0..pair.first.size { cover(wanted, pair.first.size, dependencies, field) }
-  require every gap in wanted {
-    any a in rows {
-      any b in rows { agreement(a, b) == gap }
-    }
-  }
-
-  claim is_mirrored(rows, pair)
 }
 
 proof fn mirror_allows(names: [Text], rows: [List<Text>], rule: Rule, pair: AnyPair) {

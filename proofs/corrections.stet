@@ -30,10 +30,6 @@ proof fn renaming_is_exact(design: Design, correction: Correction, rows: [List<T
   claim is_armstrong(design.names, design.rules, rows)
   claim shows_every_gap(rows, design.names.size, design.dependencies)
 
-  prove every i, a in design.rows {
-    every j, b in design.rows { agreement(rows[i], rows[j]) == agreement(a, b) }
-  }
-
   prove every asked: Rule {
     holds(design.names, asked, rows) == holds(design.names, asked, design.rows)
   } by {
@@ -45,12 +41,7 @@ proof fn renaming_is_exact(design: Design, correction: Correction, rows: [List<T
   }
 }
 
-proof fn table_obeys(design: Design) {
-  claim design.is_obeyed_by(design.rows)
-
-  prove every declared in design.rules { follows(design.names, declared, design.rules) }
-  prove every declared in design.rules { holds(design.names, declared, design.rows) }
-}
+proof fn table_obeys(design: Design) { claim design.is_obeyed_by(design.rows) }
 
 // Two rows that don't have the old spelling stay as they were.
 proof fn merging_obeys(design: Design, correction: Correction, rows: [List<Text>]) {
@@ -96,8 +87,6 @@ proof fn lost_gap_is_hidden(
 
   prove every a in rows {
     every b in rows { all_permit(design.dependencies, agreement(a, b)) }
-  } by {
-    naming.all_mean_the_same(design.names, design.dependencies, design.rules, a, b)
   }
 
   prove every i, a in design.rows {
@@ -108,7 +97,6 @@ proof fn lost_gap_is_hidden(
       }
     }
   } by {
-    naming.means_the_same(design.names, dependency, hidden, a, b)
     prove agreement(rows[i], rows[j]) != gap and within(gap, agreement(rows[i], rows[j]))
     prove every field: Int {
       field == correction.field or has(gap, field) == has(agreement(rows[i], rows[j]), field)
@@ -116,12 +104,10 @@ proof fn lost_gap_is_hidden(
   }
 
   prove gaps.is_gap_for(gap, design.names.size, design.dependencies, correction.field)
-  prove not holds(design.names, hidden, design.rows)
   prove every a in rows {
     every b in rows { allows(design.names, hidden, a, b) }
   } by {
     naming.means_the_same(design.names, dependency, hidden, a, b)
-    prove agreement(a, b) == agreement(b, a)
     prove agreement(a, b) != gap
   }
 }
@@ -148,8 +134,6 @@ proof fn samples_stay_in_order(
     }
   } by {
     if row[field] == samples[field][next] and own.find(design.rows[at][field]) is some(later) {
-      prove values[later] == row[field]
-      prove values[..later].has(samples[field][next - 1])
       if values[..later].find(samples[field][next - 1]) is some(earlier) {
         earlier_sample_is_above(design, field, at, earlier, later)
       }
