@@ -148,8 +148,8 @@ Narrowing:
 - Whatever you answer, the finished rule determines the blamed field, forbids your pair, and allows every approved pair, including those approved on the way.
 - If your blame, answers and approvals are true of some rules that include the declared ones, the finished rule follows from those, and wouldn't without any one of its given fields.
 - No question breaks a declared rule, or agrees in just the same fields as an approved pair. There's at most one for each suspect.
-- A question's rows differ in its suspect and in the blamed field, and its `shared` fields are just those in which they agree. Its first row is yours. So is its second, but for values that agreed and are now the field's first sample that differs. There's always such a sample.
-- The start is refused for the first of these that applies, and for nothing else: the wrong width, a broken rule, an unknown field, a field in which the rows agree, or approved pairs that agree in every suspect and differ in the blamed field. It lists just those.
+- A question's rows differ in its suspect and in the blamed field, and its `shared` fields are just those in which they agree. Its first row is your first. Its second is your second, except that where your rows agreed, it may have the field's first sample that differs. There's always such a sample when one is needed.
+- `narrow` is refused for the first of these that applies, and for nothing else: a row has the wrong width, the pair breaks a declared rule, the blamed field is unknown, the rows agree in it, or some approved pairs agree in every suspect and differ in it. The refusal lists just those pairs.
 - An answer is refused exactly when the fields' names, the rules, the approvals or the corrections made so far aren't what they were for its question. `:fine` adds the question's pair to the approvals, and nothing else changes the design.
 
 Corrections:
@@ -158,21 +158,22 @@ Corrections:
 - An unknown field or old spelling is refused. Otherwise, a spelling that's new to the field is always accepted, and each two rows then agree just where they did. One that the field already has is refused only if the table or an approved pair would break a declared rule, or the table would obey a rule that doesn't follow.
 - If a question could be answered, then after any series of corrections its answer is refused just if one of them changed something, even if another changed it back.
 
-Shortages. The package makes a series of attempts at a table, which don't depend on the samples.
+Shortages. The package makes a series of *attempts* at a table, which don't depend on the samples. The first two rules below say how many samples are sure to be enough. The rest speak only of the tables that this package can find: one may exist with fewer samples than a shortage asks for, or even with those that you have.
 - Call a largest set of fields that doesn't determine some field a *gap*. There's never a shortage if each field has one sample, and another for each gap that lacks it. The table then has at most one row more than there are gaps.
 - Call a field *plentiful* if it isn't constant, and has more than twice as many samples as there are gaps. If every rule has a plentiful field among its given ones, then two samples are enough for each other field, and one for a constant. Rules that are trivial or determine a constant don't count.
-- With valid names, `Design.new` succeeds exactly when some attempt fits the samples, or there's such plenty. So does adopting a rule that allows the approved pairs. Which fields are closed plays no part in that.
-- Otherwise the shortage is that of an attempt which lacks the fewest values. It lists just the fields that are short, with true counts.
-- But if that names a closed field, and more samples in the open fields alone would get a table, the shortage lists only open fields. With one value fewer in any of them, there would be no table.
+- If the fields' names are distinct and the rules use only those, `Design.new` succeeds exactly when some attempt fits the samples, or the rule above says that they're enough. So does adopting a rule that allows the approved pairs. Which fields are closed plays no part in that.
+- Otherwise the shortage is that of an attempt which lacks the fewest values. It lists just the fields that are short, with how many samples each has and how many that attempt needs.
+- But if that names a closed field, and more samples in the open fields alone would let the call succeed, the shortage lists only open fields. With one value fewer than it asks for in any of them, the call would still be refused.
 - If a shortage names a closed field, no samples in the open fields would let the call succeed.
-- The closed fields are those that were marked, and no call changes them.
+- The closed fields are those that were marked, and no call opens or closes a field.
 - Supplying what a shortage asks for is enough, whichever fields are closed, either to `Design.new` or through `add_samples` before `adopt`. If `Design.new` succeeds, it also does with more samples.
 
 Refusals:
-- A call that's refused changes nothing, and its `Problem` names a field, rule or pair that really is at fault. Whether an objection is refused doesn't depend on its limit. `:cannot_forbid` lists the approved pairs of different rows that agree wherever the rejected ones do.
+- A call that's refused changes nothing. Shortages aside, any field, rule or pair that its `Problem` names really is at fault.
+- Whether an objection is refused doesn't depend on its limit. `:cannot_forbid` lists the approved pairs of different rows that agree wherever the rejected ones do.
 - No index or sum in the package's own code goes out of range.
 
-These cover the calls that return. That every call ends isn't proved, and nor is its time or memory. Beyond the two bounds that count gaps, the claims about shortages take the attempts as they are, and so don't say how good they are.
+These cover the calls that return. That every call ends isn't proved, and nor is its time or memory.
 
 ## What's only tested
 - That a table is found with fewer samples than the bounds above, and that tables are smaller than the first promises. With three fields of up to four samples each, a search of every possible table confirms every shortage, for every set of rules.
