@@ -59,3 +59,52 @@ These are known or deliberate. I tried each, and each could hurt a user.
   proposals, asking for just one took 78 s.
 - **Field names aren't quoted.** "room" and "room " get the same heading, and a question about a
   field named "city, state" reads as if it were about two.
+
+## 2027-01-09, again, at c386090
+The code hasn't changed since the review above, so I looked where it didn't, from a program that adds
+the package. I reviewed five lifelike schemas of 12 to 54 fields from no rules, by narrowing and by
+objections. Each review that ended had just the right rules, but I stopped two by objections at
+150 s. I also built 2,000 random designs with their fields reversed or one added, timed
+`add_samples`, `counterexample`, chains of 100 fields and objections after real rows, measured an
+objection's memory, and printed 32,640 pairs of values with odd characters. slow/readme.sh passes, and
+README.md's example can be released. I saw no wrong table or rule, and no panic. Times are from
+`stet build`, with up to four runs at once on four cores.
+
+### Bugs, worst first
+1. **An objection can take minutes to return a hundred rules of one given field each.**
+   - Input: the 60 fields country, year, source, q0, … q56, with the samples no and yes, and no
+     rules. Row i, for i in 0..120, has no in the first three. In qj it has yes if
+     `(57 * i + j).pow(3) % 10007 % 4 == 0`, and otherwise no. Approve each two rows, which takes
+     3 s. Then object, with the default limit, to a row of all no beside one that has yes in just
+     country, year, source and q56.
+   - Right: well under a second. README.md warns of the time for proposals that are as short as the
+     last one returned, as does the gap above. But the last here is `q43 -> year`, and at most 224
+     can be that short. With no in q56, nearly the same hundred take 0.008 s.
+   - Seen: 154 s, against 42 s for 100 rows. With 150 rows, I stopped it after nearly nine minutes.
+2. **Adding a column's values one at a time takes minutes.**
+   - Input: README.md's design, and `design.add_samples("room", ["R{i}"])` for i in 0..100_000, as
+     a program would that takes its samples from each record of a file.
+   - Right: under a second. The same values in one call take 0.02 s, and README.md gives no warning.
+   - Seen: 366 s, against 77 s for 50,000 values and 11 s for 20,000.
+3. **Two different values can print as the very same text in a table.** This one is unlikely.
+   - Input: room (`A\t1`, `A2`, `A\u{202a}1`) and building (North, South), with `room -> building`.
+     Print the design. Any of U+202A to U+202E and U+2066 to U+2069 will do for the third room.
+   - Right: the column in quotes, with escapes, as NOTES.md promises.
+   - Seen: no quotes, and both rooms print as A, U+FFFD, 1. So one room seems to be in two buildings.
+
+### For the owner to decide
+- **The order of the fields can decide whether there's a table.** Take five closed fields of yes or
+  no, with `c, d -> a` and `a, e -> b`. As a, b, c, d, e they get 7 rows. As e, d, c, b, a they get
+  "d needs 3 sample values but has 2", for which README.md advises a placeholder. This is the false
+  shortage above, and it's common. Of 500 random designs of eight fields, with two samples each or
+  what their shortage asked for, 127 were refused once the fields were reversed. With one more
+  field, which had 50 samples and was in no rule, 119 were.
+- **A shortage can ask for values that are never used.** Take a to h with two samples each, a and h
+  closed, and `c, h -> d`; `c, g -> h`; `b, h -> c`; `f, g -> h`. It asks for 25 in each of b, c and
+  g. The table then uses 9, 11 and 10, so the designer has made up 45 for nothing.
+- **Hebrew values can appear under the wrong headings.** Take origin and destination with Hebrew
+  samples, and then fare (30, 80). Laid out by Unicode's rules for mixed directions (I used FriBidi),
+  each row has its fare under origin, and its origin under fare. A pair's rows are reversed too.
+- **A refusal lists every approval that's in the way.** Approve each two of the first 100 rows in the
+  earlier review's bug 1, and object to a pair that agrees only in is_lab. The "sentence" that's
+  printed is one line of 176 KB, with 2,450 pairs.
