@@ -1,5 +1,5 @@
 // The designer judges rows by eye, so values that differ have to look different.
-import armstrong { Design, Field, Pair }
+import armstrong { Design, Field, Pair, Problem }
 import unicode
 import ./model { rule }
 
@@ -66,4 +66,39 @@ test "values that can be told apart print as they are" {
 test "what can't be seen is spelled out" {
   expect "{Pair { first: ["caf\u{e9}", "a\tb"], second: ["cafe\u{301}", `a\"b`] }}"
     == `("café", "a\u{9}b") and ("cafe\u{301}", "a\\\"b")`
+}
+
+test "case 1: a carriage return can't hide a pair's first row" {
+  pair = Pair { first: ["A1", "Mon\r"], second: ["A2", "Tue\r"] }
+  printed = `("A1", "Mon\u{d}") and ("A2", "Tue\u{d}")`
+  expect "{pair}" == printed
+  expect "{Problem.forbids_approved(pair)}" == "the rule forbids the approved pair {printed}"
+  expect "{model.pair("A1 Mon", "A2 Tue")}" == "(A1, Mon) and (A2, Tue)"
+
+  fields = [
+    Field { name: "room", samples: ["A1", "A2"] },
+    Field { name: "day", samples: ["Mon\r", "Tue\r"] },
+  ]
+
+  wrong = Pair { first: ["A1", "Mon\r"], second: ["A1", "Tue\r"] }
+  :question(question) = Design.new(fields, []).narrow(wrong, "day") else panic("room is a suspect")
+  expect "{question}".starts_with("{printed} have nothing in common")
+}
+
+fn lines_for_rooms(rooms: [Text]) -> List<Text> {
+  fields = [
+    Field { name: "room", samples: rooms },
+    Field { name: "building", samples: ["North", "South"] },
+  ]
+
+  "{Design.new(fields, [rule("room", "building")])}".lines().map(line => copy line)
+}
+
+test "case 2: a tab and a direction control don't print as the same text" {
+  expect lines_for_rooms(["A\t1", "A2", "A\u{202a}1"]) == [
+    `#  room          building`,
+    `0  "A\u{9}1"     North`,
+    `1  "A2"          North`,
+    `2  "A\u{202a}1"  South`,
+  ]
 }
