@@ -102,3 +102,77 @@ test "case 2: a tab and a direction control don't print as the same text" {
     `2  "A\u{202a}1"  South`,
   ]
 }
+
+fn chars_in(low: u32, high: u32) -> List<Char> {
+  List.filled_by(Int(high - low) + 1, at => Char.of(low + u32(at)) else panic("it's a character"))
+}
+
+// The characters that move the cursor, end the line or reorder it.
+fn controls() -> List<Char> {
+  chars_in(0, 0x1f) + chars_in(0x7f, 0x9f) + chars_in(0x2028, 0x202e) + chars_in(0x2066, 0x2069)
+}
+
+// Every line of the package's that can show a value. Each shows this one.
+fn lines_that_show(value: Text) -> List<Text> {
+  fields = [Field { name: "a", samples: ["x", "y"] }, Field { name: "b", samples: [value, "z"] }]
+  design = Design.new(fields, [])
+  pair = Pair { first: ["x", value], second: ["x", "z"] }
+  :question(question) = design.narrow(pair, "b") else panic("a is a suspect")
+  refusals: List<Problem> = [
+    :forbids_approved(pair),
+    :cannot_forbid([pair]),
+    :cannot_blame("b", [pair]),
+    :would_break(rule("a", "b"), pair),
+    :unknown_value("b", value),
+  ]
+
+  flipped = Pair { first: pair.second, second: pair.first }
+  refusals.map(refusal => "{refusal}")
+    + ["{pair}", "{flipped}", "{question}", copy "{design}".lines()[1]]
+}
+
+test "wherever a value is printed, its control characters are escaped" {
+  control = each(controls())
+  escape = "\\u\{{Int(control).hex(1)}}"
+  (before, after) = each(("", ""), ("A", ""), ("", "1"), ("A", "1"))
+  for line in lines_that_show("{before}{control}{after}") {
+    expect line.contains("\"{before}{escape}{after}\"")
+    expect not line.contains("{control}")
+  }
+}
+
+// One of each kind of character that a table changes, leaves out or pads with, and their escapes.
+const oddities: List<Text> = [
+  "",
+  " ",
+  "\t",
+  "\r",
+  "\u{85}",
+  "\u{a0}",
+  "\u{61c}",
+  "\u{200e}",
+  "\u{2028}",
+  "\u{202a}",
+  "\u{2069}",
+  "\u{fffd}",
+  "\u{10fe80}",
+  "\u{10fe81}",
+  "\"",
+  "\\",
+  `\u{9}`,
+]
+
+test "two different values in a column or a pair never print as the same text" {
+  end = each("", "1")
+  first = "A{each(oddities)}{end}"
+  second = "A{each(oddities)}{end}"
+  if first == second { return }
+
+  printed = "{Design.new([Field { name: "a", samples: [first, second] }], [])}"
+  [_, above, below] = printed.lines() else panic("there are two rows below the heading")
+  expect above[1..] != below[1..]
+
+  both = "{Pair { first: [first], second: [second] }}"
+  [left, right] = both.split_text(" and ").list() else panic("there are two rows")
+  expect left != right
+}
