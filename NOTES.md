@@ -26,12 +26,16 @@ refused, and the design has to be declared again. A rebuild would avoid that, bu
 12. Once a correction is made, the new spelling stands wherever the old one stood in that field: in
     the samples, the table and the approved pairs.
 13. A correction moves no row, and changes no other value and no rule.
+14. No value is printed with a raw control character, and two different values in a column or a pair
+    never print as the same text.
 
 ## Other rules
 - Names and values are compared exactly, so "Room" and "room" differ. Two fields can't share a name.
 - Where two different values would look the same, as "A1" and "A1 " do, their column or pair is
   printed in quotes, with escapes for what can't be seen. So is a pair that has a comma in a value.
   Letters of different alphabets that look alike aren't noticed.
+- So is a column or pair in which any value has a control character. Those include U+202A to U+202E,
+  U+2066 to U+2069 and the separators U+2028 and U+2029, but not the marks U+061C, U+200E and U+200F.
 - A sample that's repeated counts once. Samples are used in the order in which they were given.
 - A table has at least one row, so even a constant field needs a sample.
 - A rule with no given fields makes its field constant. An objection proposes one only when the

@@ -23,7 +23,7 @@ import ./core/inquiry { Inquiry }
 import ./core/naming { are_named }
 import ./core/problem
 import ./core/proposals
-import ./core/quoting { has_lookalikes, quoted }
+import ./core/quoting { need_quotes, quoted }
 import ./core/rule {
   agree_on, all_allow, allows, are_among, are_distinct, are_same_pairs, follows, holds,
   is_armstrong, is_known, is_unknown_in, is_whole,
@@ -556,7 +556,7 @@ pub spec fn Design.is_in_table(self, example: Example) -> Bool {
 // Prints the table in columns, with each row's position before it.
 Design is Shown {
   fn text(self) -> Text {
-    is_quoted = List.filled_by(@names.size, field => has_lookalikes(@rows.map(row => row[field])))
+    is_quoted = List.filled_by(@names.size, field => need_quotes(@rows.map(row => row[field])))
     var lines: List<List<Text>> = [["#"] + @names]
     for at, row in @rows {
       cells = List.filled_by(row.size, field => if is_quoted[field] {

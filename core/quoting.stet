@@ -1,8 +1,18 @@
 // Values are compared exactly, but the designer judges them by eye. Where two that differ would
-// look the same in print, they're quoted and spelled out.
+// look the same in print, or one has a control character, they're quoted and spelled out.
 import unicode
 
-pub fn has_lookalikes(values: [Text]) -> Bool {
+// Whether the values of a column or a pair could mislead, if they were printed as they are.
+pub fn need_quotes(values: [Text]) -> Bool {
+  values.any(value => has_control(value)) or has_lookalikes(values)
+}
+
+// The direction marks are let off, since they're common in ordinary Hebrew and Arabic text.
+fn has_control(text: Str) -> Bool {
+  text.chars.any(c => c.is_unsafe_to_print() and c is not '\u{61c}' | '\u{200e}' | '\u{200f}')
+}
+
+fn has_lookalikes(values: [Text]) -> Bool {
   Set.of(values.map(value => look_of(value))).size < Set.of(values).size
 }
 
@@ -12,7 +22,7 @@ fn look_of(value: Str) -> Text {
   for c in value.chars {
     if unicode.is_default_ignorable(c) { continue }
 
-    // A table prints each control character as U+FFFD.
+    // U+FFFD stands for a character that was lost, so it tells no more than a blank.
     visible.push_char(if unicode.is_printable(c) and c != '\u{fffd}' { c } else { ' ' })
   }
 

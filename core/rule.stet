@@ -1,6 +1,6 @@
 // Rules and pairs of rows as the designer writes them, and what they mean. `names` is always the
 // design's field names, in the order of the table's columns.
-import ./quoting { has_lookalikes, quoted }
+import ./quoting { need_quotes, quoted }
 
 // Two rows that agree on all the `given` fields have to agree on the field that they determine.
 // If none are given, that field has the same value in every row.
@@ -19,7 +19,7 @@ pub data Pair { first: List<Text>, second: List<Text> }
 Pair is Shown {
   fn text(self) -> Text {
     values = @first + @second
-    is_unclear = has_lookalikes(values) or values.any(value => value.has(','))
+    is_unclear = need_quotes(values) or values.any(value => value.has(','))
     "({listed(@first, is_unclear)}) and ({listed(@second, is_unclear)})"
   }
 }

@@ -63,6 +63,11 @@ test "values that can be told apart print as they are" {
   expect "{Design.new(fields, [])}" == "#  price\n0  1\u{a0}000,50\n1  \"free\"\n"
 }
 
+test "the direction marks of ordinary Hebrew and Arabic need no quotes" {
+  mark = each("\u{61c}", "\u{200e}", "\u{200f}")
+  expect "{Pair { first: ["{mark}1"], second: ["2"] }}" == "({mark}1) and (2)"
+}
+
 test "what can't be seen is spelled out" {
   expect "{Pair { first: ["caf\u{e9}", "a\tb"], second: ["cafe\u{301}", `a\"b`] }}"
     == `("café", "a\u{9}b") and ("cafe\u{301}", "a\\\"b")`
