@@ -181,3 +181,10 @@ test "two different values in a column or a pair never print as the same text" {
   [left, right] = both.split_text(" and ").list() else panic("there are two rows")
   expect left != right
 }
+
+test "a heading from a file with CR LF line ends can't hide a question's rows" {
+  design = Design.new([model.field("room", 2), model.field("day\r", 2)], [])
+  :question(question) =
+    design.narrow(model.pair("A1 Mon", "A1 Tue"), "day\r") else panic("room is a suspect")
+  expect "{question}".ends_with(`Should they still have the same day\u{d}?`)
+}
