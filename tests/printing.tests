@@ -1,5 +1,5 @@
 // The designer judges rows by eye, so values that differ have to look different.
-import armstrong { Design, Field, Pair, Problem }
+import armstrong { Design, Field, Pair, Problem, Rule, Shortage }
 import unicode
 import ./model { rule }
 
@@ -187,4 +187,41 @@ test "a heading from a file with CR LF line ends can't hide a question's rows" {
   :question(question) =
     design.narrow(model.pair("A1 Mon", "A1 Tue"), "day\r") else panic("room is a suspect")
   expect "{question}".ends_with(`Should they still have the same day\u{d}?`)
+}
+
+// Every sentence of the package's that can name a field. Each names this one.
+fn sentences_that_name(name: Text) -> List<Text> {
+  design = Design.new([name, "b", "c"].map(title => Field { name: title, samples: ["x", "y"] }), [])
+  pair = model.pair("x x x", "x x y")
+  steps = [
+    design.narrow(pair, "c"),
+    design.narrow(model.pair("x x x", "y x x"), name),
+    design.narrow(model.pair("x x x", "x y y"), "c"),
+  ]
+
+  rules = [Rule { given: [name], determines: "b" }, Rule { given: [], determines: name }]
+  shortage = Shortage { field: name, has: 1, needs: 2 }
+  refusals: List<Problem> = [
+    :duplicate_field(name),
+    :unknown_field(name),
+    :too_few_samples([shortage]),
+    :already_forbidden(rules[0]),
+    :already_same(name),
+    :cannot_blame(name, [pair]),
+    :unknown_value(name, "z"),
+    :would_break(rules[0], pair),
+    :would_hide(rules[1]),
+  ]
+
+  steps.map(step => "{step}")
+    + rules.map(named => "{named}")
+    + refusals.map(refusal => "{refusal}")
+    + ["{shortage}"]
+}
+
+test "wherever a sentence names a field, its control characters are escaped" {
+  control = each(controls())
+  for sentence in sentences_that_name("a{control}") {
+    expect sentence.contains("a\\u\{{Int(control).hex(1)}}") and not sentence.contains("{control}")
+  }
 }
