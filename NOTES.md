@@ -36,6 +36,8 @@ refused, and the design has to be declared again. A rebuild would avoid that, bu
   Letters of different alphabets that look alike aren't noticed.
 - So is a column or pair in which any value has a control character. Those include U+202A to U+202E,
   U+2066 to U+2069 and the separators U+2028 and U+2029, but not the marks U+061C, U+200E and U+200F.
+- A field's name isn't quoted. A control character in one is escaped in a rule, a question or a
+  refusal, and is U+FFFD in a table's heading.
 - A sample that's repeated counts once. Samples are used in the order in which they were given.
 - A table has at least one row, so even a constant field needs a sample.
 - A rule with no given fields makes its field constant. An objection proposes one only when the

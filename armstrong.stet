@@ -23,7 +23,7 @@ import ./core/inquiry { Inquiry }
 import ./core/naming { are_named }
 import ./core/problem
 import ./core/proposals
-import ./core/quoting { need_quotes, quoted }
+import ./core/quoting { need_quotes, quoted, with_controls_escaped }
 import ./core/rule {
   agree_on, all_allow, allows, are_among, are_distinct, are_same_pairs, follows, holds,
   is_armstrong, is_known, is_unknown_in, is_whole,

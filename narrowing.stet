@@ -341,6 +341,6 @@ Question is Shown {
       "have the same {@shared.join(", ")}, but not the same {@suspect}"
     }
 
-    "{@pair} {alike}. Should they still have the same {@blamed}?"
+    with_controls_escaped("{@pair} {alike}. Should they still have the same {@blamed}?")
   }
 }

@@ -1,5 +1,5 @@
 // The reasons for which a request is refused.
-import ./quoting { quoted }
+import ./quoting { quoted, with_controls_escaped }
 import ./rule { Pair, Rule }
 
 // A field that has too few distinct samples.
@@ -38,13 +38,14 @@ pub type Problem =
 
 Shortage is Shown {
   fn text(self) -> Text {
-    "{@field} needs {@needs.with_noun("sample value", "sample values")} but has {@has}"
+    needed = @needs.with_noun("sample value", "sample values")
+    with_controls_escaped("{@field} needs {needed} but has {@has}")
   }
 }
 
 Problem is Shown {
   fn text(self) -> Text {
-    match self {
+    sentence = match self {
       :duplicate_field(name) => "two fields are named \"{name}\""
       :unknown_field(name) => "no field is named \"{name}\""
       :too_few_samples(shortages) => shortages.map(shortage => "{shortage}").join("; ")
@@ -68,5 +69,7 @@ Problem is Shown {
         "with one spelling for both, the table would obey {rule}, though the rules don't say so"
       }
     }
+
+    with_controls_escaped(sentence)
   }
 }

@@ -4,12 +4,12 @@ import unicode
 
 // Whether the values of a column or a pair could mislead, if they were printed as they are.
 pub fn need_quotes(values: [Text]) -> Bool {
-  values.any(value => has_control(value)) or has_lookalikes(values)
+  values.any(value => value.chars.any(c => is_control(c))) or has_lookalikes(values)
 }
 
 // The direction marks are let off, since they're common in ordinary Hebrew and Arabic text.
-fn has_control(text: Str) -> Bool {
-  text.chars.any(c => c.is_unsafe_to_print() and c is not '\u{61c}' | '\u{200e}' | '\u{200f}')
+fn is_control(c: Char) -> Bool {
+  c.is_unsafe_to_print() and c is not '\u{61c}' | '\u{200e}' | '\u{200f}'
 }
 
 fn has_lookalikes(values: [Text]) -> Bool {
@@ -38,9 +38,21 @@ pub fn quoted(value: Str) -> Text {
     is_clear = unicode.is_printable(c) and not unicode.is_default_ignorable(c) and is_usual
     match c {
       '"' | '\\' => text.add("\\{c}")
-      else => text.add(if is_clear or c is ' '..='~' { "{c}" } else { "\\u\{{Int(c).hex(1)}}" })
+      else => text.add(if is_clear or c is ' '..='~' { "{c}" } else { escape(c) })
     }
   }
 
   text + "\""
 }
+
+// Fields' names aren't quoted, so a sentence that has any goes through this.
+pub fn with_controls_escaped(sentence: Str) -> Text {
+  var text = ""
+  for c in sentence.chars {
+    if is_control(c) { text.add(escape(c)) } else { text.push_char(c) }
+  }
+
+  text
+}
+
+fn escape(c: Char) -> Text { "\\u\{{Int(c).hex(1)}}" }

@@ -1,6 +1,6 @@
 // Rules and pairs of rows as the designer writes them, and what they mean. `names` is always the
 // design's field names, in the order of the table's columns.
-import ./quoting { need_quotes, quoted }
+import ./quoting { need_quotes, quoted, with_controls_escaped }
 
 // Two rows that agree on all the `given` fields have to agree on the field that they determine.
 // If none are given, that field has the same value in every row.
@@ -9,7 +9,7 @@ pub data Rule { given: List<Text>, determines: Text }
 Rule is Shown {
   fn text(self) -> Text {
     given = if @given.is_empty() { "(nothing)" } else { @given.join(", ") }
-    "{given} -> {@determines}"
+    with_controls_escaped("{given} -> {@determines}")
   }
 }
 
