@@ -25,7 +25,7 @@ import ./core/problem
 import ./core/proposals
 import ./core/quoting { need_quotes, quoted, with_controls_escaped }
 import ./core/rule {
-  agree_on, all_allow, allows, are_among, are_distinct, are_same_pairs, follows, holds,
+  agree_on, all_allow, allows, are_among, are_distinct, are_same_pairs, flipped, follows, holds,
   is_armstrong, is_known, is_unknown_in, is_whole,
 }
 import ./core/sets { FieldSet, agreed_fields, agreement, has, is_within, members, within }
@@ -60,6 +60,8 @@ pub type Design {
   // The Armstrong table for those rules.
   pub readonly rows: List<List<Text>>,
   pub readonly approved: List<Pair> = [],
+  // The same pairs, so that `approve` needn't look through them.
+  approved_set: Set<Pair> = Set(),
   // Those that changed something. A count couldn't tell apart two copies of a design, each of which
   // has had a correction of its own.
   corrections: List<Correction> = [],
@@ -70,6 +72,7 @@ pub type Design {
   claim every pair in @approved {
     is_whole(@names, pair) and all_allow(@names, @rules, pair.first, pair.second)
   }
+  claim every pair: Pair { @approved_set.has(pair) == @approved.has(pair) }
   claim every row in @rows { is_drawn_from(@samples, row) }
   claim are_used_in_order(@samples, @rows)
   claim are_distinct(@names) and @samples.size == @names.size
@@ -280,20 +283,24 @@ pub fn Design.approve(edit self, pair: Pair) fails Problem {
     identical(self, old self)
   }
 
-  claim identical(self, Design { ..old self, approved: @approved })
+  claim @differs_only_in_approvals(old self)
 
   @check_is_possible(pair)
-  if not @approved.any(each => each.is_same_as(pair)) { @approved.push(pair) }
+  if @approved_set.has(pair) or @approved_set.has(flipped(pair)) { return }
+  @approved.push(pair)
+  @approved_set.add(pair)
 }
 
 // Takes back an approval, and returns false if the pair hadn't been approved.
 pub fn Design.withdraw(edit self, pair: Pair) -> Bool {
   claim result == (old @approved).any(each => each.is_same_as(pair))
   claim @approved == (old @approved).filter(each => not each.is_same_as(pair))
-  claim identical(self, Design { ..old self, approved: @approved })
+  claim @differs_only_in_approvals(old self)
 
   was_approved = @approved.any(each => each.is_same_as(pair))
   @approved.retain(each => not each.is_same_as(pair))
+  @approved_set.swap_remove(pair)
+  @approved_set.swap_remove(flipped(pair))
   was_approved
 }
 
@@ -485,6 +492,10 @@ pub spec fn Design.is_remedy(self, asked: Rule, rejected: Pair) -> Bool {
   is_known(@names, asked)
     and not allows(@names, asked, rejected.first, rejected.second)
     and @allows_approved(asked)
+}
+
+pub spec fn Design.differs_only_in_approvals(self, before: Design) -> Bool {
+  identical(self, Design { ..before, approved: @approved, approved_set: @approved_set })
 }
 
 pub spec fn Design.has_only_gained_samples(self, before: Design) -> Bool {

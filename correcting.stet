@@ -61,7 +61,8 @@ pub fn Design.correct(edit self, name: Text, wrong: Text, right: Text) fails Pro
   spec before = self
   @samples[field] = distinct(@samples[field].map(value => correction.of_value(value)))
   @rows = rows
-  @approved = distinct_pairs(@approved.map(pair => correction.of_pair(pair)))
+  @approved_set = distinct_pairs(@approved.map(pair => correction.of_pair(pair)))
+  @approved = @approved_set.keys()
   proof samples_stay_in_order(before, correction, @samples, @rows)
   @corrections.push(correction)
 }
@@ -172,9 +173,9 @@ fn Design.check_stays_possible(self, first: [Text], second: [Text], correction: 
 }
 
 // Keeps each pair where it first appears, with its rows in either order.
-fn distinct_pairs(pairs: [Pair]) -> List<Pair> {
-  claim are_among(pairs, result) and every pair in result { pairs.has(pair) }
-  claim every at, pair in result { not rule.is_among(pair, result[..at]) }
+fn distinct_pairs(pairs: [Pair]) -> Set<Pair> {
+  claim are_among(pairs, result.keys()) and every pair in result.keys() { pairs.has(pair) }
+  claim every at, pair in result.keys() { not rule.is_among(pair, result.keys()[..at]) }
 
   var kept = Set<Pair>()
   for done, pair in pairs {
@@ -182,10 +183,10 @@ fn distinct_pairs(pairs: [Pair]) -> List<Pair> {
       and every each in kept.keys() { pairs.has(each) }
     invariant every at, each in kept.keys() { not rule.is_among(each, kept.keys()[..at]) }
 
-    if not kept.has(Pair { first: pair.second, second: pair.first }) { kept.add(pair) }
+    if not kept.has(flipped(pair)) { kept.add(pair) }
   }
 
-  kept.keys()
+  kept
 }
 
 // Whether a value is one of a field's samples, or is in that field of the table or an approved
@@ -206,6 +207,7 @@ internal spec fn Design.is_corrected_from(self, before: Design, correction: Corr
     samples: @samples,
     rows: @rows,
     approved: @approved,
+    approved_set: @approved_set,
     corrections: @corrections,
   })
     and @corrections == before.corrections + [correction]

@@ -98,7 +98,7 @@ pub fn Design.answer(edit self, question: Question, answer: Answer) -> Step fail
     identical(self, old self)
   }
 
-  claim identical(self, Design { ..old self, approved: @approved })
+  claim @differs_only_in_approvals(old self)
 
   // This question's suspect never comes up again, and nor does one that was tried before it.
   claim if succeeds and result is :question(next) {

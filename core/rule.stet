@@ -39,6 +39,8 @@ pub fn Pair.is_same_as(self, other: Pair) -> Bool {
   self == other or (@first == other.second and @second == other.first)
 }
 
+pub fn flipped(pair: Pair) -> Pair { Pair { first: pair.second, second: pair.first } }
+
 // Whether two lists have the same pairs, whatever their order or that of their rows.
 pub fn are_same_pairs(a: [Pair], b: [Pair]) -> Bool {
   claim result == (are_among(a, b) and are_among(b, a))
@@ -49,7 +51,7 @@ pub fn are_same_pairs(a: [Pair], b: [Pair]) -> Bool {
 fn both_ways(pairs: [Pair]) -> Set<Pair> {
   claim every pair: Pair { result.has(pair) == is_among(pair, pairs) }
 
-  Set.of(pairs + pairs.map(pair => Pair { first: pair.second, second: pair.first }))
+  Set.of(pairs + pairs.map(pair => flipped(pair)))
 }
 
 // The package's claims are written in terms of these definitions.
