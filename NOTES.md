@@ -28,6 +28,7 @@ refused, and the design has to be declared again. A rebuild would avoid that, bu
 13. A correction moves no row, and changes no other value and no rule.
 14. No value is printed with a raw control character, and two different values in a column or a pair
     never print as the same text.
+15. Recording real data takes time in proportion to the pairs or values that I give.
 
 ## Other rules
 - Names and values are compared exactly, so "Room" and "room" differ. Two fields can't share a name.

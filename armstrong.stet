@@ -53,6 +53,8 @@ pub type Design {
   // The fields' names and samples, in the order of the table's columns.
   pub readonly names: List<Text>,
   pub readonly samples: List<List<Text>>,
+  // The same samples, so that `add_samples` needn't look through them.
+  sample_sets: List<Set<Text>>,
   // The names of the closed fields, in the same order.
   pub readonly closed: List<Text>,
   pub readonly rules: List<Rule>,
@@ -77,6 +79,10 @@ pub type Design {
   claim are_used_in_order(@samples, @rows)
   claim are_distinct(@names) and @samples.size == @names.size
   claim every values in @samples { are_distinct(values) }
+  claim @sample_sets.size == @samples.size and every at, values in @samples {
+    every value: Text { @sample_sets[at].has(value) == values.has(value) }
+  }
+
   claim are_named(@names, @dependencies, @rules)
   claim shows_every_gap(@rows, @names.size, @dependencies)
 
@@ -151,7 +157,8 @@ pub fn Design.new(fields: [Field], rules: [Rule]) -> Design fails Problem {
   closed = fields.filter(field => field.is_closed).map(field => field.name)
   dependencies = naming.all_numbered(names, rules)
   rows = table.build(names, samples, closed, dependencies)
-  Design { names, samples, closed, rules, dependencies, rows }
+  sample_sets = samples.map(values => Set.of(values))
+  Design { names, samples, sample_sets, closed, rules, dependencies, rows }
 }
 
 // Returns the rows at two positions, counting from 0, or none if the table lacks either.
@@ -463,8 +470,16 @@ pub fn Design.add_samples(edit self, name: Text, values: [Text]) fails Problem {
 
   at = naming.position(@names, name)
   edit own = @samples[at]
+  edit known = @sample_sets[at]
+  spec earlier = own
+  proof keeps_distinct_values(own)
   proof keeps_the_start(own, values)
-  own = distinct(copy own + values)
+  for done, value in values {
+    invariant own == without_repeats(earlier + values[..done])
+    invariant every each: Text { known.has(each) == own.has(each) }
+
+    if known.add(value) { own.push(value) }
+  }
 }
 
 fn Design.check_is_possible(self, pair: Pair) fails Problem {
@@ -499,7 +514,7 @@ pub spec fn Design.differs_only_in_approvals(self, before: Design) -> Bool {
 }
 
 pub spec fn Design.has_only_gained_samples(self, before: Design) -> Bool {
-  identical(self, Design { ..before, samples: @samples })
+  identical(self, Design { ..before, samples: @samples, sample_sets: @sample_sets })
     and every at, values in before.samples { values.size <= @samples[at].size }
 }
 

@@ -60,6 +60,7 @@ pub fn Design.correct(edit self, name: Text, wrong: Text, right: Text) fails Pro
 
   spec before = self
   @samples[field] = distinct(@samples[field].map(value => correction.of_value(value)))
+  @sample_sets[field] = Set.of(@samples[field])
   @rows = rows
   @approved_set = distinct_pairs(@approved.map(pair => correction.of_pair(pair)))
   @approved = @approved_set.keys()
@@ -205,6 +206,7 @@ internal spec fn Design.is_corrected_from(self, before: Design, correction: Corr
   identical(self, Design {
     ..before,
     samples: @samples,
+    sample_sets: @sample_sets,
     rows: @rows,
     approved: @approved,
     approved_set: @approved_set,

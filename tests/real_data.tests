@@ -16,7 +16,6 @@ fn timetable_row(i: Int) -> List<Text> {
 }
 
 test "case 3: each two rows of a timetable are approved, in order and once" {
-  set_time_limit(60s)
   names = "room building teacher course day hour seats is_lab".words().list()
   var design = Design.new(names.map(name => field(name, 10)), [rule("room", "building")])
   rows = List.filled_by(500, i => timetable_row(i))
@@ -46,7 +45,6 @@ test "case 3: each two rows of a timetable are approved, in order and once" {
 }
 
 test "a hundred thousand samples are added one at a time, in order and once" {
-  set_time_limit(60s)
   var design = Design.new([field("room", 2)], [])
   values = field("room", 100_000).samples
   for value in values { design.add_samples("room", [value, "room1"]) }
