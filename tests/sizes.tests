@@ -125,3 +125,37 @@ test "case 8: thirty questions find one of a billion rules" {
   :finished(found) = step else panic("the approvals keep each b")
   expect found == Rule { given: List.filled_by(30, at => "b{at + 1}"), determines: "z" }
 }
+
+// A rule for `tangled` can take one field from each of thirty pairs, in a billion ways. A rule for
+// `plain` takes any one of three keys, and those may do for `tangled` too. Every rule also needs
+// the same few other fields. The fields come in any order.
+test "an objection spends little on rules that are longer than those it returns" (
+  seed: Int,
+  needs: [Bool; 3],
+  do_keys_untangle: Bool,
+) {
+  keys: List<Text> = ["k0", "k1", "k2"]
+  needed = List.filled_by(3, at => "n{at}").filter(name => needs[name[1] - '0'])
+  rivals = List.filled_by(30, at => ["a{at}", "b{at}"] + if do_keys_untangle { keys } else { [] })
+  var names = Set.of(["tangled", "plain"] + keys + needed + rivals.join([])).keys()
+  var rng = random.new(seed)
+  rng.shuffle(edit names)
+
+  var design = Design.new(names.map(name => Field { name, samples: ["x", "y"] }), [])
+  differences = rivals.map(own => own + ["tangled"])
+    + needed.map(name => [name, "tangled", "plain"])
+    + [keys + ["plain"]]
+  for differing in differences {
+    design.approve(pair_that_differs(names.size, at => differing.has(names[at])))
+  }
+
+  targets = names.filter(name => name == "plain" or (name == "tangled" and do_keys_untangle))
+  short = targets.flat_map(determines => names
+    .filter(name => keys.has(name))
+    .map(key => Rule { given: names.filter(name => name == key or needed.has(name)), determines }))
+
+  rejected = pair_that_differs(names.size, at => names[at] is "tangled" | "plain")
+  for limit in 1..=short.size {
+    expect design.object_to(rejected, limit)[2..].map(each => each.rule) == short[..limit]
+  }
+}
