@@ -68,6 +68,8 @@ refused, and the design has to be declared again. A rebuild would avoid that, bu
   fields, then by the position of the determined field, then by the positions of the given fields.
 - An objection's memory doesn't grow with the proposals that are left out, and with a limit of 0 no
   time goes on bold ones. The limit never changes a refusal.
+- An objection's time goes by the length of the last proposal that it returns. Longer ones add little,
+  whichever fields they determine and wherever those stand.
 - An objection isn't remembered. Its pair stays unreviewed until it's approved or a rule forbids it.
 - A narrowing is refused for the first of these that applies: the pair has the wrong width, it
   breaks a declared rule, the blamed field is unknown, the rows agree in it, or some approved pairs

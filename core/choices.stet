@@ -1,100 +1,151 @@
-// Finds the given fields of the bold proposals: the least choices of fields that are inside none of
-// some sets.
+// Finds the bold proposals: for each target, the least choices of given fields that are inside none
+// of the sets which lack that target.
 //
 // There can be very many, so a choice is never compared with another. It's grown a field at a time,
 // and dropped as soon as it has a field to spare, as in Murakami and Uno's algorithm MMCS. Only the
 // first few are wanted, so it's also dropped once it's too long to be among those.
-import ./dependency { escapes }
-import ./sets { FieldSet }
+import ./dependency { Dependency, escapes, permits }
+import ./sets { FieldSet, has, members }
 
 // The most that are wanted.
 pub type Limit = Int where it >= 0
 
+type Request { fields: [Size], targets: [Size], sets: [FieldSet], except: [Size], limit: Limit }
+  claim @limit > 0
+
 // A choice that may need more fields. Sets are known by their positions.
 type Choice {
+  target: Size,
   given: List<Size>,
   // The fields that may still be added.
   allowed: List<Size>,
-  // The sets that have all of `given`.
+  // The sets that have all of `given`, and lack the target.
   inside: List<Size>,
-  // For each given field, the sets that lack only that one. A field with none could be spared.
+  // For each given field, the sets that lack the target and only that one. A field with none could
+  // be spared.
   reasons: List<List<Size>>,
 }
 
-// Returns the first least choices of one or more `fields` that are inside none of the `sets`, other
-// than `except`. They go by length, and then by their fields.
-pub fn smallest_escapes(
+// A depth-first search that can be paused. It looks at no choice of more than `longest` fields.
+type Search { pending: List<Choice>, longest: Int, found: List<Dependency> = [] }
+
+// Returns the first dependencies that permit all the `sets`, and determine one of the `targets`
+// from a least choice of one or more `fields`, other than `except`. They go by length, then by
+// target, and then by their fields.
+pub fn shortest_permitting(
   fields: [Size],
+  targets: [Size],
   sets: [FieldSet],
   except: [Size],
   limit: Limit,
-) -> List<List<Size>> {
+) -> List<Dependency> {
   proved require every same in sets {
-    every field in fields { field < same.size }
+    (every field in fields { field < same.size }) and every target in targets { target < same.size }
   }
 
-  claim every given in result {
-    (every field in given { fields.has(field) }) and every same in sets { escapes(given, same) }
-  }
+  claim result.size <= limit
+  claim every found in result { is_answer(found, fields, targets, sets) }
 
   if limit == 0 { return [] }
-  if sets.is_empty() {
-    singles: List<List<Size>> = fields.map(field => [field])
-    return first_of(singles.filter(given => given != except), limit)
+  request = Request { fields, targets, sets, except, limit }
+  starts = targets.flat_map(target => first_choices(target, fields, sets))
+
+  // One search of every length could get lost among long choices, and never come to the short ones.
+  // Searching to each length in turn can't, but repeats its work when all lengths are wanted. So
+  // they take turns, and whichever ends first has the answer. The whole search gets most of the
+  // steps, since its steps are cheaper, and so that little is repeated.
+  var whole = Search { pending: starts, longest: fields.size }, longest = 0
+  while not whole.pending.is_empty() {
+    invariant whole.is_for(request)
+
+    longest += 1
+    var short = Search { pending: copy starts, longest }
+    steps = short.advance(request, Size.max_items())
+    if short.found.size >= limit { return first_of(short.found, limit) }
+    _ = whole.advance(request, 8 * steps)
   }
 
-  var found = List<List<Size>>(), longest = fields.size
-  var pending: List<Choice> = [
-    Choice { given: [], allowed: fields, inside: List.filled_by(sets.size, at => at), reasons: [] },
-  ]
+  first_of(whole.found, limit)
+}
 
-  while pending.pop() is some(choice) {
-    invariant every each in pending {
-      each.is_for(sets) and every field: Size { not each.uses(field) or fields.has(field) }
-    }
+// Even a target that every set has needs one given field.
+fn first_choices(target: Size, fields: [Size], sets: [FieldSet]) -> List<Choice> {
+  proved require every same in sets {
+    target < same.size and every field in fields { field < same.size }
+  }
 
-    invariant every given in found {
-      (every field in given { fields.has(field) }) and every same in sets { escapes(given, same) }
-    }
+  claim every choice in result {
+    choice.is_for(sets)
+      and choice.target == target
+      and every field: Size { not choice.uses(field) or fields.has(field) }
+  }
 
-    // However many are left out, few are held.
-    invariant found.size < 2 * limit
+  inside = members(sets.map(same => not same[target]))
+  if inside.is_empty() {
+    fields.map(field => Choice { target, given: [field], allowed: [], inside: [], reasons: [] })
+  } else {
+    [Choice { target, given: [], allowed: fields, inside, reasons: [] }]
+  }
+}
 
-    if choice.given.size + (if choice.inside.is_empty() { 0 } else { 1 }) > longest { continue }
+// Looks at pending choices, up to `most` of them, and returns how many that was.
+fn Search.advance(edit self, request: Request, most: Size) -> Size {
+  proved require @is_for(request)
+  claim @is_for(request) and result <= most
+
+  Request { sets, except, limit, .. } = request
+  for step in 0..most {
+    invariant @is_for(request)
+
+    var choice = @pending.pop() else return step
+    if choice.given.size + (if choice.inside.is_empty() { 0 } else { 1 }) > @longest { continue }
+    if choice.given.size + 1 == @longest { choice.allowed = choice.finishing_fields(sets) }
 
     // The set with the fewest ways out leaves the fewest choices to try.
     if choice.inside.min_by(at => choice.allowed.count(field => not sets[at][field])) is some(at) {
-      pending.append(choice.widened(sets[at], sets))
+      @pending.append(choice.widened(sets[at], sets))
       continue
     }
 
     given = choice.given.sorted()
-    if given != except { found.push(given) }
+    if given != except { @found.push(Dependency { given, target: choice.target }) }
 
     // Holding up to twice the limit spares a sort for each one that's found.
-    if found.size / 2 >= limit {
-      found = first_of(found, limit)
-      longest = found[limit - 1].size
+    if @found.size / 2 >= limit {
+      @found = first_of(@found, limit)
+      @longest = @found[limit - 1].given.size
     }
   }
 
-  first_of(found, limit)
+  most
 }
 
-fn first_of(take found: List<List<Size>>, limit: Limit) -> List<List<Size>> {
+fn first_of(take found: List<Dependency>, limit: Limit) -> List<Dependency> {
   claim result.size == min(old found.size, limit)
-  claim every given in result { (old found).has(given) }
+  claim every each in result { (old found).has(each) }
 
-  found.sort_with((a, b) => if a.size == b.size { a < b } else { a.size < b.size })
+  found.sort_with(
+    (a, b) => (a.given.size, a.target, a.given[..]) < (b.given.size, b.target, b.given[..])
+  )
   found.truncate(limit)
   found
+}
+
+// Returns the fields that would get the choice out of every set, for when it has room for only one.
+fn Choice.finishing_fields(self, sets: [FieldSet]) -> List<Size> {
+  proved require @is_for(sets)
+  claim every field in result { @allowed.has(field) }
+
+  @allowed.filter(field => @inside.all(at => not sets[at][field]))
 }
 
 // Adds a field in each way that gets the choice out of `same`, and leaves it none to spare.
 fn Choice.widened(self, same: FieldSet, sets: [FieldSet]) -> List<Choice> {
   proved require @is_for(sets) and any each in sets { each == same }
   claim every wider in result {
-    wider.is_for(sets) and every field: Size { not wider.uses(field) or @uses(field) }
+    wider.is_for(sets)
+      and wider.target == @target
+      and every field: Size { not wider.uses(field) or @uses(field) }
   }
 
   var grown = List<Choice>(), allowed = copy @allowed
@@ -107,6 +158,7 @@ fn Choice.widened(self, same: FieldSet, sets: [FieldSet]) -> List<Choice> {
     allowed.retain(field => field != added)
     if @reasons.any(own => own.all(at => not sets[at][added])) { continue }
     grown.push(Choice {
+      target: @target,
       given: @given + [added],
       allowed,
       inside: @inside.filter(at => sets[at][added]),
@@ -118,6 +170,18 @@ fn Choice.widened(self, same: FieldSet, sets: [FieldSet]) -> List<Choice> {
   grown
 }
 
+spec fn Search.is_for(self, request: Request) -> Bool {
+  Request { fields, targets, sets, limit, .. } = request
+  (every choice in @pending {
+    choice.is_for(sets)
+      and targets.has(choice.target)
+      and every field: Size { not choice.uses(field) or fields.has(field) }
+  })
+    and (every each in @found { is_answer(each, fields, targets, sets) })
+    // However many are left out, few are held.
+    and @found.size < 2 * limit
+}
+
 spec fn Choice.uses(self, field: Size) -> Bool { @given.has(field) or @allowed.has(field) }
 
 // Whether its positions are in range, and it's inside no set but those that it lists.
@@ -127,6 +191,18 @@ spec fn Choice.is_for(self, sets: [FieldSet]) -> Bool {
       every at in own { at < sets.size }
     })
     and every at, same in sets {
-      (every field in @allowed { field < same.size }) and (@inside.has(at) or escapes(@given, same))
+      (every field in @allowed { field < same.size })
+        and (@inside.has(at) or has(same, @target) or escapes(@given, same))
     }
+}
+
+pub spec fn is_answer(
+  found: Dependency,
+  fields: [Size],
+  targets: [Size],
+  sets: [FieldSet],
+) -> Bool {
+  targets.has(found.target)
+    and (every field in found.given { fields.has(field) })
+    and every same in sets { permits(found, same) }
 }

@@ -1,7 +1,7 @@
 // Finds dependencies that would forbid a rejected pair, and permit the approved ones. Each pair is
 // given as the set of fields in which its rows agree.
 import ./dependency { Dependency, all_permit, closure, escapes, is_about, permits }
-import ./choices { Limit, smallest_escapes }
+import ./choices { Limit, shortest_permitting }
 import ./sets { FieldSet, has, is_within, members, within }
 
 pub data Candidate { dependency: Dependency, is_cautious: Bool }
@@ -63,47 +63,27 @@ pub fn find(
   constant = closure(declared, [], rejected.size)
   varying = members(List.filled_by(rejected.size, field => rejected[field] and not constant[field]))
 
-  var cautious = List<Candidate>(), bold = List<Candidate>()
+  var targets = List<Size>()
   for target in 0..rejected.size {
-    invariant every candidate in cautious { is_fair(candidate.dependency, rejected, approved) }
-    invariant every candidate in bold { is_fair(candidate.dependency, rejected, approved) }
-    invariant bold.size <= limit and every candidate in bold { not candidate.is_cautious }
-    invariant every at, candidate in cautious {
-      candidate.is_cautious
-        and candidate.dependency.given == essential
-        and candidate.dependency.target < target
-        and every earlier in cautious[..at] {
-          earlier.dependency.target < candidate.dependency.target
-        }
+    invariant every at, each in targets {
+      each < target
+        and is_open(each, rejected, approved)
+        and every earlier in targets[..at] { earlier < each }
     }
 
     invariant every done in 0..target {
-      if is_open(done, rejected, approved) {
-        any candidate in cautious { candidate.dependency.target == done }
-      }
+      if is_open(done, rejected, approved) { targets.has(done) }
     }
 
     if rejected[target] { continue }
-    differing = approved.filter(same => not same[target])
-    if differing.any(same => is_within(rejected, same)) { continue }
-
-    cautious.push(Candidate {
-      dependency: Dependency { given: essential, target },
-      is_cautious: true,
-    })
-
-    for given in take smallest_escapes(varying, differing, essential, limit) {
-      bold.push(Candidate { dependency: Dependency { given, target }, is_cautious: false })
-    }
-
-    if bold.size > limit {
-      bold.sort_by(candidate => candidate.dependency.given.size)
-      bold.truncate(limit)
-    }
+    if approved.any(same => not same[target] and is_within(rejected, same)) { continue }
+    targets.push(target)
   }
 
-  bold.sort_by(candidate => candidate.dependency.given.size)
-  cautious + bold
+  cautious = targets.map(target => Dependency { given: essential, target })
+  bold = shortest_permitting(varying, targets, approved, essential, limit)
+  cautious.map(dependency => Candidate { dependency, is_cautious: true })
+    + bold.map(dependency => Candidate { dependency, is_cautious: false })
 }
 
 // Drops each field that the rest determine, so that "room, building" becomes "room".
