@@ -1,5 +1,5 @@
 // A refusal has to name what's at fault, so each of these has something blameless on either side.
-import armstrong { Design, Pair, Problem }
+import armstrong { Design, Field, Pair, Problem }
 import ./model { field, pair, rule }
 
 fn design_of(rules: [armstrong.Rule]) -> Design { Design.new(model.ample_fields(), rules) }
@@ -76,4 +76,22 @@ test "a refused correction names the pair and the rule that it would break" {
 test "a refused correction names the rule that it would hide" {
   expect sentence(:would_hide(rule("a", "b")))
     == "with one spelling for both, the table would obey a -> b, though the rules don't say so"
+}
+
+fn refusal_of(fields: [Field], rules: [armstrong.Rule]) -> Text? {
+  _ = Design.new(fields, rules) catch e { return "{e}" }
+  none
+}
+
+const caveat = " (for the tables that were tried; another may need fewer)"
+
+test "case 5: a shortage doesn't state as fact what another order of the fields disproves" {
+  fields = "e d c b a".words().map(name => Field { name, samples: ["yes", "no"], is_closed: true })
+  rules = [rule("c d", "a"), rule("a e", "b")]
+  expect refusal_of(fields.reversed(), rules) is none
+  expect refusal_of(fields, rules) == "d needs 3 sample values but has 2{caveat}"
+
+  scant = [Field { name: "room", samples: ["A1"] }, Field { name: "building", samples: ["North"] }]
+  expect refusal_of(scant, [rule("room", "building")])
+    == "room needs 3 sample values but has 1; building needs 2 sample values but has 1{caveat}"
 }
