@@ -1,6 +1,6 @@
 // A refusal has to name what's at fault, so each of these has something blameless on either side.
 import armstrong { Design, Field, Pair, Problem }
-import ./model { field, pair, rule }
+import ./model { Drawn, field, pair, rule, rule_of }
 
 fn design_of(rules: [armstrong.Rule]) -> Design { Design.new(model.ample_fields(), rules) }
 
@@ -94,4 +94,20 @@ test "case 5: a shortage doesn't state as fact what another order of the fields 
   scant = [Field { name: "room", samples: ["A1"] }, Field { name: "building", samples: ["North"] }]
   expect refusal_of(scant, [rule("room", "building")])
     == "room needs 3 sample values but has 1; building needs 2 sample values but has 1{caveat}"
+}
+
+type SampleCount = Int where 0 <= it <= 3
+
+test "every shortage gives its counts, and then says once what they're true of" (
+  drawn: [Drawn],
+  counts: [SampleCount; 5],
+) {
+  fields = List.filled_by(5, at => field(model.names[at], counts[at]))
+  _ = Design.new(fields, drawn.map(each => rule_of(each))) catch e {
+    :too_few_samples(lacking) = e else panic("the rules' fields are known")
+    printed = "{e}"
+    expect printed.ends_with(caveat) and printed.count(caveat) == 1
+    expect lacking.all(each => printed.contains("{each.field} needs {each.needs} sample"))
+    return
+  }
 }
