@@ -52,7 +52,8 @@ refused, and the design has to be declared again. A rebuild would avoid that, bu
   which needs plentiful fields. Without those, the shortage is that of the attempt which lacks the
   fewest values, unless that names a closed field.
 - The search is quick and not exhaustive, so "small", "too few" and "couldn't get me a table" all
-  speak of the tables that the package can find.
+  speak of the tables that the package can find, with the fields in the order given. A printed
+  refusal ends, once, with " (for the tables that were tried; another may need fewer)".
 - A field is open unless it's declared closed. The mark changes only which shortage is reported, and
   never whether a table is built, or which. A closed field can be given samples, and stays closed.
 - If the nearest attempt's shortage names a closed field, and more samples in the open fields alone

@@ -72,12 +72,12 @@ demo/main.stet goes through a whole review of a timetable.
 To undo an adoption, keep a copy of the design from before it.
 
 A call that's refused fails with a `Problem`, which prints as a sentence. These are part of ordinary use:
-- `:too_few_samples(shortages)` lists each field that's short, with how many values it has and needs. Supply them, and make the call again.
+- `:too_few_samples(shortages)` lists each field that's short, with how many values it has and needs. Supply them, and make the call again. The counts are only for the tables that were tried, as its sentence says. Another order of the fields may get a table from the samples that you have.
 - `:cannot_forbid(pairs)` means that no rule can forbid the rejected pair without forbidding one of these approved pairs.
 - `:cannot_blame(field, pairs)` means the same of the rules for the blamed field. These approved pairs agree in every suspect, and differ in that field. A field in which the rows agree gets `:already_same(field)`.
 - `:out_of_date` means that the design's fields, rules or approvals aren't what they were when the question was asked, or that a spelling has been corrected since, so start again. Adding samples doesn't matter.
 
-If a field has no more values, mark it *closed*, as in `Field { name: "is_lab", samples: ["yes", "no"], is_closed: true }`. A shortage that would have named it then asks for just enough in the open fields, which can be many more values. If a shortage still names a closed field, adding samples elsewhere is no use: give that field a placeholder, and go on. The mark never changes whether a table is built, or which.
+If a field has no more values, mark it *closed*, as in `Field { name: "is_lab", samples: ["yes", "no"], is_closed: true }`. A shortage that would have named it then asks for just enough in the open fields, which can be many more values. If a shortage still names a closed field, adding samples elsewhere is no use: try another order of the fields, or give that field a placeholder and go on. The mark never changes whether a table is built, or which.
 
 ## Narrowing
 The fields in which the wrong pair agrees are the *suspects*, and each is tried once. A question is your pair, with its second row changed to differ in one suspect, and to agree in just the others that haven't been dropped and whatever those determine. Print it, or read its `pair`, its `shared` fields, the `suspect` being tried, the `blamed` field and the `rejected` pair that you began with.

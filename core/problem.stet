@@ -48,7 +48,10 @@ Problem is Shown {
     sentence = match self {
       :duplicate_field(name) => "two fields are named \"{name}\""
       :unknown_field(name) => "no field is named \"{name}\""
-      :too_few_samples(shortages) => shortages.map(shortage => "{shortage}").join("; ")
+      :too_few_samples(shortages) => {
+        listed = shortages.map(shortage => "{shortage}").join("; ")
+        "{listed} (for the tables that were tried; another may need fewer)"
+      }
       :wrong_width(count) => "each row has to have {count.with_noun("value", "values")}"
       :already_forbidden(rule) => "the pair already breaks the rule {rule}"
       :forbids_approved(pair) => "the rule forbids the approved pair {pair}"

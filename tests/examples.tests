@@ -60,7 +60,9 @@ test "rules and problems print as words" {
   expect "{rule("room slot", "course")}" == "room, slot -> course"
   expect "{rule("", "campus")}" == "(nothing) -> campus"
   _ = Design.new([model.field("a", 1), model.field("b", 0)], [rule("", "b")]) catch e {
-    expect "{e}" == "a needs 2 sample values but has 1; b needs 1 sample value but has 0"
+    expect "{e}"
+      == "a needs 2 sample values but has 1; b needs 1 sample value but has 0"
+        + " (for the tables that were tried; another may need fewer)"
     return
   }
 
