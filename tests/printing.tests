@@ -225,3 +225,13 @@ test "wherever a sentence names a field, its control characters are escaped" {
     expect sentence.contains("a\\u\{{Int(control).hex(1)}}") and not sentence.contains("{control}")
   }
 }
+
+fn rooms_in_print(third: Text) -> List<Text> {
+  lines_for_rooms(["A-1", "A-2", third])[1..].map(line => copy line.words().list()[1])
+}
+
+test "case 6: a word processor's hyphen doesn't put a room in two buildings" {
+  expect rooms_in_print("A\u{2011}1") == [`"A-1"`, `"A-2"`, `"A\u{2011}1"`]
+  expect rooms_in_print("A-1\u{2800}") == [`"A-1"`, `"A-2"`, `"A-1\u{2800}"`]
+  expect rooms_in_print("B\u{2011}1") == ["A-1", "A-2", "B\u{2011}1"]
+}
