@@ -235,3 +235,29 @@ test "case 6: a word processor's hyphen doesn't put a room in two buildings" {
   expect rooms_in_print("A-1\u{2800}") == [`"A-1"`, `"A-2"`, `"A-1\u{2800}"`]
   expect rooms_in_print("B\u{2011}1") == ["A-1", "A-2", "B\u{2011}1"]
 }
+
+// Characters that a reader can't tell apart. The first of each kind is the plain one.
+fn lookalikes() -> List<List<Char>> {
+  [
+    ['-', '\u{2212}'] + chars_in(0x2010, 0x2015),
+    [' ', '\u{a0}', '\u{2800}', '\u{3000}'] + chars_in(0x2000, 0x200a),
+  ]
+}
+
+test "values that differ only in the kind of hyphen or blank are spelled out" {
+  kind = each(lookalikes())
+  (one, other) = (each(kind), each(kind))
+  if one == other { return }
+
+  (before, after) = each(("A", "1"), ("", "1"), ("A", ""))
+  values = [one, other].map(c => "{before}{c}{after}")
+  spelled = [one, other].map(c => {
+    middle = if c == kind[0] { "{c}" } else { "\\u\{{Int(c).hex(1)}}" }
+    "\"{before}{middle}{after}\""
+  })
+
+  expect "{Design.new([Field { name: "a", samples: values }], [])}"
+    == "#  a\n0  {spelled[0]}\n1  {spelled[1]}\n"
+  expect "{Pair { first: [values[0]], second: [values[1]] }}" == "({spelled[0]}) and ({spelled[1]})"
+  expect "{Problem.unknown_value("a", values[0])}".ends_with(spelled[0])
+}
