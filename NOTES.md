@@ -34,7 +34,7 @@ refused, and the design has to be declared again. A rebuild would avoid that, bu
 - Names and values are compared exactly, so "Room" and "room" differ. Two fields can't share a name.
 - Where two different values would look the same, as "A1" and "A1 " do, their column or pair is
   printed in quotes, with escapes for what can't be seen. So is a pair that has a comma in a value.
-  Letters of different alphabets that look alike aren't noticed.
+  U+2010 to U+2015 and U+2212 count as hyphens, and U+2800 as a blank. Inside quotes they're escaped.
 - So is a column or pair in which any value has a control character. Those include U+202A to U+202E,
   U+2066 to U+2069 and the separators U+2028 and U+2029, but not the marks U+061C, U+200E and U+200F.
 - A field's name isn't quoted. A control character in one is escaped in a rule, a question or a

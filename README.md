@@ -106,6 +106,13 @@ If the field already has the new spelling, the two become one value. Samples or 
 
 If both spellings are in the table, one of those is likely, and you then have to declare the design again.
 
+## Printing
+Values are compared exactly, but you judge them by eye. So a pair, or a column of the table, is printed in quotes and with escapes if two of its values would look the same, or if any has a control character, as in `("A1", "Mon\u{d}") and ("A2", "Tue\u{d}")`. The direction controls U+202A to U+202E and U+2066 to U+2069 count as control characters. Questions and refusals print their pairs in the same way.
+
+Values look the same if they differ only in invisible characters, in their blanks (U+2800 is one), in how an accent is encoded, or in the kind of hyphen (the plain one, U+2010 to U+2015 and U+2212).
+
+No other lookalikes are noticed. Those include letters of different alphabets, such as Latin A and Cyrillic А; O and 0, or l and 1; straight and curly quotes; ligatures and full-width forms; and other dashes, such as U+2043 and U+FE63. Nor are fields' names that look alike.
+
 ## Size
 There's no limit on fields or rules, but the rows and the time can grow exponentially. With random rules of one to three given fields:
 

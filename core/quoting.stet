@@ -23,10 +23,19 @@ fn look_of(value: Str) -> Text {
     if unicode.is_default_ignorable(c) { continue }
 
     // U+FFFD stands for a character that was lost, so it tells no more than a blank.
-    visible.push_char(if unicode.is_printable(c) and c != '\u{fffd}' { c } else { ' ' })
+    visible.push_char(if c == '\u{fffd}' { ' ' } else { taken_for(c) })
   }
 
   unicode.nfc(visible).words().list().join(" ")
+}
+
+// Returns the character that a reader would think that this one is.
+fn taken_for(c: Char) -> Char {
+  match c {
+    '\u{2010}'..='\u{2015}' | '\u{2212}' => '-'
+    '\u{2800}' => ' '
+    else => if unicode.is_printable(c) { c } else { ' ' }
+  }
 }
 
 // Writes a value in quotes, with an escape for each character that couldn't be made out.
@@ -35,7 +44,7 @@ pub fn quoted(value: Str) -> Text {
   is_usual = unicode.nfc(value) == value
   var text = "\""
   for c in value.chars {
-    is_clear = unicode.is_printable(c) and not unicode.is_default_ignorable(c) and is_usual
+    is_clear = taken_for(c) == c and not unicode.is_default_ignorable(c) and is_usual
     match c {
       '"' | '\\' => text.add("\\{c}")
       else => text.add(if is_clear or c is ' '..='~' { "{c}" } else { escape(c) })
