@@ -401,6 +401,9 @@ pub fn Design.adopt(edit self, added: Rule) fails Problem {
     identical(self, old self)
   }
 
+  // A rule that already follows is never refused.
+  claim if is_known(@names, added) and follows(@names, added, old @rules) { succeeds }
+
   // Only a shortage can stop a rule that allows every approved pair.
   claim if not is_known(@names, added) {
     fails :unknown_field(name) and is_unknown_in(@names, added, name)

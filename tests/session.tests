@@ -63,11 +63,13 @@ fn Session.object_to(self, pair: Pair) {
   }
 }
 
-// Adopting a rule comes to the same as having declared it at the start.
+// Adopting a rule comes to the same as having declared it at the start. But where that would meet a
+// shortage, a rule that already follows is recorded, and the table stays.
 fn Session.adopt(edit self, added: Rule) {
   before = copy @design.rows
+  is_implied = model.follows(added, @rules)
   @design.adopt(added) catch e {
-    expect @design.rows == before
+    expect not is_implied and @design.rows == before
     match e {
       :forbids_approved(pair) => expect @approved.has(pair) and forbids(added, pair)
       else => {
@@ -86,7 +88,12 @@ fn Session.adopt(edit self, added: Rule) {
 
   @rules.push(added)
   expect not @approved.any(each => forbids(added, each))
-  expect @design.rows == Design.new(@fields, @rules).rows
+  rebuilt = Design.new(@fields, @rules) catch :too_few_samples(_) {
+    expect is_implied and @design.rows == before
+    return
+  }
+
+  expect @design.rows == rebuilt.rows
 }
 
 fn respelled(take row: List<Text>, at: Size, wrong: Text, right: Text) -> List<Text> {
@@ -205,6 +212,9 @@ test "any sample is corrected to any other, unless a rule is broken or hidden" (
       for right in field.samples {
         var session = Session { design, fields, rules }
         session.correct(at, wrong, right)
+
+        // A merge takes a sample away, so this may be a rule for which no table can be built.
+        if session.fields != fields { session.adopt(rules[0]) }
         session.compare_lists()
       }
     }
