@@ -29,6 +29,7 @@ refused, and the design has to be declared again. A rebuild would avoid that, bu
 14. No value is printed with a raw control character, and two different values in a column or a pair
     never print as the same text.
 15. Recording real data takes time in proportion to the pairs or values that I give.
+16. Adopting a rule that already follows is never refused.
 
 ## Other rules
 - Names and values are compared exactly, so "Room" and "room" differ. Two fields can't share a name.
@@ -43,8 +44,8 @@ refused, and the design has to be declared again. A rebuild would avoid that, bu
 - A table has at least one row, so even a constant field needs a sample.
 - A rule with no given fields makes its field constant. An objection proposes one only when the
   rejected rows share nothing but constant fields. A narrowing ends in one if it keeps no suspect.
-- A rule that's trivial, repeated or already follows is accepted. It can only meet a shortage if a
-  correction has merged two samples since the table was built.
+- A rule that's trivial, repeated or already follows is accepted. It's an adoption like any other,
+  except that where the rebuild would meet a shortage, the rule is recorded and the table stays.
 - The same fields and rules always build the same table, as do other rules that say the same, in any
   order. A rebuild may change any row.
 - If the first table that's tried needs too many samples, the next one that fits is used, which may

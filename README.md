@@ -65,7 +65,7 @@ demo/main.stet goes through a whole review of a timetable.
 | `narrow(pair, blamed)` | Starts to look for the rule behind a wrong pair, whose rows should have been the same in the `blamed` field. Returns a `Step`: either `:question(question)` or `:finished(rule)`. |
 | `answer(question, answer)` | Answers a question, and returns the next `Step`. |
 | `object_to(pair, limit)` | Asks no questions, and proposes rules that forbid the pair and allow every approved one. `limit` is the most bold ones to return, from 0 up, and is 100 if it's left out. |
-| `adopt(rule)` | Declares a finished or proposed rule, or one of your own, and rebuilds the table. |
+| `adopt(rule)` | Declares a finished or proposed rule, or one of your own, and rebuilds the table. A rule that already follows is never refused: where the samples are too few for a rebuild, it's recorded and the table stays as it is. |
 | `add_samples(name, values)` | Gives a field more values, for the next rebuild. A closed field takes them too, and stays closed. |
 | `correct(name, wrong, right)` | Corrects a value's spelling in one field: in its samples, the table and the approved pairs. No row moves. |
 
@@ -168,8 +168,9 @@ Corrections:
 Shortages. The package makes a series of *attempts* at a table, which don't depend on the samples. The first two rules below say how many samples are sure to be enough. The rest speak only of the tables that this package can find: one may exist with fewer samples than a shortage asks for, or even with those that you have.
 - Call a largest set of fields that doesn't determine some field a *gap*. There's never a shortage if each field has one sample, and another for each gap that lacks it. The table then has at most one row more than there are gaps.
 - Call a field *plentiful* if it isn't constant, and has more than twice as many samples as there are gaps. If every rule has a plentiful field among its given ones, then two samples are enough for each other field, and one for a constant. Rules that are trivial or determine a constant don't count.
-- If the fields' names are distinct and the rules use only those, `Design.new` succeeds exactly when some attempt fits the samples, or the rule above says that they're enough. So does adopting a rule that allows the approved pairs. Which fields are closed plays no part in that.
-- Otherwise the shortage is that of an attempt which lacks the fewest values. It lists just the fields that are short, with how many samples each has and how many that attempt needs.
+- If the fields' names are distinct and the rules use only those, `Design.new` succeeds exactly when some attempt fits the samples, or the rule above says that they're enough. So does adopting a rule that allows the approved pairs, and doesn't already follow. Which fields are closed plays no part in that.
+- Adopting a rule that already follows always succeeds, if the fields that it names exist. Where it would have met a shortage, the table stays as it is.
+- A shortage is that of an attempt which lacks the fewest values. It lists just the fields that are short, with how many samples each has and how many that attempt needs.
 - But if that names a closed field, and more samples in the open fields alone would let the call succeed, the shortage lists only open fields. With one value fewer than it asks for in any of them, the call would still be refused.
 - If a shortage names a closed field, no samples in the open fields would let the call succeed.
 - The closed fields are those that were marked, and no call opens or closes a field.
@@ -185,7 +186,7 @@ These cover the calls that return. That every call ends isn't proved, and nor is
 ## What's only tested
 - That a table is found with fewer samples than the bounds above, and that tables are smaller than the first promises. With three fields of up to four samples each, a search of every possible table confirms every shortage, for every set of rules.
 - That the first attempt which fits is the one that's used. That closing a field changes neither the table, nor which of several equally near shortages is reported.
-- That rules which say the same give the same table, whether they're declared or adopted, and so that a rule which already follows never meets a shortage, unless a correction has merged samples.
+- That rules which say the same give the same table, whether they're declared or adopted, and so that adopting a rule which already follows still rebuilds the table if the samples allow.
 - Which bold proposals are offered, and in what order, so also that a limit keeps the first of them, and no fewer than it allows. That a limit of 0 skips the search for them. That a cautious one has no field to spare, and when a proposal has no given fields.
 - The order in which suspects are tried, and which are kept or dropped without a question. That a question's rows agree in just the other suspects and what those determine, and that the finished rule's given fields are in order.
 - That going through `unreviewed()` comes to an end, with just the forgotten rules recovered, by narrowing or by objections.

@@ -4,6 +4,7 @@
 pub module
 
 part correcting, narrowing
+part proofs/adoptions
 part proofs/corrections
 part proofs/objections
 part proofs/questions
@@ -388,7 +389,8 @@ fn stands_in_the_way(approved: Pair, rejected: [Bool]) -> Bool {
     and is_within(rejected, agreed_fields(approved.first, approved.second))
 }
 
-// Declares another rule, and rebuilds the table.
+// Declares another rule, and rebuilds the table. If the samples are too few for that, and the rule
+// already follows, the table stays as it is.
 pub fn Design.adopt(edit self, added: Rule) fails Problem {
   claim if succeeds {
     @rules == old @rules + [added] and identical(self, Design {
@@ -415,6 +417,8 @@ pub fn Design.adopt(edit self, added: Rule) fails Problem {
     numbered = old @dependencies + [naming.numbered(@names, added)]
     if can_be_met(counted(@samples), numbered) {
       succeeds
+    } else if follows(@names, added, old @rules) {
+      succeeds and @rows == old @rows
     } else {
       fails :too_few_samples(lacking)
         and are_real(lacking, @names, @samples)
@@ -434,12 +438,21 @@ pub fn Design.adopt(edit self, added: Rule) fails Problem {
     }
   }
 
-  dependencies = @dependencies + [naming.numbered(@names, added)]
+  dependency = naming.numbered(@names, added)
+  dependencies = @dependencies + [dependency]
+  determined = closure(@dependencies, dependency.given, @names.size)
+  proof closure_decides(self, dependency, added, determined)
   if @approved.first_where(pair => added.forbids(@names, pair.first, pair.second)) is some(pair) {
     fail :forbids_approved(pair)
   }
 
-  @rows = table.build(@names, @samples, @closed, dependencies)
+  @rows = table.build(@names, @samples, @closed, dependencies) catch e {
+    // A merge can leave fewer samples than a new table needs, though the old one is still right.
+    if not determined[dependency.target] { fail e }
+    proof table_stays_exact(self, dependency, added)
+    @rows
+  }
+
   @dependencies = dependencies
   @rules.push(added)
 }

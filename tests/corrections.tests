@@ -261,3 +261,16 @@ test "after a merge, a rule that already follows is adopted, and the table stays
     == ["a1 b1 c1 d1", "a1 b2 c2 d2", "a2 b1 c1 d3", "a2 b2 c2 d2", "a3 b1 c2 d1", "a3 b2 c1 d3"]
   expect design.answer(question, each(Answer.all)) fails :out_of_date
 }
+
+test "after a merge, the table is still rebuilt if there are samples enough" {
+  var design = merged()
+  design.add_samples("b", ["b4"])
+  design.adopt(rule("a c", "b"))
+  expect design.rows.any(row => row[1] == "b4")
+}
+
+test "after a merge, a rule that doesn't follow still meets its shortage" {
+  var design = merged()
+  expect design.adopt(rule("b", "c")) fails :too_few_samples(_)
+  expect are_alike(design, merged())
+}
