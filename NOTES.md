@@ -1,11 +1,5 @@
 # Notes
 
-## Open question
-What should a correction do when the field already has the new spelling? The ticket doesn't say.
-Making two values one can break rule 1, 2 or 4 below, so just those corrections are refused, and any
-other merges the two. So if "Nroth" and "North" are both in the table, the correction is usually
-refused, and the design has to be declared again. A rebuild would avoid that, but would move rows.
-
 ## Rules that must always hold
 1. The table never breaks a rule that I declared, or one that follows from those.
 2. Every rule that doesn't follow from mine is broken by two rows that I can see.
@@ -97,6 +91,8 @@ refused, and the design has to be declared again. A rebuild would avoid that, bu
 - A correction is refused for the first of these that applies: the field is unknown, the old spelling
   is unknown, an approved pair or two rows of the table would break a declared rule, or the table
   would obey a rule that doesn't follow. Otherwise, the same spelling twice changes nothing.
+- If the field already has the new spelling, the two values merge. A merge that would break or hide a
+  rule is refused, and any other is made, even if it leaves two rows the same.
 - Two samples that a correction makes the same count once, in the earlier one's place. So do two
   approvals. An approved pair whose rows come to agree in the field stays approved, and then settles
   the pairs that agree as it now does.

@@ -104,7 +104,9 @@ If the field already has the new spelling, the two become one value. Samples or 
 - `:would_break(rule, pair)` means that this pair would break a declared rule. If it's an approved pair that isn't in the table, you can withdraw it and try again.
 - `:would_hide(rule)` means that the table would obey this rule, which doesn't follow from yours.
 
-If both spellings are in the table, one of those is likely, and you then have to declare the design again.
+Any other merge is made, even if it leaves two rows of the table the same.
+
+If both spellings are in the table, a refusal is likely, because the table needs two different values there. You needn't declare the design again: correct the slip to a sample that the table doesn't use, or to a new value. Say that building's samples are North, Nroth and South, and the table uses the first two. Correcting Nroth to North is refused, but `design.correct("building", "Nroth", "South")` succeeds, and leaves the samples North and South. A new value, such as East, is always accepted. Either way, the approved pairs that had the slip get that value too.
 
 ## Printing
 Values are compared exactly, but you judge them by eye. So a pair, or a column of the table, is printed in quotes and with escapes if two of its values would look the same, or if any has a control character, as in `("A1", "Mon\u{d}") and ("A2", "Tue\u{d}")`. The direction controls U+202A to U+202E and U+2066 to U+2069 count as control characters. Questions and refusals print their pairs in the same way.

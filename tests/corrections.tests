@@ -274,3 +274,29 @@ test "after a merge, a rule that doesn't follow still meets its shortage" {
   expect design.adopt(rule("b", "c")) fails :too_few_samples(_)
   expect are_alike(design, merged())
 }
+
+test "case 8: after a refused merge, the slip is corrected to an unused sample or a new value" {
+  fields = [
+    Field { name: "room", samples: ["A1", "A2", "B1", "B2"] },
+    Field { name: "building", samples: ["North", "Nroth", "South"] },
+    Field { name: "seats", samples: ["30", "80"] },
+    Field { name: "day", samples: ["Mon", "Tue"] },
+  ]
+
+  var design = Design.new(fields, [rule("room", "building")])
+  expect design.correct("building", "Nroth", "North") fails :would_hide(_)
+
+  var other = copy design
+  design.correct("building", "Nroth", "South")
+  expect lines_of(design)[4] == "B1 South 30 Mon" and design.samples[1] == ["North", "South"]
+
+  other.correct("building", "Nroth", "East")
+  expect lines_of(other)[4] == "B1 East 30 Mon" and other.samples[1] == ["North", "East", "South"]
+}
+
+test "a merge may leave two rows the same" {
+  fields = [field("a", 3), field("b", 4), field("c", 2), field("d", 4)]
+  var design = Design.new(fields, [rule("a c", "b"), rule("b d", "a")])
+  design.correct("d", "d1", "d0")
+  expect design.rows.size == 6 and design.rows[0] == design.rows[2]
+}
