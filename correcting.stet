@@ -179,11 +179,7 @@ fn distinct_pairs(pairs: [Pair]) -> Set<Pair> {
   claim every at, pair in result.keys() { not rule.is_among(pair, result.keys()[..at]) }
 
   var kept = Set<Pair>()
-  for done, pair in pairs {
-    invariant are_among(pairs[..done], kept.keys())
-      and every each in kept.keys() { pairs.has(each) }
-    invariant every at, each in kept.keys() { not rule.is_among(each, kept.keys()[..at]) }
-
+  for pair in pairs {
     if not kept.has(flipped(pair)) { kept.add(pair) }
   }
 

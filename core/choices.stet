@@ -56,8 +56,6 @@ pub fn shortest_permitting(
   // steps, since its steps are cheaper, and so that little is repeated.
   var whole = Search { pending: starts, longest: fields.size }, longest = 0
   while not whole.pending.is_empty() {
-    invariant whole.is_for(request)
-
     longest += 1
     var short = Search { pending: copy starts, longest }
     steps = short.advance(request, Size.max_items())

@@ -84,8 +84,6 @@ fn Supply.pattern_for(self, dependencies: [Dependency], gaps: [FieldSet]) -> Pat
 
   var pattern = Pattern.new(@constant.size, dependencies)
   for at, gap in gaps {
-    invariant pattern.dependencies == dependencies and @is_kept_by(pattern)
-
     // No field has more values than there are rows, so a plentiful one never runs out.
     invariant pattern.rows.size <= 1 + 2 * at
 

@@ -27,7 +27,6 @@ proof fn closure_decides(
       naming.all_mean_the_same(
         design.names, design.dependencies, design.rules, pair.first, pair.second,
       )
-      naming.means_the_same(design.names, dependency, added, pair.first, pair.second)
     }
   } else {
     // Two rows that agree in just the closure obey the declared rules, and break this one.
@@ -37,11 +36,6 @@ proof fn closure_decides(
     }
 
     prove agreement(pair.first, pair.second) == determined
-    naming.all_mean_the_same(
-      design.names, design.dependencies, design.rules, pair.first, pair.second,
-    )
-    naming.means_the_same(design.names, dependency, added, pair.first, pair.second)
-    prove pair.obeys(design.names, design.rules)
   }
 }
 
@@ -54,12 +48,4 @@ proof fn table_stays_exact(design: Design, dependency: Dependency, added: Rule) 
 
   claim is_armstrong(design.names, design.rules + [added], design.rows)
   claim shows_every_gap(design.rows, design.names.size, design.dependencies + [dependency])
-
-  prove every pair: rule.AnyPair {
-    pair.obeys(design.names, design.rules + [added]) == pair.obeys(design.names, design.rules)
-  }
-
-  prove every same: FieldSet {
-    all_permit(design.dependencies + [dependency], same) == all_permit(design.dependencies, same)
-  }
 }

@@ -98,9 +98,6 @@ proof fn lost_gap_is_hidden(
     }
   } by {
     prove agreement(rows[i], rows[j]) != gap and within(gap, agreement(rows[i], rows[j]))
-    prove every field: Int {
-      field == correction.field or has(gap, field) == has(agreement(rows[i], rows[j]), field)
-    }
   }
 
   prove gaps.is_gap_for(gap, design.names.size, design.dependencies, correction.field)

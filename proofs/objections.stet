@@ -100,7 +100,6 @@ proof fn determining_all_is_cautious(
       naming.all_mean_the_same(
         design.names, design.dependencies, design.rules, other.first, other.second,
       )
-      naming.means_the_same(design.names, numbered, named, other.first, other.second)
     }
   }
 }

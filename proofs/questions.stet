@@ -39,11 +39,7 @@ proof fn advancing_spares(design: Design, before: Inquiry, after: Inquiry, appro
   claim design.is_spared_by(after)
 
   // An approved pair obeys the declared rules, so it agrees in whatever was dropped as determined.
-  prove every each in design.approved { spares(after, agreement(each.first, each.second)) } by {
-    naming.all_mean_the_same(
-      design.names, design.dependencies, design.rules, each.first, each.second,
-    )
-  }
+  prove every each in design.approved { spares(after, agreement(each.first, each.second)) }
 }
 
 // No earlier approval needs the suspect that was tried, and the question's own pair differs in it.
@@ -94,6 +90,5 @@ proof fn varying_have_two_samples(design: Design, same: FieldSet) {
   prove every at, values in design.samples { same[at] or values.size >= 2 } by {
     constant = Rule { given: [], determines: design.names[at] }
     prove same[at] or not allows(design.names, constant, pair.first, pair.second)
-    prove same[at] or not holds(design.names, constant, design.rows)
   }
 }
