@@ -122,9 +122,11 @@ fn first_of(take found: List<Dependency>, limit: Limit) -> List<Dependency> {
   claim result.size == min(old found.size, limit)
   claim every each in result { (old found).has(each) }
 
-  found.sort_with(
-    (a, b) => (a.given.size, a.target, a.given[..]) < (b.given.size, b.target, b.given[..])
-  )
+  found.sort_with((a, b) => {
+    if a.given.size != b.given.size { return a.given.size < b.given.size }
+    if a.target != b.target { a.target < b.target } else { a.given < b.given }
+  })
+
   found.truncate(limit)
   found
 }
