@@ -54,15 +54,16 @@ pub fn shortest_permitting(
   // Searching to each length in turn can't, but repeats its work when all lengths are wanted. So
   // they take turns, and whichever ends first has the answer. The whole search gets most of the
   // steps, since its steps are cheaper, and so that little is repeated.
-  var whole = Search { pending: starts, longest: fields.size }, longest = 0
-  while not whole.pending.is_empty() {
-    longest += 1
+  var whole = Search { pending: starts, longest: fields.size }
+  for longest in 1..fields.size {
     var short = Search { pending: copy starts, longest }
     steps = short.advance(request, Size.max_items())
     if short.found.size >= limit { return first_of(short.found, limit) }
     _ = whole.advance(request, 8 * steps)
+    if whole.pending.is_empty() { break }
   }
 
+  _ = whole.advance(request, Size.max_items())
   first_of(whole.found, limit)
 }
 
