@@ -158,14 +158,17 @@ fn Choice.widened(self, same: FieldSet, sets: [FieldSet]) -> List<Choice> {
     // Any choice that has this field is found from here, so the later ones do without it.
     allowed.retain(field => field != added)
     if @reasons.any(own => own.all(at => not sets[at][added])) { continue }
-    grown.push(Choice {
-      target: @target,
-      given: @given + [added],
-      allowed,
-      inside: @inside.filter(at => sets[at][added]),
-      reasons: @reasons.map(own => own.filter(at => sets[at][added]))
-        + [@inside.filter(at => not sets[at][added])],
-    })
+
+    // A finished choice won't be widened again, so it needs no reasons.
+    inside = @inside.filter(at => sets[at][added])
+    reasons: List<List<Size>> = if inside.is_empty() {
+      []
+    } else {
+      @reasons.map(own => own.filter(at => sets[at][added]))
+        + [@inside.filter(at => not sets[at][added])]
+    }
+
+    grown.push(Choice { target: @target, given: @given + [added], allowed, inside, reasons })
   }
 
   grown
