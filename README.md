@@ -109,7 +109,7 @@ Any other merge is made, even if it leaves two rows of the table the same.
 If both spellings are in the table, a refusal is likely, because the table needs two different values there. You needn't declare the design again: correct the slip to a sample that the table doesn't use, or to a new value. Say that building's samples are North, Nroth and South, and the table uses the first two. Correcting Nroth to North is refused, but `design.correct("building", "Nroth", "South")` succeeds, and leaves the samples North and South. A new value, such as East, is always accepted. Either way, the approved pairs that had the slip get that value too.
 
 ## Printing
-Values are compared exactly, but you judge them by eye. So a pair, or a column of the table, is printed in quotes and with escapes if two of its values would look the same, or if any has a control character, as in `("A1", "Mon\u{d}") and ("A2", "Tue\u{d}")`. The direction controls U+202A to U+202E and U+2066 to U+2069 count as control characters. Questions and refusals print their pairs in the same way.
+Values are compared exactly, but you judge them by eye. So a pair, or a column of the table, is printed in quotes and with escapes if two of its values would look the same, or if any has a control character, as in `("A1", "Mon\u{d}") and ("A2", "Tue\u{d}")`. The direction controls U+202A to U+202E and U+2066 to U+2069 count as control characters. A pair is also quoted if a value has a comma. Questions and refusals print their pairs in the same way, and escape any control character in a field's name.
 
 Values look the same if they differ only in invisible characters, in their blanks (U+2800 is one), in how an accent is encoded, or in the kind of hyphen (the plain one, U+2010 to U+2015 and U+2212).
 
@@ -125,15 +125,17 @@ There's no limit on fields or rules, but the rows and the time can grow exponent
 
 A shortage takes longer, since many tables are tried first, and closed fields add little to that. Thirty fields with 150 rules took 40 s, and each `unreviewed()` took 30 s more. Forty with 200 didn't finish in 100 s.
 
+Recording real data takes time in proportion to what you give. Approving each two of 500 rows with eight fields took 0.2 s, and adding 100,000 samples one at a time took 0.05 s. For that, a design holds each approval and sample twice, in a list and in a set. test/recording.stet checks that a call costs no more in a large design than in a small one.
+
 Many approvals from real data can allow millions of bold proposals. An objection's memory follows those that it returns, and not those that it leaves out:
 
 | Fields | Approvals | Bold proposals | The first 100 | All of them |
 |-|-|-|-|-|
-| 30 | 500 at random | 120,000 | 0.05 s, 2 MB | 0.2 s, 105 MB |
-| 40 | 1,000 at random | 3.7 million | 0.4 s, 4 MB | 10 s, 3.4 GB |
+| 30 | 500 at random | 120,000 | 0.05 s, 3 MB | 0.2 s, 105 MB |
+| 40 | 1,000 at random | 3.7 million | 0.2 s, 7 MB | 10 s, 3.4 GB |
 | 41 | 20 that each double the proposals | 1 million | 0.7 s, 1 MB | 2 s, 2.2 GB |
 
-The limit doesn't bound the time, since every proposal that's as short as the last one returned is still looked at. With 25 approvals that each double them, the first 100 took 35 s, and so did sixty fields with 3,000 random approvals. With a limit of 0, no bold ones are looked for, and each objection in the table takes under a millisecond.
+The limit doesn't bound the time, since every proposal that's as short as the last one returned is still looked at, as is the start of each longer one. With 25 approvals that each double them, the first 100 took 35 s, and sixty fields with 3,000 random approvals took 16 s. Short proposals are quick, however many long ones there are: a hundred with one given field each took under 0.01 s, with sixty fields and 7,140 approvals. With a limit of 0, no bold ones are looked for, and each objection in the table takes under a millisecond.
 
 A step of a narrowing on sixty suspects usually takes under a millisecond. The slowest took 15 ms with 3,000 approvals, since each question keeps a copy of them, and 70 ms with 1,889 rules. test/sixty_fields.stet times those.
 
@@ -189,11 +191,12 @@ These cover the calls that return. That every call ends isn't proved, and nor is
 - That a table is found with fewer samples than the bounds above, and that tables are smaller than the first promises. With three fields of up to four samples each, a search of every possible table confirms every shortage, for every set of rules.
 - That the first attempt which fits is the one that's used. That closing a field changes neither the table, nor which of several equally near shortages is reported.
 - That rules which say the same give the same table, whether they're declared or adopted, and so that adopting a rule which already follows still rebuilds the table if the samples allow.
-- Which bold proposals are offered, and in what order, so also that a limit keeps the first of them, and no fewer than it allows. That a limit of 0 skips the search for them. That a cautious one has no field to spare, and when a proposal has no given fields.
+- Which bold proposals are offered, and in what order, so also that a limit keeps the first of them, and no fewer than it allows. That a limit of 0 skips the search for them, and that long ones don't hold up short ones. That a cautious one has no field to spare, and when a proposal has no given fields.
 - The order in which suspects are tried, and which are kept or dropped without a question. That a question's rows agree in just the other suspects and what those determine, and that the finished rule's given fields are in order.
 - That going through `unreviewed()` comes to an end, with just the forgotten rules recovered, by narrowing or by objections.
 - That a correction keeps the approvals in order, and that `:would_break` comes before `:would_hide`.
-- All printing, including that values which differ look different.
+- That recording real data takes time in proportion to the pairs or values given.
+- All printing, including that no value has a raw control character, that two different values in a column or a pair never print as the same text, and that the lookalikes listed above are noticed.
 
 Most of these are compared with a plain model over five fields. An objection's memory is only measured by hand. slow/readme.sh runs the example above in a program that adds the package, and proves the package again there.
 
