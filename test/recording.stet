@@ -7,7 +7,7 @@ type Call = new_pair | same_pair | flipped_pair | new_value | same_value
 
 const batch = 500
 
-fn pair_of(first: Int, second: Int) -> Pair {
+fn two_rooms(first: Int, second: Int) -> Pair {
   Pair { first: ["R{first}", "North"], second: ["R{second}", "North"] }
 }
 
@@ -19,8 +19,8 @@ fn design_holding(count: Size) -> Design {
   ]
 
   var design = Design.new(fields, [])
-  for at in 0..count { design.approve(pair_of(0, at)) }
-  _ = design.withdraw(pair_of(0, 0))
+  for at in 0..count { design.approve(two_rooms(0, at)) }
+  _ = design.withdraw(two_rooms(0, 0))
   design.correct("building", "Suoth", "South")
   design.adopt(Rule { given: ["room"], determines: "building" })
   design
@@ -34,9 +34,9 @@ fn timed(take design: Design, call: Call) -> Duration {
     start = Clock.monotonic()
     for at in round * batch..(round + 1) * batch {
       match call {
-        :new_pair => design.approve(pair_of(1, at))
-        :same_pair => design.approve(pair_of(0, last))
-        :flipped_pair => design.approve(pair_of(last, 0))
+        :new_pair => design.approve(two_rooms(1, at))
+        :same_pair => design.approve(two_rooms(0, last))
+        :flipped_pair => design.approve(two_rooms(last, 0))
         :new_value => design.add_samples("room", ["S{at}"])
         :same_value => design.add_samples("room", ["R{last}"])
       }

@@ -1,12 +1,9 @@
 import armstrong { Design, Shortage }
+import ./fixtures { design_of }
 import ./model { Drawn, field, pair, rule, rule_of }
 
-fn rooms(rules: [armstrong.Rule]) -> Design {
-  Design.new([field("room", 2), field("building", 2)], rules)
-}
-
 test "adopting a rule rebuilds the table, once there are samples enough" {
-  var design = rooms([])
+  var design = design_of("room building", [], 2)
   before = design.rows
   expect design.adopt(rule("room", "building")) fails :too_few_samples([
     Shortage { field: "room", has: 2, needs: 3 },
@@ -25,7 +22,7 @@ test "each rule can be adopted once its shortage is supplied, and not with less"
     design.adopt(added) catch :too_few_samples(lacking) {
       // If one value fewer would do, then another attempt was nearer.
       for each in lacking {
-        expect each.has == design.samples[each.field[0] - 'a'].size
+        expect each.has == design.samples[model.position_of(each.field)].size
         for at in each.has..each.needs {
           expect design.adopt(added) fails :too_few_samples(_)
           design.add_samples(each.field, ["{each.field}{at}"])
@@ -53,7 +50,7 @@ test "a rule that already follows is accepted, with no samples to spare" {
 }
 
 test "new samples are used after the old ones, in the order given" {
-  var design = rooms([])
+  var design = design_of("room building", [], 2)
   design.add_samples("room", ["porch", "room1", "attic", "porch"])
   design.add_samples("room", ["cellar", "attic"])
   expect design.samples[0] == ["room0", "room1", "porch", "attic", "cellar"]
@@ -63,7 +60,7 @@ test "new samples are used after the old ones, in the order given" {
 }
 
 test "a rule can't forbid an approved pair until the approval is withdrawn" {
-  var design = rooms([rule("building", "building")])
+  var design = design_of("room building", [rule("building", "building")], 2)
   design.add_samples("room", ["attic"])
   design.approve(pair("101 North", "101 South"))
   expect design.adopt(rule("room", "building")) fails :forbids_approved(
@@ -76,14 +73,14 @@ test "a rule can't forbid an approved pair until the approval is withdrawn" {
 }
 
 test "a pair is approved once, whichever row comes first" {
-  var design = rooms([])
+  var design = design_of("room building", [], 2)
   design.approve(pair("101 North", "102 North"))
   design.approve(pair("102 North", "101 North"))
   expect design.approved == [pair("101 North", "102 North")]
 }
 
 test "approvals are kept in order, and only the one that's withdrawn goes" {
-  var design = rooms([])
+  var design = design_of("room building", [], 2)
   pairs = List.filled_by(20, at => pair("101 North", "{at} North"))
   for each in pairs + pairs { design.approve(each) }
   expect design.approved == pairs
@@ -94,7 +91,7 @@ test "approvals are kept in order, and only the one that's withdrawn goes" {
 }
 
 test "a pair that couldn't exist can't be approved" {
-  var design = rooms([rule("", "building")])
+  var design = design_of("room building", [rule("", "building")], 2)
   expect design.approve(pair("101 North", "102 South")) fails :already_forbidden(
     rule("", "building")
   )
@@ -103,7 +100,7 @@ test "a pair that couldn't exist can't be approved" {
 }
 
 test "changes have to name fields that exist" {
-  var design = rooms([])
+  var design = design_of("room building", [], 2)
   expect design.adopt(rule("floor", "room")) fails :unknown_field("floor")
   expect design.add_samples("floor", ["1"]) fails :unknown_field("floor")
 }

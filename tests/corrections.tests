@@ -1,26 +1,11 @@
-import armstrong { Answer, Design, Field, Question }
+import armstrong { Answer, Design, Field }
+import ./fixtures { are_alike, first_question, lines_of, rooms }
 import ./model { field, pair, rule }
 
-fn rooms() -> Design {
-  fields = [
-    Field { name: "room", samples: ["A1", "A2", "B1", "B2"] },
-    Field { name: "building", samples: ["Nroth", "South"] },
-    Field { name: "seats", samples: ["30", "80"] },
-    Field { name: "day", samples: ["Mon", "Tue"] },
-  ]
-
-  Design.new(fields, [rule("room", "building")])
-}
-
-fn lines_of(design: Design) -> List<Text> { design.rows.map(row => row.join(" ")) }
-
-fn are_alike(a: Design, b: Design) -> Bool {
-  (a.names, a.samples, a.closed, a.rules, a.rows, a.approved)
-    == (b.names, b.samples, b.closed, b.rules, b.rows, b.approved)
-}
+fn misspelled() -> Design { rooms("Nroth South") }
 
 test "case 1: the samples, the table and the approvals are corrected" {
-  var design = rooms()
+  var design = misspelled()
   design.approve(pair("A1 Nroth 30 Mon", "A2 Nroth 30 Mon"))
   unreviewed = design.unreviewed().map(example => example.positions)
 
@@ -31,28 +16,28 @@ test "case 1: the samples, the table and the approvals are corrected" {
   ]
   expect design.approved == [pair("A1 North 30 Mon", "A2 North 30 Mon")]
   expect design.unreviewed().map(example => example.positions) == unreviewed
-  expect design.rules == rooms().rules
+  expect design.rules == misspelled().rules
 }
 
 test "case 2: a sample that isn't used yet is corrected for later tables" {
-  var design = rooms()
+  var design = misspelled()
   design.correct("room", "B2", "C7")
-  expect design.rows == rooms().rows and design.samples[0] == ["A1", "A2", "B1", "C7"]
+  expect design.rows == misspelled().rows and design.samples[0] == ["A1", "A2", "B1", "C7"]
 
   design.adopt(rule("room", "seats"))
   expect lines_of(design)[4] == "C7 Nroth 80 Mon"
 }
 
 test "case 3: a value that's only in an approved pair adds no sample" {
-  var design = rooms()
+  var design = misspelled()
   design.approve(pair("Z9 Esat 5 Sun", "Z8 Esat 7 Sat"))
   design.correct("building", "Esat", "East")
   expect design.approved == [pair("Z9 East 5 Sun", "Z8 East 7 Sat")]
-  expect design.samples == rooms().samples and design.rows == rooms().rows
+  expect design.samples == misspelled().samples and design.rows == misspelled().rows
 }
 
 test "a value is found in either row of an approved pair" {
-  var design = rooms()
+  var design = misspelled()
   design.approve(pair("Z9 East 5 Sun", "Z8 East 7 Sat"))
   design.correct("room", "Z9", "Y9")
   design.correct("room", "Z8", "Y8")
@@ -81,22 +66,15 @@ fn make_idle_requests(edit design: Design) {
 }
 
 test "case 5: refusals, and the same spelling twice, change nothing" {
-  var design = rooms()
+  var design = misspelled()
   if each(false, true) { design.approve(pair("A1 Nroth 30 Mon", "A2 Nroth 30 Mon")) }
   before = copy design
   make_idle_requests(edit design)
   expect are_alike(design, before)
 }
 
-// Starts to narrow rows 0 and 2, blaming seats.
-fn first_question(design: Design) -> Question {
-  two_sizes = design.example(0, 2) else panic("the table has five rows")
-  :question(question) = design.narrow(two_sizes.pair, "seats") else panic("there are suspects")
-  question
-}
-
 test "case 6: after a correction, a narrowing has to start again" {
-  var design = rooms()
+  var design = misspelled()
   question = first_question(design)
   design.correct("building", "Nroth", "North")
   expect design.answer(question, each(Answer.all)) fails :out_of_date
@@ -109,14 +87,14 @@ test "case 6: after a correction, a narrowing has to start again" {
 }
 
 test "case 6: after requests that change nothing, the narrowing goes on" {
-  var design = rooms()
+  var design = misspelled()
   question = first_question(design)
   make_idle_requests(edit design)
   expect design.answer(question, each(Answer.all)) is :question(_)
 }
 
 test "an answer is out of date even if its rows weren't corrected, or were corrected back" {
-  var design = rooms()
+  var design = misspelled()
   question = first_question(design)
   design.correct("room", "B2", "C7")
   if each(false, true) { design.correct("room", "C7", "B2") }
@@ -124,7 +102,7 @@ test "an answer is out of date even if its rows weren't corrected, or were corre
 }
 
 test "an answer is out of date for an earlier copy that's been corrected differently" {
-  var design = rooms()
+  var design = misspelled()
   var kept = copy design
   design.correct("building", "Nroth", "Norht")
   question = first_question(design)
@@ -133,7 +111,7 @@ test "an answer is out of date for an earlier copy that's been corrected differe
 }
 
 test "later questions use the corrected samples" {
-  var design = rooms()
+  var design = misspelled()
   design.correct("room", "A2", "C7")
   expect first_question(design).pair == pair("A1 Nroth 30 Mon", "C7 Nroth 80 Mon")
 }
@@ -154,15 +132,15 @@ test "case 7: the table isn't rebuilt" {
 // In the rest of these, the field already has the new spelling.
 
 test "a slip in an approved pair is corrected to a sample" {
-  var design = rooms()
+  var design = misspelled()
   design.approve(pair("Z9 Suoth 5 Sun", "Z8 South 7 Sat"))
   design.correct("building", "Suoth", "South")
   expect design.approved == [pair("Z9 South 5 Sun", "Z8 South 7 Sat")]
-  expect design.samples == rooms().samples and design.rows == rooms().rows
+  expect design.samples == misspelled().samples and design.rows == misspelled().rows
 }
 
 test "a sample is corrected to one that was added later, and keeps its place" {
-  var design = rooms(), plain = rooms()
+  var design = misspelled(), plain = misspelled()
   design.add_samples("building", ["East", "North"])
   design.correct("building", "Nroth", "North")
   plain.correct("building", "Nroth", "North")
@@ -170,13 +148,13 @@ test "a sample is corrected to one that was added later, and keeps its place" {
 }
 
 test "an unused sample is corrected to one that's in the table, and counts once" {
-  var design = rooms()
+  var design = misspelled()
   design.correct("room", "B2", "A1")
-  expect design.samples[0] == ["A1", "A2", "B1"] and design.rows == rooms().rows
+  expect design.samples[0] == ["A1", "A2", "B1"] and design.rows == misspelled().rows
 }
 
 test "two approvals that become the same count once, whichever row comes first" {
-  var design = rooms()
+  var design = misspelled()
   design.approve(pair("Z9 Esat 5 Sun", "Z8 Esat 7 Sat"))
   design.approve(pair("A1 Nroth 30 Mon", "A2 Nroth 30 Mon"))
   design.approve(
@@ -188,7 +166,7 @@ test "two approvals that become the same count once, whichever row comes first" 
 }
 
 test "a correction can't put one of the table's rooms in two buildings" {
-  var design = rooms()
+  var design = misspelled()
   question = first_question(design)
   expect design.correct("room", "A2", "B1") fails :would_break(
     rule("room", "building"),
@@ -198,12 +176,12 @@ test "a correction can't put one of the table's rooms in two buildings" {
     rule("room", "building"),
     pair("B1 South 30 Mon", "A2 Nroth 30 Mon"),
   )
-  expect are_alike(design, rooms())
+  expect are_alike(design, misspelled())
   expect design.answer(question, :fine) is :question(_)
 }
 
 test "nor one of an approved pair's, until the approval is withdrawn" {
-  var design = rooms()
+  var design = misspelled()
   apart = pair("B2 South 5 Sun", "Z9 East 5 Sun")
   design.approve(pair("A1 Nroth 30 Mon", "Z9 Nroth 30 Mon"))
   design.approve(apart)
@@ -217,12 +195,12 @@ test "nor one of an approved pair's, until the approval is withdrawn" {
 }
 
 test "a correction can't take away the only rows that break a rule" {
-  var design = rooms()
+  var design = misspelled()
   expect design.correct("room", "A2", "A1") fails :would_hide(rule("building seats day", "room"))
   expect design.correct("building", "Nroth", "South") fails :would_hide(
     rule("seats day", "building")
   )
-  expect are_alike(design, rooms())
+  expect are_alike(design, misspelled())
 }
 
 test "two of the table's values are merged, if it still obeys just the declared rules" {
@@ -276,14 +254,7 @@ test "after a merge, a rule that doesn't follow still meets its shortage" {
 }
 
 test "case 8: after a refused merge, the slip is corrected to an unused sample or a new value" {
-  fields = [
-    Field { name: "room", samples: ["A1", "A2", "B1", "B2"] },
-    Field { name: "building", samples: ["North", "Nroth", "South"] },
-    Field { name: "seats", samples: ["30", "80"] },
-    Field { name: "day", samples: ["Mon", "Tue"] },
-  ]
-
-  var design = Design.new(fields, [rule("room", "building")])
+  var design = rooms("North Nroth South")
   expect design.correct("building", "Nroth", "North") fails :would_hide(_)
 
   var other = copy design

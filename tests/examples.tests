@@ -1,30 +1,22 @@
 import armstrong { Design, Example, Field, Pair }
+import ./fixtures { ample_design, three_rooms }
 import ./model { Drawn, rule, rule_of }
 
-fn rooms() -> Design {
-  fields = [
-    Field { name: "room", samples: ["101", "102", "201"] },
-    Field { name: "building", samples: ["North", "South"] },
-  ]
-
-  Design.new(fields, [rule("room", "building")])
-}
-
 test "two rows show that the building doesn't determine the room" {
-  expect rooms().counterexample(rule("building", "room")) == Example {
+  expect three_rooms().counterexample(rule("building", "room")) == Example {
     positions: (0, 1),
     pair: Pair { first: ["101", "North"], second: ["102", "North"] },
     shared: ["building"],
   }
 
-  expect rooms().counterexample(rule("room", "building")) is none
-  expect rooms().counterexample(rule("room", "floor")) fails :unknown_field("floor")
+  expect three_rooms().counterexample(rule("room", "building")) is none
+  expect three_rooms().counterexample(rule("room", "floor")) fails :unknown_field("floor")
 }
 
 test "a rule has a counterexample unless it follows" (drawn: [Drawn], question: Drawn) {
   rules = drawn.map(each => rule_of(each))
   asked = rule_of(question)
-  design = Design.new(model.ample_fields(), rules)
+  design = ample_design(rules)
   found = design.counterexample(asked)
   expect (found is none) == model.follows(asked, rules)
   if found is some(example) {
@@ -35,12 +27,13 @@ test "a rule has a counterexample unless it follows" (drawn: [Drawn], question: 
 }
 
 test "rows are picked by their positions" {
-  expect rooms().example(2, 0)?.pair == Pair { first: ["201", "South"], second: ["101", "North"] }
-  expect rooms().example(0, each(-1, 3)) is none
+  expect three_rooms().example(2, 0)?.pair
+    == Pair { first: ["201", "South"], second: ["101", "North"] }
+  expect three_rooms().example(0, each(-1, 3)) is none
 }
 
 test "an example's shared fields are just those in which its rows agree" (drawn: [Drawn]) {
-  design = Design.new(model.ample_fields(), drawn.map(each => rule_of(each)))
+  design = ample_design(drawn.map(each => rule_of(each)))
   for first, a in design.rows {
     for second, b in design.rows {
       expect design.example(first, second) == Example {
@@ -53,7 +46,7 @@ test "an example's shared fields are just those in which its rows agree" (drawn:
 }
 
 test "the table prints in columns" {
-  expect "{rooms()}" == "#  room  building\n0  101   North\n1  102   North\n2  201   South\n"
+  expect "{three_rooms()}" == "#  room  building\n0  101   North\n1  102   North\n2  201   South\n"
 }
 
 test "rules and problems print as words" {

@@ -12,6 +12,9 @@ pub type Drawn =
 
 pub const names: List<Text> = ["a", "b", "c", "d", "e"]
 
+// The fields are named a to e, so a field's column is how far its letter comes after a.
+pub fn position_of(name: Str) -> Size { name[0] - 'a' }
+
 pub fn rule(given: Str, determines: Str) -> Rule {
   Rule { given: given.words().map(word => copy word), determines }
 }
@@ -61,6 +64,8 @@ pub fn breaks(asked: Rule, first: [Text], second: [Text]) -> Bool {
     and cell(first, asked.determines) != cell(second, asked.determines)
 }
 
+pub fn forbids(asked: Rule, rows: Pair) -> Bool { breaks(asked, rows.first, rows.second) }
+
 pub fn holds(asked: Rule, rows: [List<Text>]) -> Bool {
   rows.all(first => rows.all(second => not breaks(asked, first, second)))
 }
@@ -71,7 +76,7 @@ pub fn shared(first: [Text], second: [Text]) -> List<Text> {
 
 // Returns a pair that agrees on the flagged fields, and on whatever those determine.
 pub fn possible_pair(flags: [Bool; 5], rules: [Rule]) -> Pair {
-  given = names.filter(name => flags[name[0] - 'a'])
+  given = names.filter(name => flags[position_of(name)])
   Pair {
     first: names.map(_ => "x"),
     second: names.map(name => if follows(Rule { given, determines: name }, rules) {
@@ -82,4 +87,4 @@ pub fn possible_pair(flags: [Bool; 5], rules: [Rule]) -> Pair {
   }
 }
 
-fn cell(row: [Text], name: Str) -> Str { row[name[0] - 'a'] }
+fn cell(row: [Text], name: Str) -> Str { row[position_of(name)] }

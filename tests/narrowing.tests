@@ -1,27 +1,6 @@
 import armstrong { Answer, Design, Field, Pair, Question, Rule, Step }
+import ./fixtures { question_in, rooms, rule_in, two_sizes }
 import ./model { pair, rule }
-
-fn rooms() -> Design {
-  fields = [
-    Field { name: "room", samples: ["A1", "A2", "B1", "B2"] },
-    Field { name: "building", samples: ["North", "South"] },
-    Field { name: "seats", samples: ["30", "80"] },
-    Field { name: "day", samples: ["Mon", "Tue"] },
-  ]
-
-  Design.new(fields, [rule("room", "building")])
-}
-
-fn two_sizes() -> Pair { pair("A1 North 30 Mon", "A1 North 80 Mon") }
-
-fn question_in(step: Step) -> Question {
-  :question(question) = step else panic("there's another question")
-  question
-}
-
-fn rule_in(step: Step) -> Rule? {
-  if step is :finished(found) { found } else { none }
-}
 
 test "a question has its rows, the fields that they share, and the suspect being tried" {
   question = question_in(rooms().narrow(two_sizes(), "seats"))

@@ -1,6 +1,7 @@
 // Compares narrowing with a plain account of its rules, over five fields.
 import armstrong { Answer, Design, Pair, Rule }
-import ./model { Drawn, Name, names, possible_pair, rule_of }
+import ./fixtures { ample_design }
+import ./model { Drawn, Name, forbids, names, possible_pair, rule_of }
 
 type Plain {
   rules: List<Rule>,
@@ -9,8 +10,6 @@ type Plain {
   untried: List<Text>,
   kept: List<Text> = [],
 }
-
-fn forbids(rule: Rule, pair: Pair) -> Bool { model.breaks(rule, pair.first, pair.second) }
 
 fn determined(given: [Text], rules: [Rule]) -> List<Text> {
   names.filter(name => model.follows(Rule { given, determines: name }, rules))
@@ -46,7 +45,7 @@ fn Plain.next(edit self) -> Text? {
 
 // The rows agree in the flagged fields, and in whatever those determine. The first has either a
 // field's first sample, its second, or a value that isn't a sample.
-fn pair_of(agrees: [Bool; 5], is_sample: [Bool?; 5], rules: [Rule]) -> Pair {
+fn wrong_pair(agrees: [Bool; 5], is_sample: [Bool?; 5], rules: [Rule]) -> Pair {
   shape = possible_pair(agrees, rules)
   first = List.filled_by(5, at => match is_sample[at] {
     some(is_first) => "{names[at]}{if is_first { 0 } else { 1 }}"
@@ -72,13 +71,13 @@ test "a narrowing takes just the steps that the plain account does, whatever is 
   // Fields that determine each other bring on the drops that need no question.
   rules = drawn.map(each => rule_of(each))
     + keys.first_items(2).flat_map(((x, y)) => [rule_of(:one(x, y)), rule_of(:one(y, x))])
-  var start = Design.new(model.ample_fields(), rules)
+  var start = ample_design(rules)
   for flags in approvals { start.approve(possible_pair(flags, rules)) }
   for at, blamed in names {
     // Drawn flags lean to false, and a pair needs many suspects to be of interest.
     var agrees = [true; 5]
     for field, is_different in differs { agrees[field] = field != at and not is_different }
-    compare(start, pair_of(agrees, is_sample, rules), blamed, answers)
+    compare(start, wrong_pair(agrees, is_sample, rules), blamed, answers)
   }
 }
 
@@ -133,7 +132,7 @@ test "true answers find true rules with no field to spare, until none is missing
   vouches: Bool,
 ) {
   truth = (declared + forgotten).map(each => rule_of(each))
-  var design = Design.new(model.ample_fields(), truth[..declared.size])
+  var design = ample_design(truth[..declared.size])
   while design.unreviewed().first() is some(example) {
     blamed = determined(example.shared, truth)
         .first_where(name => not example.shared.has(name)) else {

@@ -1,9 +1,6 @@
 import armstrong { Design, Field, Limit, Pair, Proposal, Rule }
-import ./model { Drawn, field, pair, possible_pair, rule, rule_of }
-
-fn design_of(names: Str, rules: [Rule]) -> Design {
-  Design.new(names.words().map(name => field(name, 9)), rules)
-}
+import ./fixtures { ample_design, design_of }
+import ./model { Drawn, field, forbids, pair, possible_pair, rule, rule_of }
 
 // A cautious proposal is marked with a star.
 fn proposed(design: Design, rejected: Pair, limit: Limit = 100) -> List<Text> {
@@ -87,12 +84,11 @@ test "proposals agree with trying every rule" (
 ) {
   // Only a few rules are declared, so that many different pairs are possible.
   rules = drawn.first_items(3).map(each => rule_of(each))
-  var design = Design.new(model.ample_fields(), rules)
+  var design = ample_design(rules)
   for flags in approvals { design.approve(possible_pair(flags, rules)) }
   rejected = possible_pair(objection, rules)
   remedies = model.every_rule().filter(
-    each => model.breaks(each, rejected.first, rejected.second)
-      and design.approved.all(kept => not model.breaks(each, kept.first, kept.second))
+    each => forbids(each, rejected) and design.approved.all(kept => not forbids(each, kept))
   )
 
   if remedies.is_empty() {

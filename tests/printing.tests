@@ -1,15 +1,15 @@
 // The designer judges rows by eye, so values that differ have to look different.
 import armstrong { Design, Field, Pair, Problem, Rule, Shortage }
 import unicode
+import ./fixtures { three_rooms }
 import ./model { rule }
 
-test "a room with a space after it doesn't seem to be in two buildings" {
-  fields = [
-    Field { name: "room", samples: ["A1", "A2", "A1 "] },
-    Field { name: "building", samples: ["North", "South"] },
-  ]
+fn lines_for_rooms(samples: [Text]) -> List<Text> {
+  "{three_rooms(samples)}".lines().map(line => copy line)
+}
 
-  expect "{Design.new(fields, [rule("room", "building")])}".lines()
+test "a room with a space after it doesn't seem to be in two buildings" {
+  expect lines_for_rooms(["A1", "A2", "A1 "])
     == [`#  room   building`, `0  "A1"   North`, `1  "A2"   North`, `2  "A1 "  South`]
 }
 
@@ -88,15 +88,6 @@ test "case 1: a carriage return can't hide a pair's first row" {
   wrong = Pair { first: ["A1", "Mon\r"], second: ["A1", "Tue\r"] }
   :question(question) = Design.new(fields, []).narrow(wrong, "day") else panic("room is a suspect")
   expect "{question}".starts_with("{printed} have nothing in common")
-}
-
-fn lines_for_rooms(rooms: [Text]) -> List<Text> {
-  fields = [
-    Field { name: "room", samples: rooms },
-    Field { name: "building", samples: ["North", "South"] },
-  ]
-
-  "{Design.new(fields, [rule("room", "building")])}".lines().map(line => copy line)
 }
 
 test "case 2: a tab and a direction control don't print as the same text" {

@@ -1,11 +1,10 @@
 // A refusal has to name what's at fault, so each of these has something blameless on either side.
 import armstrong { Design, Field, Pair, Problem }
+import ./fixtures { ample_design }
 import ./model { Drawn, field, pair, rule, rule_of }
 
-fn design_of(rules: [armstrong.Rule]) -> Design { Design.new(model.ample_fields(), rules) }
-
 test "a rule is refused for an approved pair that it forbids" {
-  var design = design_of([])
+  var design = ample_design([])
   pairs: List<Pair> = [
     pair("1 1 1 1 1", "2 2 1 1 1"),
     pair("1 1 1 1 1", "1 2 1 1 1"),
@@ -17,7 +16,7 @@ test "a rule is refused for an approved pair that it forbids" {
 }
 
 test "a pair is refused for a declared rule that it breaks" {
-  var design = design_of([rule("a", "b"), rule("c", "d"), rule("a", "e")])
+  var design = ample_design([rule("a", "b"), rule("c", "d"), rule("a", "e")])
   broken = pair("1 1 1 1 1", "2 2 1 2 2")
   expect design.approve(broken) fails :already_forbidden(rule("c", "d"))
   expect design.object_to(broken) fails :already_forbidden(rule("c", "d"))
@@ -25,9 +24,9 @@ test "a pair is refused for a declared rule that it breaks" {
 
 test "an unknown field is named, wherever it comes" {
   stray = each(rule("a z b", "c"), rule("a b", "z"))
-  expect design_of([rule("a", "b"), stray, rule("b", "c")]) fails :unknown_field("z")
+  expect ample_design([rule("a", "b"), stray, rule("b", "c")]) fails :unknown_field("z")
 
-  var design = design_of([])
+  var design = ample_design([])
   expect design.adopt(stray) fails :unknown_field("z")
   expect design.counterexample(stray) fails :unknown_field("z")
 }

@@ -1,7 +1,7 @@
 // Runs a designer's calls, in any order, on both a Design and plain lists.
 import armstrong { Design, Field, Pair, Rule }
 import random
-import ./model { Drawn, Name, rule_of }
+import ./model { Drawn, Name, forbids, possible_pair, rule_of }
 
 type Value = x | y | z | w
 
@@ -22,15 +22,6 @@ type Session {
 }
 
 fn flipped(pair: Pair) -> Pair { Pair { first: pair.second, second: pair.first } }
-
-fn pair_of(agrees: [Bool; 5]) -> Pair {
-  Pair {
-    first: agrees.map(_ => "x"),
-    second: agrees.map(is_same => if is_same { "x" } else { "y" }),
-  }
-}
-
-fn forbids(rule: Rule, pair: Pair) -> Bool { model.breaks(rule, pair.first, pair.second) }
 
 fn Session.approve(edit self, pair: Pair) {
   @design.approve(pair) catch :already_forbidden(broken) {
@@ -170,14 +161,15 @@ test "a design agrees with plain lists, whatever is asked of it" (steps: [Step],
     before = copy session.design.rows
     match step {
       :approve(agrees, is_flipped) => {
-        session.approve(if is_flipped { flipped(pair_of(agrees)) } else { pair_of(agrees) })
+        pair = possible_pair(agrees, [])
+        session.approve(if is_flipped { flipped(pair) } else { pair })
       }
       :withdraw(at, is_flipped) => if not session.approved.is_empty() {
         pair = session.approved.remove(at % session.approved.size)
         expect session.design.withdraw(if is_flipped { flipped(pair) } else { pair })
         expect not session.design.withdraw(pair)
       }
-      :object_to(agrees) => session.object_to(pair_of(agrees))
+      :object_to(agrees) => session.object_to(possible_pair(agrees, []))
       :adopt(drawn) => session.adopt(rule_of(drawn))
       :add_samples(name, values) => {
         session.design.add_samples(name.name, values.map(value => copy value.name))
@@ -188,7 +180,7 @@ test "a design agrees with plain lists, whatever is asked of it" (steps: [Step],
 
     expect step is :adopt(_) | :correct(_, _, _) or session.design.rows == before
     session.compare_lists()
-    expect session.design.closed == model.names.filter(name => marks[name[0] - 'a'])
+    expect session.design.closed == model.names.filter(name => marks[model.position_of(name)])
   }
 
   for asked in model.every_rule() {

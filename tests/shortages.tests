@@ -1,5 +1,6 @@
 // Compares the package's shortages with a search of every table that the samples could make.
 import armstrong { Design, Rule, Shortage }
+import ./fixtures { ample_design }
 import ./model { Drawn, field, rule, rule_of }
 
 const names: List<Text> = ["a", "b", "c"]
@@ -91,7 +92,7 @@ test "one sample, and another for each pair to review that differs there, is eno
   drawn: [Drawn],
 ) {
   rules = drawn.map(each => rule_of(each))
-  examples = Design.new(model.ample_fields(), rules).unreviewed()
+  examples = ample_design(rules).unreviewed()
   fields =
     model.names.map(name => field(name, 1 + examples.count(each => not each.shared.has(name))))
   expect Design.new(fields, rules).rows.size <= 1 + examples.size

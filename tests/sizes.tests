@@ -1,10 +1,7 @@
 import armstrong { Design, Field, Pair, Proposal, Rule }
 import random
-import ./model { field, rule }
-
-fn numbered(count: Size, rules: [Rule]) -> Design {
-  Design.new(List.filled_by(count, at => field("f{at}", 2000)), rules)
-}
+import /test/wide { pair_that_differs, wide_design }
+import ./model { rule }
 
 // Each of `count` pairs of fields determines f0, which then has 2 ^ count gaps.
 fn rival_pairs(count: Size) -> List<Rule> {
@@ -13,18 +10,18 @@ fn rival_pairs(count: Size) -> List<Rule> {
 
 test "rules that later ones make redundant don't slow the search" {
   rules = rival_pairs(25) + List.filled_by(25, at => rule("f{2 * at + 1}", "f0"))
-  expect numbered(51, rules).unreviewed().size == 51
+  expect wide_design(51, rules).unreviewed().size == 51
 }
 
 test "a hundred fields can have one key" {
-  design = numbered(100, List.filled_by(100, at => rule("f0", "f{at}")))
+  design = wide_design(100, List.filled_by(100, at => rule("f0", "f{at}")))
   expect design.rows.size == 101
   expect design.counterexample(rule("f0", "f99")) is none
   expect design.counterexample(rule("f99", "f0")) is not none
 }
 
 test "pairs are listed however far apart their rows are" {
-  var design = numbered(80, List.filled_by(80, at => rule("f0", "f{at}")))
+  var design = wide_design(80, List.filled_by(80, at => rule("f0", "f{at}")))
   examples = design.unreviewed()
   expect examples.size == 80
   expect examples.any(example => example.positions.1 - example.positions.0 >= 70)
@@ -34,19 +31,12 @@ test "pairs are listed however far apart their rows are" {
 }
 
 test "hundreds of gaps fit in a few dozen rows" {
-  design = numbered(17, rival_pairs(8))
+  design = wide_design(17, rival_pairs(8))
   expect design.unreviewed().size == 256 + 16 and design.rows.size <= 50
 }
 
-fn pair_that_differs(count: Size, differs: fn(Size) -> Bool) -> Pair {
-  Pair {
-    first: List.filled_by(count, _ => "x"),
-    second: List.filled_by(count, at => if differs(at) { "y" } else { "x" }),
-  }
-}
-
 test "hundreds of approvals from real data don't stall an objection" {
-  var design = numbered(30, []), rng = random.new(1)
+  var design = wide_design(30, []), rng = random.new(1)
   for _ in 0..300 {
     design.approve(pair_that_differs(30, _ => rng.below(2) == 0))
   }
@@ -67,7 +57,7 @@ test "an objection with few proposals is quick, whatever was approved on the way
   drawn: [Other; 3],
 ) {
   needed = Set.of(drawn).keys().sorted()
-  var design = numbered(40, []), rng = random.new(seed)
+  var design = wide_design(40, []), rng = random.new(seed)
   for _ in 0..100 {
     design.approve(pair_that_differs(40, at => at == 0 or at == drawn[0] or rng.below(2) == 0))
   }
@@ -135,7 +125,7 @@ test "an objection spends little on rules that are longer than those it returns"
   do_keys_untangle: Bool,
 ) {
   keys: List<Text> = ["k0", "k1", "k2"]
-  needed = List.filled_by(3, at => "n{at}").filter(name => needs[name[1] - '0'])
+  needed = List.filled_by(3, at => at).filter(at => needs[at]).map(at => "n{at}")
   rivals = List.filled_by(30, at => ["a{at}", "b{at}"] + if do_keys_untangle { keys } else { [] })
   var names = Set.of(["tangled", "plain"] + keys + needed + rivals.join([])).keys()
   var rng = random.new(seed)

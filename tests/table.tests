@@ -1,19 +1,14 @@
 import armstrong { Design, Field, Shortage }
+import ./fixtures { ample_design, three_rooms }
 import ./model { Drawn, field, rule, rule_of }
 
 test "a building has two rooms, but no room is in two buildings" {
-  fields = [
-    Field { name: "room", samples: ["101", "102", "201"] },
-    Field { name: "building", samples: ["North", "South"] },
-  ]
-
-  design = Design.new(fields, [rule("room", "building")])
-  expect design.rows == [["101", "North"], ["102", "North"], ["201", "South"]]
+  expect three_rooms().rows == [["101", "North"], ["102", "North"], ["201", "South"]]
 }
 
 test "a rule holds exactly when it follows" (drawn: [Drawn]) {
   rules = drawn.map(each => rule_of(each))
-  design = Design.new(model.ample_fields(), rules)
+  design = ample_design(rules)
   for asked in model.every_rule() {
     expect model.holds(asked, design.rows) == model.follows(asked, rules)
   }
@@ -22,10 +17,10 @@ test "a rule holds exactly when it follows" (drawn: [Drawn]) {
 test "rules that say the same give the same table, however they're written" (drawn: [Drawn]) {
   // Only a few rules are declared, so that there are many gaps to put in order.
   rules = drawn.first_items(4).map(each => rule_of(each))
-  rows = Design.new(model.ample_fields(), rules).rows
+  rows = ample_design(rules).rows
   implied = model.every_rule().filter(each => model.follows(each, rules))
   for same in [rules.reversed(), implied, implied.reversed() + rules] {
-    expect Design.new(model.ample_fields(), same).rows == rows
+    expect ample_design(same).rows == rows
   }
 }
 
