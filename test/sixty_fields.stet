@@ -44,7 +44,7 @@ fn main() -> u8 {
   // Each field determines all the earlier ones, but only the next of the later ones.
   ladder = fields.flat_map(given => fields.first_items(given + 2).map(at => arrow(given, at)))
 
-  halves_timing = timed("case 8", halves, :still_wrong)
+  halves_timing = timed("thirty pairs, of which either will do", halves, :still_wrong)
   timings = [
     halves_timing,
     timed("3,000 approvals", real, :fine),

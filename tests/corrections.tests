@@ -4,7 +4,7 @@ import ./model { field, pair, rule }
 
 fn misspelled() -> Design { rooms("Nroth South") }
 
-test "case 1: the samples, the table and the approvals are corrected" {
+test "a correction reaches the samples, the table and the approvals" {
   var design = misspelled()
   design.approve(pair("A1 Nroth 30 Mon", "A2 Nroth 30 Mon"))
   unreviewed = design.unreviewed().map(example => example.positions)
@@ -19,7 +19,7 @@ test "case 1: the samples, the table and the approvals are corrected" {
   expect design.rules == misspelled().rules
 }
 
-test "case 2: a sample that isn't used yet is corrected for later tables" {
+test "a sample that isn't used yet is corrected for later tables" {
   var design = misspelled()
   design.correct("room", "B2", "C7")
   expect design.rows == misspelled().rows and design.samples[0] == ["A1", "A2", "B1", "C7"]
@@ -28,7 +28,7 @@ test "case 2: a sample that isn't used yet is corrected for later tables" {
   expect lines_of(design)[4] == "C7 Nroth 80 Mon"
 }
 
-test "case 3: a value that's only in an approved pair adds no sample" {
+test "a value that's only in an approved pair adds no sample" {
   var design = misspelled()
   design.approve(pair("Z9 Esat 5 Sun", "Z8 Esat 7 Sat"))
   design.correct("building", "Esat", "East")
@@ -44,7 +44,7 @@ test "a value is found in either row of an approved pair" {
   expect design.approved == [pair("Y9 East 5 Sun", "Y8 East 7 Sat")]
 }
 
-test "case 4: only whole values of that field change, and it stays closed" {
+test "only whole values of that field change, and it stays closed" {
   fields = [
     Field { name: "origin", samples: ["Lyon", "Lyon Est", "lyon"], is_closed: true },
     Field { name: "destination", samples: ["Lyon", "Oslo"] },
@@ -65,7 +65,7 @@ fn make_idle_requests(edit design: Design) {
   design.correct("building", "Nroth", "Nroth")
 }
 
-test "case 5: refusals, and the same spelling twice, change nothing" {
+test "refused corrections, and the same spelling twice, change nothing" {
   var design = misspelled()
   if each(false, true) { design.approve(pair("A1 Nroth 30 Mon", "A2 Nroth 30 Mon")) }
   before = copy design
@@ -73,7 +73,7 @@ test "case 5: refusals, and the same spelling twice, change nothing" {
   expect are_alike(design, before)
 }
 
-test "case 6: after a correction, a narrowing has to start again" {
+test "after a correction, a narrowing has to start again" {
   var design = misspelled()
   question = first_question(design)
   design.correct("building", "Nroth", "North")
@@ -86,7 +86,7 @@ test "case 6: after a correction, a narrowing has to start again" {
   expect design.approved == [again.pair]
 }
 
-test "case 6: after requests that change nothing, the narrowing goes on" {
+test "after requests that change nothing, the narrowing goes on" {
   var design = misspelled()
   question = first_question(design)
   make_idle_requests(edit design)
@@ -116,7 +116,7 @@ test "later questions use the corrected samples" {
   expect first_question(design).pair == pair("A1 Nroth 30 Mon", "C7 Nroth 80 Mon")
 }
 
-test "case 7: the table isn't rebuilt" {
+test "a correction doesn't rebuild the table" {
   fields = [
     Field { name: "a", samples: ["a1", "a2", "a3"] },
     Field { name: "b", samples: ["b1", "b2"] },
@@ -253,7 +253,7 @@ test "after a merge, a rule that doesn't follow still meets its shortage" {
   expect are_alike(design, merged())
 }
 
-test "case 8: after a refused merge, the slip is corrected to an unused sample or a new value" {
+test "after a refused merge, the slip is corrected to an unused sample or a new value" {
   var design = rooms("North Nroth South")
   expect design.correct("building", "Nroth", "North") fails :would_hide(_)
 

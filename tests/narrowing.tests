@@ -14,7 +14,7 @@ test "rows that share nothing make the blamed field constant, with no question" 
   expect rule_in(step) == rule("", "seats")
 }
 
-test "case 5: a blame is refused for just the approvals in its way" {
+test "a blame is refused for just the approvals in its way" {
   var design = rooms()
   sizes = pair("B1 South 30 Mon", "B1 South 80 Mon")
   days = pair("B2 South 30 Mon", "B2 South 30 Tue")
@@ -28,7 +28,7 @@ test "case 5: a blame is refused for just the approvals in its way" {
   expect design.narrow(wrong, "floor") fails :unknown_field("floor")
 }
 
-test "case 5: a pair that's impossible is refused, whatever is blamed" {
+test "a pair that's impossible is refused, whatever is blamed" {
   blamed = each("room", "building", "seats", "day", "floor")
   expect rooms()
     .narrow(pair("A1 North 30 Mon", "A1 South 80 Mon"), blamed) fails :already_forbidden(
@@ -50,7 +50,7 @@ fn transcript(edit design: Design, wrong: Pair, blamed: Text, answers: [Answer])
   lines + ["{rule_in(step) else panic("every question has been answered")}"]
 }
 
-test "case 1: the room determines the seats" {
+test "two questions find that the room determines the seats" {
   var design = rooms()
   expect transcript(edit design, two_sizes(), "seats", [:fine, :still_wrong])
     == ["room: A2 North 80 Mon", "day: A1 North 80 Tue", "room -> seats"]
@@ -58,14 +58,14 @@ test "case 1: the room determines the seats" {
   expect design.rules == rooms().rules and design.rows == rooms().rows
 }
 
-test "case 1: an earlier approval saves a question" {
+test "an earlier approval saves a question" {
   var design = rooms()
   design.approve(pair("B1 South 30 Tue", "B2 South 80 Tue"))
   expect transcript(edit design, two_sizes(), "seats", [:still_wrong])
     == ["day: A1 North 80 Tue", "room -> seats"]
 }
 
-test "case 2: with values of my own, and no suspect kept" {
+test "a pair with values of my own is narrowed until no suspect is kept" {
   var design = rooms()
   wrong = pair("Z9 East 5 Sun", "Z9 East 7 Sat")
   expect transcript(edit design, wrong, "seats", [:still_wrong, :still_wrong])
@@ -80,7 +80,7 @@ fn lettered(names: Str, rules: [Rule]) -> Design {
   Design.new(fields, rules)
 }
 
-test "case 3: a chain is tried from its head" {
+test "a chain is tried from its head" {
   var design = lettered("zip buyer order city", [rule("order", "buyer"), rule("buyer", "zip")])
   wrong = pair("z1 b1 o1 c1", "z1 b1 o1 c2")
   expect transcript(edit design, wrong, "city", [:still_wrong, :still_wrong, :may_differ])
@@ -88,7 +88,7 @@ test "case 3: a chain is tried from its head" {
   expect design.approved.is_empty()
 }
 
-test "case 4: of two keys, only the first is tried" {
+test "of two keys, only the first is tried" {
   rules = [rule("person", "login"), rule("login", "person"), rule("person", "dept")]
   var design = lettered("person login dept manager", rules)
   wrong = pair("p1 l1 d1 m1", "p1 l1 d1 m2")
@@ -104,7 +104,7 @@ test "a narrowing meets no shortage, though adopting its rule may" {
   expect design.adopt(rule("a", "b")) fails :too_few_samples(_)
 }
 
-test "case 6: after an approval or an adoption, any answer is out of date" {
+test "after an approval or an adoption, any answer is out of date" {
   var design = rooms()
   question = question_in(design.narrow(two_sizes(), "seats"))
   if each(true, false) {
@@ -118,7 +118,7 @@ test "case 6: after an approval or an adoption, any answer is out of date" {
   expect design.approved == before
 }
 
-test "case 6: after more samples, the narrowing goes on" {
+test "after more samples, the narrowing goes on" {
   var design = rooms()
   first = question_in(design.narrow(two_sizes(), "seats"))
   design.add_samples("room", ["C1"])
@@ -193,7 +193,7 @@ fn implied_by(given: [Text], rules: [Rule]) -> Set<Text> {
   known
 }
 
-test "case 7: three narrowings recover three forgotten rules on twelve fields" {
+test "three narrowings recover three forgotten rules on twelve fields" {
   names = "order date customer cname city zip product pname price qty line paid"
   declared: List<Rule> = [
     rule("order", "date"),

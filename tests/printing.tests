@@ -73,7 +73,7 @@ test "what can't be seen is spelled out" {
     == `("café", "a\u{9}b") and ("cafe\u{301}", "a\\\"b")`
 }
 
-test "case 1: a carriage return can't hide a pair's first row" {
+test "a carriage return can't hide a pair's first row" {
   pair = Pair { first: ["A1", "Mon\r"], second: ["A2", "Tue\r"] }
   printed = `("A1", "Mon\u{d}") and ("A2", "Tue\u{d}")`
   expect "{pair}" == printed
@@ -90,7 +90,7 @@ test "case 1: a carriage return can't hide a pair's first row" {
   expect "{question}".starts_with("{printed} have nothing in common")
 }
 
-test "case 2: a tab and a direction control don't print as the same text" {
+test "a tab and a direction control don't print as the same text" {
   expect lines_for_rooms(["A\t1", "A2", "A\u{202a}1"]) == [
     `#  room          building`,
     `0  "A\u{9}1"     North`,
@@ -221,7 +221,7 @@ fn rooms_in_print(third: Text) -> List<Text> {
   lines_for_rooms(["A-1", "A-2", third])[1..].map(line => copy line.words().list()[1])
 }
 
-test "case 6: a word processor's hyphen doesn't put a room in two buildings" {
+test "a word processor's hyphen doesn't put a room in two buildings" {
   expect rooms_in_print("A\u{2011}1") == [`"A-1"`, `"A-2"`, `"A\u{2011}1"`]
   expect rooms_in_print("A-1\u{2800}") == [`"A-1"`, `"A-2"`, `"A-1\u{2800}"`]
   expect rooms_in_print("B\u{2011}1") == ["A-1", "A-2", "B\u{2011}1"]

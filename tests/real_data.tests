@@ -15,7 +15,7 @@ fn timetable_row(i: Int) -> List<Text> {
   ]
 }
 
-test "case 3: each two rows of a timetable are approved, in order and once" {
+test "each two rows of a timetable are approved, in order and once" {
   names = "room building teacher course day hour seats is_lab".words().list()
   var design = Design.new(names.map(name => field(name, 10)), [rule("room", "building")])
   rows = List.filled_by(500, i => timetable_row(i))
@@ -66,7 +66,7 @@ fn survey(names: [Text]) -> Design {
   design
 }
 
-test "case 4: a hundred short rules are found quickly, wherever q56 stands" {
+test "a hundred short rules are found quickly, wherever q56 stands" {
   questions = List.filled_by(56, j => "q{j}")
   var names: List<Text> = ["country", "year", "source"] + questions
   names.insert(each(0, 1, 2, 59), "q56")

@@ -84,7 +84,7 @@ fn refusal_of(fields: [Field], rules: [armstrong.Rule]) -> Text? {
 
 const caveat = " (for the tables that were tried; another may need fewer)"
 
-test "case 5: a shortage doesn't state as fact what another order of the fields disproves" {
+test "a shortage doesn't state as fact what another order of the fields disproves" {
   fields = "e d c b a".words().map(name => Field { name, samples: ["yes", "no"], is_closed: true })
   rules = [rule("c d", "a"), rule("a e", "b")]
   expect refusal_of(fields.reversed(), rules) is none

@@ -103,7 +103,7 @@ test "with a limit of 0, a trillion bold proposals take no time" {
   expect proposals.map(each => each.is_cautious) == [true]
 }
 
-test "case 8: thirty questions find one of a billion rules" {
+test "thirty questions find one of a billion rules" {
   var design = either_of_each(30)
   var step = design.narrow(pair_that_differs(61, at => at == 60), "z")
   for at in 1..=30 {
