@@ -214,45 +214,6 @@ test "two of the table's values are merged, if it still obeys just the declared 
   expect design.samples[0] == ["a2", "a1"]
 }
 
-// Three of the table's b's become two, which is too few for any table that would be built now.
-fn merged() -> Design {
-  fields = [
-    Field { name: "a", samples: ["a1", "a2", "a3"] },
-    Field { name: "b", samples: ["b1", "b2", "b3"] },
-    Field { name: "c", samples: ["c1", "c2"] },
-    Field { name: "d", samples: ["d1", "d2", "d3", "d4"] },
-  ]
-
-  var design = Design.new(fields, [rule("a c", "b"), rule("a d", "c"), rule("a b", "d")])
-  design.correct("b", "b3", "b2")
-  design
-}
-
-test "after a merge, a rule that already follows is adopted, and the table stays" {
-  var design = merged()
-  :question(question) =
-    design.narrow(pair("a1 b1 c1 d1", "a2 b1 c1 d3"), "d") else panic("b and c are suspects")
-  added = each(rule("a c", "b"), rule("a b", "c"), rule("a", "a"))
-  design.adopt(added)
-  expect design.rules == merged().rules + [added]
-  expect lines_of(design)
-    == ["a1 b1 c1 d1", "a1 b2 c2 d2", "a2 b1 c1 d3", "a2 b2 c2 d2", "a3 b1 c2 d1", "a3 b2 c1 d3"]
-  expect design.answer(question, each(Answer.all)) fails :out_of_date
-}
-
-test "after a merge, the table is still rebuilt if there are samples enough" {
-  var design = merged()
-  design.add_samples("b", ["b4"])
-  design.adopt(rule("a c", "b"))
-  expect design.rows.any(row => row[1] == "b4")
-}
-
-test "after a merge, a rule that doesn't follow still meets its shortage" {
-  var design = merged()
-  expect design.adopt(rule("b", "c")) fails :too_few_samples(_)
-  expect are_alike(design, merged())
-}
-
 test "after a refused merge, the slip is corrected to an unused sample or a new value" {
   var design = rooms("North Nroth South")
   expect design.correct("building", "Nroth", "North") fails :would_hide(_)

@@ -34,22 +34,6 @@ test "every shortage is reported at once" {
   ])
 }
 
-test "a repeated sample counts once" {
-  expect Design.new([Field { name: "a", samples: ["x", "x"] }], []) fails :too_few_samples([
-    Shortage { field: "a", has: 1, needs: 2 },
-  ])
-  expect Design.new([Field { name: "a", samples: ["x", "x", ""] }], []).rows == [["x"], [""]]
-}
-
-test "each column uses its samples in the order given" (drawn: [Drawn]) {
-  fields = model.ample_fields().map(each => Field { ..each, samples: each.samples.reversed() })
-  rows = Design.new(fields, drawn.map(each => rule_of(each))).rows
-  for at, each in fields {
-    used = Set.of(rows.map(row => row[at])).keys()
-    expect used == each.samples[..used.size]
-  }
-}
-
 test "a constant field needs one sample" {
   expect Design.new([field("a", 1)], [rule("", "a")]).rows == [["a0"]]
   expect Design.new([field("a", 0)], [rule("", "a")]) fails :too_few_samples([

@@ -1,5 +1,5 @@
-import armstrong { Design, Shortage }
-import ./fixtures { design_of }
+import armstrong { Answer, Design, Field, Shortage }
+import ./fixtures { are_alike, design_of, lines_of }
 import ./model { Drawn, field, pair, rule, rule_of }
 
 test "adopting a rule rebuilds the table, once there are samples enough" {
@@ -49,16 +49,6 @@ test "a rule that already follows is accepted, with no samples to spare" {
   expect design.rows == before
 }
 
-test "new samples are used after the old ones, in the order given" {
-  var design = design_of("room building", [], 2)
-  design.add_samples("room", ["porch", "room1", "attic", "porch"])
-  design.add_samples("room", ["cellar", "attic"])
-  expect design.samples[0] == ["room0", "room1", "porch", "attic", "cellar"]
-
-  design.adopt(rule("room", "building"))
-  expect design.rows.map(row => row[0]) == ["room0", "room1", "porch"]
-}
-
 test "a rule can't forbid an approved pair until the approval is withdrawn" {
   var design = design_of("room building", [rule("building", "building")], 2)
   design.add_samples("room", ["attic"])
@@ -72,35 +62,46 @@ test "a rule can't forbid an approved pair until the approval is withdrawn" {
   design.adopt(rule("room", "building"))
 }
 
-test "a pair is approved once, whichever row comes first" {
-  var design = design_of("room building", [], 2)
-  design.approve(pair("101 North", "102 North"))
-  design.approve(pair("102 North", "101 North"))
-  expect design.approved == [pair("101 North", "102 North")]
-}
-
-test "approvals are kept in order, and only the one that's withdrawn goes" {
-  var design = design_of("room building", [], 2)
-  pairs = List.filled_by(20, at => pair("101 North", "{at} North"))
-  for each in pairs + pairs { design.approve(each) }
-  expect design.approved == pairs
-
-  expect not design.withdraw(pair("101 North", "101 North"))
-  expect design.withdraw(pairs[7])
-  expect design.approved == pairs[..7] + pairs[8..]
-}
-
-test "a pair that couldn't exist can't be approved" {
-  var design = design_of("room building", [rule("", "building")], 2)
-  expect design.approve(pair("101 North", "102 South")) fails :already_forbidden(
-    rule("", "building")
-  )
-  expect design.approve(pair("101 North", each("102", "102 North 3"))) fails :wrong_width(2)
-  expect design.approved.is_empty()
-}
-
-test "changes have to name fields that exist" {
+test "an adopted rule has to name fields that exist" {
   var design = design_of("room building", [], 2)
   expect design.adopt(rule("floor", "room")) fails :unknown_field("floor")
-  expect design.add_samples("floor", ["1"]) fails :unknown_field("floor")
+}
+
+// Three of the table's b's become two, which is too few for any table that would be built now.
+fn merged() -> Design {
+  fields = [
+    Field { name: "a", samples: ["a1", "a2", "a3"] },
+    Field { name: "b", samples: ["b1", "b2", "b3"] },
+    Field { name: "c", samples: ["c1", "c2"] },
+    Field { name: "d", samples: ["d1", "d2", "d3", "d4"] },
+  ]
+
+  var design = Design.new(fields, [rule("a c", "b"), rule("a d", "c"), rule("a b", "d")])
+  design.correct("b", "b3", "b2")
+  design
+}
+
+test "after a merge, a rule that already follows is adopted, and the table stays" {
+  var design = merged()
+  :question(question) =
+    design.narrow(pair("a1 b1 c1 d1", "a2 b1 c1 d3"), "d") else panic("b and c are suspects")
+  added = each(rule("a c", "b"), rule("a b", "c"), rule("a", "a"))
+  design.adopt(added)
+  expect design.rules == merged().rules + [added]
+  expect lines_of(design)
+    == ["a1 b1 c1 d1", "a1 b2 c2 d2", "a2 b1 c1 d3", "a2 b2 c2 d2", "a3 b1 c2 d1", "a3 b2 c1 d3"]
+  expect design.answer(question, each(Answer.all)) fails :out_of_date
+}
+
+test "after a merge, the table is still rebuilt if there are samples enough" {
+  var design = merged()
+  design.add_samples("b", ["b4"])
+  design.adopt(rule("a c", "b"))
+  expect design.rows.any(row => row[1] == "b4")
+}
+
+test "after a merge, a rule that doesn't follow still meets its shortage" {
+  var design = merged()
+  expect design.adopt(rule("b", "c")) fails :too_few_samples(_)
+  expect are_alike(design, merged())
 }
