@@ -1,5 +1,5 @@
 // Times narrowings on sixty suspects. Tests run on a simulated clock, so this is a script.
-import armstrong { Answer, Design, Field, Pair, Rule }
+import armstrong { Answer, Design, Rule }
 import random
 import ./wide { pair_that_differs, wide_design }
 

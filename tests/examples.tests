@@ -1,4 +1,4 @@
-import armstrong { Design, Example, Field, Pair }
+import armstrong { Example, Pair }
 import ./fixtures { ample_design, three_rooms }
 import ./model { Drawn, rule, rule_of }
 
@@ -43,21 +43,4 @@ test "an example's shared fields are just those in which its rows agree" (drawn:
       }
     }
   }
-}
-
-test "the table prints in columns" {
-  expect "{three_rooms()}" == "#  room  building\n0  101   North\n1  102   North\n2  201   South\n"
-}
-
-test "rules and problems print as words" {
-  expect "{rule("room slot", "course")}" == "room, slot -> course"
-  expect "{rule("", "campus")}" == "(nothing) -> campus"
-  _ = Design.new([model.field("a", 1), model.field("b", 0)], [rule("", "b")]) catch e {
-    expect "{e}"
-      == "a needs 2 sample values but has 1; b needs 1 sample value but has 0"
-        + " (for the tables that were tried; another may need fewer)"
-    return
-  }
-
-  panic("the samples were too few")
 }

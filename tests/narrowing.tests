@@ -1,4 +1,4 @@
-import armstrong { Answer, Design, Field, Pair, Question, Rule, Step }
+import armstrong { Answer, Design, Field, Pair, Rule }
 import ./fixtures { question_in, rooms, rule_in, two_sizes }
 import ./model { pair, rule }
 
@@ -166,19 +166,6 @@ test "a question can be answered again, until the answer is fine" {
   expect question_in(design.answer(question, :still_wrong)).suspect == "building"
   expect question_in(design.answer(question, :fine)).suspect == "day"
   expect design.answer(question, :still_wrong) fails :out_of_date
-}
-
-test "a question prints as words" {
-  expect "{question_in(rooms().narrow(two_sizes(), "seats"))}"
-    == "(A1, North, 30, Mon) and (A2, North, 80, Mon) have the same building, day, "
-      + "but not the same room. Should they still have the same seats?"
-}
-
-test "a sample that looks like my value is quoted in a question" {
-  design = Design.new([Field { name: "room", samples: ["A1 ", "A1"] }, model.field("seats", 2)], [])
-  expect "{question_in(design.narrow(pair("A1 30", "A1 80"), "seats"))}"
-    == `("A1", "30") and ("A1 ", "80") have nothing in common, not even room. `
-      + "Should they still have the same seats?"
 }
 
 // Returns the fields in which two rows have to agree, if they agree in `given`.

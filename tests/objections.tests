@@ -1,6 +1,6 @@
 import armstrong { Design, Field, Limit, Pair, Proposal, Rule }
 import ./fixtures { ample_design, design_of }
-import ./model { Drawn, field, forbids, pair, possible_pair, rule, rule_of }
+import ./model { Drawn, forbids, pair, possible_pair, rule, rule_of }
 
 // A cautious proposal is marked with a star.
 fn proposed(design: Design, rejected: Pair, limit: Limit = 100) -> List<Text> {

@@ -1,8 +1,108 @@
-// The designer judges rows by eye, so values that differ have to look different.
+// How tables, pairs, rules, questions and refusals print.
 import armstrong { Design, Field, Pair, Problem, Rule, Shortage }
 import unicode
-import ./fixtures { three_rooms }
-import ./model { rule }
+import ./fixtures { question_in, rooms, three_rooms, two_sizes }
+import ./model { Drawn, field, pair, rule, rule_of }
+
+test "the table prints in columns" {
+  expect "{three_rooms()}" == "#  room  building\n0  101   North\n1  102   North\n2  201   South\n"
+}
+
+test "rules and problems print as words" {
+  expect "{rule("room slot", "course")}" == "room, slot -> course"
+  expect "{rule("", "campus")}" == "(nothing) -> campus"
+  _ = Design.new([field("a", 1), field("b", 0)], [rule("", "b")]) catch e {
+    expect "{e}"
+      == "a needs 2 sample values but has 1; b needs 1 sample value but has 0"
+        + " (for the tables that were tried; another may need fewer)"
+    return
+  }
+
+  panic("the samples were too few")
+}
+
+test "a question prints as words" {
+  expect "{question_in(rooms().narrow(two_sizes(), "seats"))}"
+    == "(A1, North, 30, Mon) and (A2, North, 80, Mon) have the same building, day, "
+      + "but not the same room. Should they still have the same seats?"
+}
+
+fn sentence(problem: Problem) -> Text { "{problem}" }
+
+test sentence {
+  :duplicate_field("room")              => `two fields are named "room"`
+  :unknown_field("floor")               => `no field is named "floor"`
+  :wrong_width(1)                       => "each row has to have 1 value"
+  :already_forbidden(rule("a b", "c"))  => "the pair already breaks the rule a, b -> c"
+  :forbids_approved(pair("1 2", "1 3")) => "the rule forbids the approved pair (1, 2) and (1, 3)"
+  :cannot_forbid([])                    => "no rule can forbid two rows that are the same"
+  :already_same("room")                 => "the rows already have the same room"
+  :out_of_date                          => "the design has changed since the question was asked, so start again"
+}
+
+test "a refused objection lists each pair in its way" {
+  expect sentence(:cannot_forbid([pair("1", "2"), pair("3", "4")]))
+    == "no rule can forbid the pair and still allow these approved ones: (1) and (2); (3) and (4)"
+}
+
+test "a refused narrowing names the blamed field, and lists each pair in its way" {
+  expect sentence(:cannot_blame("a", [pair("1", "2"), pair("3", "4")]))
+    == "no rule for a can forbid the pair and still allow these approved ones: "
+      + "(1) and (2); (3) and (4)"
+}
+
+test "an unknown spelling is quoted, so that what's wrong with it shows" {
+  expect sentence(:unknown_value("building", "Nroth "))
+    == `building has no sample or approved value "Nroth "`
+  expect sentence(:unknown_value("building", "Nroth\u{a0}"))
+    == `building has no sample or approved value "Nroth\u{a0}"`
+}
+
+test "a refused correction names the pair and the rule that it would break" {
+  expect sentence(:would_break(rule("a", "b"), pair("1 2", "3 4")))
+    == "with one spelling for both, (1, 2) and (3, 4) would break the rule a -> b"
+}
+
+test "a refused correction names the rule that it would hide" {
+  expect sentence(:would_hide(rule("a", "b")))
+    == "with one spelling for both, the table would obey a -> b, though the rules don't say so"
+}
+
+fn refusal_of(fields: [Field], rules: [Rule]) -> Text? {
+  _ = Design.new(fields, rules) catch e { return "{e}" }
+  none
+}
+
+const caveat = " (for the tables that were tried; another may need fewer)"
+
+test "a shortage doesn't state as fact what another order of the fields disproves" {
+  fields = "e d c b a".words().map(name => Field { name, samples: ["yes", "no"], is_closed: true })
+  rules = [rule("c d", "a"), rule("a e", "b")]
+  expect refusal_of(fields.reversed(), rules) is none
+  expect refusal_of(fields, rules) == "d needs 3 sample values but has 2{caveat}"
+
+  scant = [Field { name: "room", samples: ["A1"] }, Field { name: "building", samples: ["North"] }]
+  expect refusal_of(scant, [rule("room", "building")])
+    == "room needs 3 sample values but has 1; building needs 2 sample values but has 1{caveat}"
+}
+
+type SampleCount = Int where 0 <= it <= 3
+
+test "every shortage gives its counts, and then says once what they're true of" (
+  drawn: [Drawn],
+  counts: [SampleCount; 5],
+) {
+  fields = List.filled_by(5, at => field(model.names[at], counts[at]))
+  _ = Design.new(fields, drawn.map(each => rule_of(each))) catch e {
+    :too_few_samples(lacking) = e else panic("the rules' fields are known")
+    printed = "{e}"
+    expect printed.ends_with(caveat) and printed.count(caveat) == 1
+    expect lacking.all(each => printed.contains("{each.field} needs {each.needs} sample"))
+    return
+  }
+}
+
+// The designer judges rows by eye, so values that differ have to look different.
 
 fn lines_for_rooms(samples: [Text]) -> List<Text> {
   "{three_rooms(samples)}".lines().map(line => copy line)
@@ -13,9 +113,16 @@ test "a room with a space after it doesn't seem to be in two buildings" {
     == [`#  room   building`, `0  "A1"   North`, `1  "A2"   North`, `2  "A1 "  South`]
 }
 
+test "a sample that looks like my value is quoted in a question" {
+  design = Design.new([Field { name: "room", samples: ["A1 ", "A1"] }, field("seats", 2)], [])
+  expect "{question_in(design.narrow(pair("A1 30", "A1 80"), "seats"))}"
+    == `("A1", "30") and ("A1 ", "80") have nothing in common, not even room. `
+      + "Should they still have the same seats?"
+}
+
 test "a comma in a value doesn't pass for the end of it" {
-  pair = Pair { first: ["Smith, Jo", "1"], second: ["Smith", "Jo, 1"] }
-  expect "{pair}" == `("Smith, Jo", "1") and ("Smith", "Jo, 1")`
+  rows = Pair { first: ["Smith, Jo", "1"], second: ["Smith", "Jo, 1"] }
+  expect "{rows}" == `("Smith, Jo", "1") and ("Smith", "Jo, 1")`
 }
 
 table Piece  | text: Str {
@@ -53,8 +160,8 @@ test "values that differ look different, in a table and in a pair" (value: Value
     [_, above, below] = printed.lines() else panic("there are two rows below the heading")
     expect seen(above[1..]) != seen(below[1..])
 
-    pair = Pair { first: [first, second], second: [second, first] }
-    expect seen("{pair}") != seen("{Pair { first: pair.first, second: pair.first }}")
+    rows = Pair { first: [first, second], second: [second, first] }
+    expect seen("{rows}") != seen("{Pair { first: rows.first, second: rows.first }}")
   }
 }
 
@@ -74,11 +181,11 @@ test "what can't be seen is spelled out" {
 }
 
 test "a carriage return can't hide a pair's first row" {
-  pair = Pair { first: ["A1", "Mon\r"], second: ["A2", "Tue\r"] }
+  rows = Pair { first: ["A1", "Mon\r"], second: ["A2", "Tue\r"] }
   printed = `("A1", "Mon\u{d}") and ("A2", "Tue\u{d}")`
-  expect "{pair}" == printed
-  expect "{Problem.forbids_approved(pair)}" == "the rule forbids the approved pair {printed}"
-  expect "{model.pair("A1 Mon", "A2 Tue")}" == "(A1, Mon) and (A2, Tue)"
+  expect "{rows}" == printed
+  expect "{Problem.forbids_approved(rows)}" == "the rule forbids the approved pair {printed}"
+  expect "{pair("A1 Mon", "A2 Tue")}" == "(A1, Mon) and (A2, Tue)"
 
   fields = [
     Field { name: "room", samples: ["A1", "A2"] },
@@ -112,19 +219,19 @@ fn controls() -> List<Char> {
 fn lines_that_show(value: Text) -> List<Text> {
   fields = [Field { name: "a", samples: ["x", "y"] }, Field { name: "b", samples: [value, "z"] }]
   design = Design.new(fields, [])
-  pair = Pair { first: ["x", value], second: ["x", "z"] }
-  :question(question) = design.narrow(pair, "b") else panic("a is a suspect")
+  rows = Pair { first: ["x", value], second: ["x", "z"] }
+  :question(question) = design.narrow(rows, "b") else panic("a is a suspect")
   refusals: List<Problem> = [
-    :forbids_approved(pair),
-    :cannot_forbid([pair]),
-    :cannot_blame("b", [pair]),
-    :would_break(rule("a", "b"), pair),
+    :forbids_approved(rows),
+    :cannot_forbid([rows]),
+    :cannot_blame("b", [rows]),
+    :would_break(rule("a", "b"), rows),
     :unknown_value("b", value),
   ]
 
-  flipped = Pair { first: pair.second, second: pair.first }
+  flipped = Pair { first: rows.second, second: rows.first }
   refusals.map(refusal => "{refusal}")
-    + ["{pair}", "{flipped}", "{question}", copy "{design}".lines()[1]]
+    + ["{rows}", "{flipped}", "{question}", copy "{design}".lines()[1]]
 }
 
 test "wherever a value is printed, its control characters are escaped" {
@@ -174,20 +281,20 @@ test "two different values in a column or a pair never print as the same text" {
 }
 
 test "a heading from a file with CR LF line ends can't hide a question's rows" {
-  design = Design.new([model.field("room", 2), model.field("day\r", 2)], [])
+  design = Design.new([field("room", 2), field("day\r", 2)], [])
   :question(question) =
-    design.narrow(model.pair("A1 Mon", "A1 Tue"), "day\r") else panic("room is a suspect")
+    design.narrow(pair("A1 Mon", "A1 Tue"), "day\r") else panic("room is a suspect")
   expect "{question}".ends_with(`Should they still have the same day\u{d}?`)
 }
 
 // Every sentence of the package's that can name a field. Each names this one.
 fn sentences_that_name(name: Text) -> List<Text> {
   design = Design.new([name, "b", "c"].map(title => Field { name: title, samples: ["x", "y"] }), [])
-  pair = model.pair("x x x", "x x y")
+  rows = pair("x x x", "x x y")
   steps = [
-    design.narrow(pair, "c"),
-    design.narrow(model.pair("x x x", "y x x"), name),
-    design.narrow(model.pair("x x x", "x y y"), "c"),
+    design.narrow(rows, "c"),
+    design.narrow(pair("x x x", "y x x"), name),
+    design.narrow(pair("x x x", "x y y"), "c"),
   ]
 
   rules = [Rule { given: [name], determines: "b" }, Rule { given: [], determines: name }]
@@ -198,9 +305,9 @@ fn sentences_that_name(name: Text) -> List<Text> {
     :too_few_samples([shortage]),
     :already_forbidden(rules[0]),
     :already_same(name),
-    :cannot_blame(name, [pair]),
+    :cannot_blame(name, [rows]),
     :unknown_value(name, "z"),
-    :would_break(rules[0], pair),
+    :would_break(rules[0], rows),
     :would_hide(rules[1]),
   ]
 

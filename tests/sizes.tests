@@ -1,4 +1,4 @@
-import armstrong { Design, Field, Pair, Proposal, Rule }
+import armstrong { Design, Field, Proposal, Rule }
 import random
 import /test/wide { pair_that_differs, wide_design }
 import ./model { rule }

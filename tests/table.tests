@@ -1,4 +1,4 @@
-import armstrong { Design, Field, Shortage }
+import armstrong { Design, Shortage }
 import ./fixtures { ample_design, three_rooms }
 import ./model { Drawn, field, rule, rule_of }
 
