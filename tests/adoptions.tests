@@ -105,3 +105,17 @@ test "after a merge, a rule that doesn't follow still meets its shortage" {
   expect design.adopt(rule("b", "c")) fails :too_few_samples(_)
   expect are_alike(design, merged())
 }
+
+test "a table that stayed is rebuilt by the next adoption that has samples enough" {
+  var design = merged()
+  design.adopt(rule("a b", "c"))
+  expect design.rows == merged().rows and design.unreviewed() == merged().unreviewed()
+  expect lines_of(design)[5] == "a3 b2 c1 d3"
+
+  design.add_samples("b", ["b4"])
+  expect design.rows == merged().rows
+
+  design.adopt(rule("a", "a"))
+  expect design.rules.size == 5 and lines_of(design)[5] == "a3 b4 c1 d3"
+  expect design.rows[..5] == merged().rows[..5]
+}

@@ -1,4 +1,4 @@
-import ./fixtures { design_of }
+import ./fixtures { design_of, first_question, question_in, rooms, rule_in }
 import ./model { pair, rule }
 
 test "a pair is approved once, whichever row comes first" {
@@ -26,4 +26,28 @@ test "a pair that couldn't exist can't be approved" {
   )
   expect design.approve(pair("101 North", each("102", "102 North 3"))) fails :wrong_width(2)
   expect design.approved.is_empty()
+}
+
+test "a pair that an answer approved is the same pair with its rows the other way" {
+  var design = rooms()
+  second = question_in(design.answer(first_question(design), :fine))
+  flipped = pair("A2 North 80 Mon", "A1 North 30 Mon")
+  design.approve(flipped)
+  expect design.approved == [pair("A1 North 30 Mon", "A2 North 80 Mon")]
+  expect rule_in(design.answer(second, :still_wrong)) == rule("room", "seats")
+  expect design.withdraw(flipped) and design.approved.is_empty()
+}
+
+test "a row with itself is approved once, and settles nothing" {
+  var design = rooms()
+  twice = design.example(2, 2) else panic("the table has five rows")
+  expect twice.shared == ["room", "building", "seats", "day"]
+
+  design.approve(twice.pair)
+  design.approve(twice.pair)
+  expect design.approved == [twice.pair] and design.unreviewed() == rooms().unreviewed()
+  expect design.object_to(twice.pair) fails :cannot_forbid([])
+
+  expect not design.withdraw(pair("A1 North 80", "A1 North 80"))
+  expect design.approved == [twice.pair]
 }

@@ -165,6 +165,18 @@ test "two approvals that become the same count once, whichever row comes first" 
     == [pair("Z9 East 5 Sun", "Z8 East 7 Sat"), pair("A1 Nroth 30 Mon", "A2 Nroth 30 Mon")]
 }
 
+test "a corrected approval is withdrawn by its new spelling, and not by its old one" {
+  var design = rooms("North Nroth South")
+  slipped = design.example(0, 4) else panic("the table has five rows")
+  expect slipped.pair == pair("A1 North 30 Mon", "B1 Nroth 30 Mon")
+
+  design.approve(slipped.pair)
+  design.correct("building", "Nroth", "South")
+  expect design.approved == [pair("A1 North 30 Mon", "B1 South 30 Mon")]
+  expect not design.withdraw(slipped.pair)
+  expect design.withdraw(pair("B1 South 30 Mon", "A1 North 30 Mon")) and design.approved.is_empty()
+}
+
 test "a correction can't put one of the table's rooms in two buildings" {
   var design = misspelled()
   question = first_question(design)

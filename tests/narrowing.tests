@@ -1,5 +1,5 @@
 import armstrong { Answer, Design, Field, Pair, Rule }
-import ./fixtures { question_in, rooms, rule_in, two_sizes }
+import ./fixtures { first_question, question_in, rooms, rule_in, two_sizes }
 import ./model { pair, rule }
 
 test "a question has its rows, the fields that they share, and the suspect being tried" {
@@ -158,6 +158,19 @@ test "two narrowings go on side by side, until one approves a pair" {
   later_day = question_in(design.answer(day, :fine))
   expect design.answer(later_seats, :still_wrong) fails :out_of_date
   expect rule_in(design.answer(later_day, :still_wrong)) == rule("room", "day")
+}
+
+test "a copy of a design is left as it was, and goes on with the same question" {
+  var design = rooms()
+  var kept = copy design
+  question = first_question(design)
+  _ = design.answer(question, :fine)
+  design.adopt(rule("room", "seats"))
+  expect kept.rows == rooms().rows and kept.rows.size == 5
+  expect kept.rules == [rule("room", "building")] and kept.approved.is_empty()
+
+  expect question_in(kept.answer(question, :fine)).suspect == "day"
+  expect kept.approved == [pair("A1 North 30 Mon", "A2 North 80 Mon")]
 }
 
 test "a question can be answered again, until the answer is fine" {

@@ -287,6 +287,16 @@ test "a heading from a file with CR LF line ends can't hide a question's rows" {
   expect "{question}".ends_with(`Should they still have the same day\u{d}?`)
 }
 
+test "a control character in a heading is replaced, and no value is quoted for it" {
+  fields = [
+    Field { name: "room", samples: ["A1", "A2"] },
+    Field { name: "day\r", samples: ["Mon", "Tue"] },
+  ]
+
+  printed = "{Design.new(fields, [])}"
+  expect printed.lines()[0] == "#  room  day\u{fffd}" and not printed.has('"')
+}
+
 // Every sentence of the package's that can name a field. Each names this one.
 fn sentences_that_name(name: Text) -> List<Text> {
   design = Design.new([name, "b", "c"].map(title => Field { name: title, samples: ["x", "y"] }), [])
@@ -332,6 +342,17 @@ test "a word processor's hyphen doesn't put a room in two buildings" {
   expect rooms_in_print("A\u{2011}1") == [`"A-1"`, `"A-2"`, `"A\u{2011}1"`]
   expect rooms_in_print("A-1\u{2800}") == [`"A-1"`, `"A-2"`, `"A-1\u{2800}"`]
   expect rooms_in_print("B\u{2011}1") == ["A-1", "A-2", "B\u{2011}1"]
+}
+
+test "a pair's values are judged together, and a table's a column at a time" {
+  expect "{pair("A-1 A\u{2011}1", "B C")}" == `("A-1", "A\u{2011}1") and ("B", "C")`
+
+  fields = [
+    Field { name: "x", samples: ["A-1", "B"] },
+    Field { name: "y", samples: ["A\u{2011}1", "C"] },
+  ]
+
+  expect not "{Design.new(fields, [])}".has('"')
 }
 
 // Characters that a reader can't tell apart. The first of each kind is the plain one.

@@ -1,5 +1,5 @@
 import armstrong { Design, Field, Shortage }
-import ./fixtures { design_of }
+import ./fixtures { design_of, rooms }
 import ./model { Drawn, rule, rule_of }
 
 test "a repeated sample counts once" {
@@ -26,6 +26,13 @@ test "new samples are used after the old ones, in the order given" {
 
   design.adopt(rule("room", "building"))
   expect design.rows.map(row => row[0]) == ["room0", "room1", "porch"]
+}
+
+test "after a correction, the old spelling is a new sample, and the new one isn't" {
+  var design = rooms()
+  design.correct("room", "B2", "C7")
+  design.add_samples("room", ["C7", "B2", "A1"])
+  expect design.samples[0] == ["A1", "A2", "B1", "C7", "B2"] and design.rows == rooms().rows
 }
 
 test "samples have to be for a field that exists" {
