@@ -3,7 +3,7 @@
 
 pub module
 
-part reviewing, narrowing, correcting, printing
+part reviewing, approving, narrowing, objecting, correcting, printing
 part proofs/adoptions
 part proofs/corrections
 part proofs/objections
@@ -42,10 +42,6 @@ pub type Limit = choices.Limit
 // A column, and the values that may appear in it. A sample that's repeated counts once. A closed
 // field has no more values, so a shortage only names it if the open fields can't help.
 pub data Field { name: Text, samples: List<Text>, is_closed: Bool = false }
-
-// A rule that would forbid a rejected pair. A cautious one forbids the least: it's true if any rule
-// that determines the same field is to blame. The others are bolder, and may need fewer rounds.
-pub data Proposal { rule: Rule, is_cautious: Bool }
 
 pub type Design {
   // The fields' names and samples, in the order of the table's columns.
@@ -159,121 +155,6 @@ pub fn Design.new(fields: [Field], rules: [Rule]) -> Design fails Problem {
   Design { names, samples, sample_sets, closed, rules, dependencies, rows }
 }
 
-// Records that two rows could exist together, so that no later rule may forbid them. They may be
-// from this table, an earlier one or real data.
-pub fn Design.approve(edit self, pair: Pair) fails Problem {
-  claim succeeds == (is_whole(@names, pair) and all_allow(@names, @rules, pair.first, pair.second))
-  claim if not is_whole(@names, pair) {
-    fails :wrong_width(width) and width == @names.size
-  } else if not all_allow(@names, @rules, pair.first, pair.second) {
-    fails :already_forbidden(broken) and @is_broken_by(broken, pair)
-  }
-
-  // The pair is recorded once, after the earlier ones, and nothing else is.
-  claim if succeeds and not (old @approved).any(each => each.is_same_as(pair)) {
-    @approved == old @approved + [pair]
-  } else {
-    identical(self, old self)
-  }
-
-  claim @differs_only_in_approvals(old self)
-
-  @check_is_possible(pair)
-  if @approved_set.has(pair) or @approved_set.has(flipped(pair)) { return }
-  @approved.push(pair)
-  @approved_set.add(pair)
-}
-
-// Takes back an approval, and returns false if the pair hadn't been approved.
-pub fn Design.withdraw(edit self, pair: Pair) -> Bool {
-  claim result == (old @approved).any(each => each.is_same_as(pair))
-  claim @approved == (old @approved).filter(each => not each.is_same_as(pair))
-  claim @differs_only_in_approvals(old self)
-
-  was_approved = @approved.any(each => each.is_same_as(pair))
-  @approved.retain(each => not each.is_same_as(pair))
-  @approved_set.swap_remove(pair)
-  @approved_set.swap_remove(flipped(pair))
-  was_approved
-}
-
-// Proposes rules that would forbid a pair: every cautious one, and then up to `limit` bold ones,
-// shortest first. Nothing changes until one of them is adopted.
-pub fn Design.object_to(self, pair: Pair, limit: Limit = 100) -> List<Proposal> fails Problem {
-  // Every proposal forbids the pair, and allows all that were approved.
-  claim if succeeds {
-    not result.is_empty() and every proposal in result { @is_remedy(proposal.rule, pair) }
-  }
-
-  // If any rule could do that, then a cautious one that determines the same field is proposed.
-  claim if is_whole(@names, pair) and all_allow(@names, @rules, pair.first, pair.second) {
-    every remedy: Rule {
-      if @is_remedy(remedy, pair) {
-        succeeds and any proposal in result {
-          proposal.is_cautious and proposal.rule.determines == remedy.determines
-        }
-      }
-    }
-  }
-
-  // A cautious one is true if its field is to blame. They come first, and no field has two.
-  claim if succeeds {
-    every at, proposal in result {
-      if proposal.is_cautious {
-        @is_cautious(proposal.rule, pair) and every earlier in result[..at] {
-          earlier.is_cautious and earlier.rule.determines != proposal.rule.determines
-        }
-      }
-    }
-  }
-
-  claim if succeeds { result.count(proposal => not proposal.is_cautious) <= limit }
-
-  claim if not is_whole(@names, pair) {
-    fails :wrong_width(width) and width == @names.size
-  } else if not all_allow(@names, @rules, pair.first, pair.second) {
-    fails :already_forbidden(broken) and @is_broken_by(broken, pair)
-  } else {
-    succeeds or (fails :cannot_forbid(shields) and @are_shields(shields, pair))
-  }
-
-  @check_is_possible(pair)
-  rejected = agreed_fields(pair.first, pair.second)
-  approved = @approved.map(each => agreed_fields(each.first, each.second))
-  candidates = proposals.find(@dependencies, rejected, approved, limit)
-  proof remedies_are_found(self, pair, approved, candidates)
-  if candidates.is_empty() {
-    shields = @approved.filter(each => stands_in_the_way(each, rejected))
-    proof shields_suffice(self, pair, approved, shields)
-    fail :cannot_forbid(shields)
-  }
-
-  rules = candidates.map(each => naming.named(@names, each.dependency))
-  prove every at, each in rules { @is_remedy(each, pair) } by {
-    fair_is_remedy(self, pair, approved, candidates[at].dependency, each)
-  }
-
-  prove every at, each in rules {
-    if candidates[at].is_cautious { @is_cautious(each, pair) }
-  } by {
-    determining_all_is_cautious(self, pair, candidates[at].dependency, each)
-  }
-
-  List.filled_by(rules.size, at => Proposal {
-    rule: rules[at],
-    is_cautious: candidates[at].is_cautious,
-  })
-}
-
-// Whether an approved pair agrees wherever the rejected one does, and so shields it from the rules
-// for some field in which both differ.
-fn stands_in_the_way(approved: Pair, rejected: [Bool]) -> Bool {
-  proved require approved.first.size == approved.second.size
-
-  approved.first != approved.second
-    and is_within(rejected, agreed_fields(approved.first, approved.second))
-}
-
 // Declares another rule, and rebuilds the table. If the samples are too few for that, and the rule
 // already follows, the table stays as it is.
 pub fn Design.adopt(edit self, added: Rule) fails Problem {
@@ -383,74 +264,9 @@ pub fn Design.add_samples(edit self, name: Text, values: [Text]) fails Problem {
   }
 }
 
-fn Design.check_is_possible(self, pair: Pair) fails Problem {
-  claim succeeds == (is_whole(@names, pair) and all_allow(@names, @rules, pair.first, pair.second))
-  claim if not is_whole(@names, pair) {
-    fails :wrong_width(width) and width == @names.size
-  } else if not all_allow(@names, @rules, pair.first, pair.second) {
-    fails :already_forbidden(broken) and @is_broken_by(broken, pair)
-  }
-
-  if pair.first.size != @names.size or pair.second.size != @names.size {
-    fail :wrong_width(@names.size)
-  }
-
-  if @rules.first_where(each => each.forbids(@names, pair.first, pair.second)) is some(broken) {
-    fail :already_forbidden(broken)
-  }
-}
-
-pub spec fn Design.allows_approved(self, asked: Rule) -> Bool {
-  every pair in @approved { allows(@names, asked, pair.first, pair.second) }
-}
-
-pub spec fn Design.is_remedy(self, asked: Rule, rejected: Pair) -> Bool {
-  is_known(@names, asked)
-    and not allows(@names, asked, rejected.first, rejected.second)
-    and @allows_approved(asked)
-}
-
-pub spec fn Design.differs_only_in_approvals(self, before: Design) -> Bool {
-  identical(self, Design { ..before, approved: @approved, approved_set: @approved_set })
-}
-
 pub spec fn Design.has_only_gained_samples(self, before: Design) -> Bool {
   identical(self, Design { ..before, samples: @samples, sample_sets: @sample_sets })
     and every at, values in before.samples { values.size <= @samples[at].size }
-}
-
-// Whether `proposed` is true whichever rule is missing, if that determines the same field and
-// forbids the rejected pair.
-pub spec fn Design.is_cautious(self, proposed: Rule, rejected: Pair) -> Bool {
-  every missing: Rule {
-    if missing.determines == proposed.determines
-        and not allows(@names, missing, rejected.first, rejected.second) {
-      follows(@names, proposed, @rules + [missing])
-    }
-  }
-}
-
-pub spec fn Design.is_broken_by(self, declared: Rule, pair: Pair) -> Bool {
-  @rules.has(declared) and not allows(@names, declared, pair.first, pair.second)
-}
-
-// Whether `shields` are the approved pairs that stand in the way of an objection, so that any rule
-// which forbade the rejected pair would forbid one of them.
-pub spec fn Design.are_shields(self, shields: [Pair], rejected: Pair) -> Bool {
-  (every pair: Pair {
-    shields.has(pair) == (@approved.has(pair) and is_shield(pair, rejected))
-  })
-    and shields.is_empty() == (rejected.first == rejected.second)
-    and every asked: Rule {
-      if not allows(@names, asked, rejected.first, rejected.second) {
-        any pair in shields { not allows(@names, asked, pair.first, pair.second) }
-      }
-    }
-}
-
-pub spec fn is_shield(pair: Pair, rejected: Pair) -> Bool {
-  pair.first != pair.second
-    and within(agreement(rejected.first, rejected.second), agreement(pair.first, pair.second))
 }
 
 // Keeps each value where it first appears.

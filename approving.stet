@@ -1,0 +1,69 @@
+// Records the pairs of rows that could exist together.
+part of armstrong
+
+// Records that two rows could exist together, so that no later rule may forbid them. They may be
+// from this table, an earlier one or real data.
+pub fn Design.approve(edit self, pair: Pair) fails Problem {
+  claim succeeds == (is_whole(@names, pair) and all_allow(@names, @rules, pair.first, pair.second))
+  claim if not is_whole(@names, pair) {
+    fails :wrong_width(width) and width == @names.size
+  } else if not all_allow(@names, @rules, pair.first, pair.second) {
+    fails :already_forbidden(broken) and @is_broken_by(broken, pair)
+  }
+
+  // The pair is recorded once, after the earlier ones, and nothing else is.
+  claim if succeeds and not (old @approved).any(each => each.is_same_as(pair)) {
+    @approved == old @approved + [pair]
+  } else {
+    identical(self, old self)
+  }
+
+  claim @differs_only_in_approvals(old self)
+
+  @check_is_possible(pair)
+  if @approved_set.has(pair) or @approved_set.has(flipped(pair)) { return }
+  @approved.push(pair)
+  @approved_set.add(pair)
+}
+
+// Takes back an approval, and returns false if the pair hadn't been approved.
+pub fn Design.withdraw(edit self, pair: Pair) -> Bool {
+  claim result == (old @approved).any(each => each.is_same_as(pair))
+  claim @approved == (old @approved).filter(each => not each.is_same_as(pair))
+  claim @differs_only_in_approvals(old self)
+
+  was_approved = @approved.any(each => each.is_same_as(pair))
+  @approved.retain(each => not each.is_same_as(pair))
+  @approved_set.swap_remove(pair)
+  @approved_set.swap_remove(flipped(pair))
+  was_approved
+}
+
+fn Design.check_is_possible(self, pair: Pair) fails Problem {
+  claim succeeds == (is_whole(@names, pair) and all_allow(@names, @rules, pair.first, pair.second))
+  claim if not is_whole(@names, pair) {
+    fails :wrong_width(width) and width == @names.size
+  } else if not all_allow(@names, @rules, pair.first, pair.second) {
+    fails :already_forbidden(broken) and @is_broken_by(broken, pair)
+  }
+
+  if pair.first.size != @names.size or pair.second.size != @names.size {
+    fail :wrong_width(@names.size)
+  }
+
+  if @rules.first_where(each => each.forbids(@names, pair.first, pair.second)) is some(broken) {
+    fail :already_forbidden(broken)
+  }
+}
+
+pub spec fn Design.is_broken_by(self, declared: Rule, pair: Pair) -> Bool {
+  @rules.has(declared) and not allows(@names, declared, pair.first, pair.second)
+}
+
+pub spec fn Design.differs_only_in_approvals(self, before: Design) -> Bool {
+  identical(self, Design { ..before, approved: @approved, approved_set: @approved_set })
+}
+
+pub spec fn Design.allows_approved(self, asked: Rule) -> Bool {
+  every pair in @approved { allows(@names, asked, pair.first, pair.second) }
+}
