@@ -21,9 +21,7 @@ pub fn Design.approve(edit self, pair: Pair) fails Problem {
   claim @differs_only_in_approvals(old self)
 
   @check_is_possible(pair)
-  if @approved_set.has(pair) or @approved_set.has(flipped(pair)) { return }
-  @approved.push(pair)
-  @approved_set.add(pair)
+  if @approved_set.add(pair) { @approved.push(pair) }
 }
 
 // Takes back an approval, and returns false if the pair hadn't been approved.
@@ -32,10 +30,9 @@ pub fn Design.withdraw(edit self, pair: Pair) -> Bool {
   claim @approved == (old @approved).filter(each => not each.is_same_as(pair))
   claim @differs_only_in_approvals(old self)
 
-  was_approved = @approved.any(each => each.is_same_as(pair))
+  was_approved = @approved_set.has(pair)
   @approved.retain(each => not each.is_same_as(pair))
-  @approved_set.swap_remove(pair)
-  @approved_set.swap_remove(flipped(pair))
+  @approved_set.remove(pair)
   was_approved
 }
 

@@ -25,12 +25,13 @@ import ./core/exactness
 import ./core/gaps
 import ./core/inquiry { Inquiry }
 import ./core/naming { are_named }
+import ./core/pair_set { PairSet, are_same_pairs }
 import ./core/problem
 import ./core/proposals
 import ./core/quoting { need_quotes, quoted, with_controls_escaped }
 import ./core/rule {
-  agree_on, all_allow, allows, are_among, are_distinct, are_same_pairs, flipped, follows, holds,
-  is_armstrong, is_known, is_unknown_in, is_whole,
+  agree_on, all_allow, allows, are_among, are_distinct, follows, holds, is_armstrong, is_known,
+  is_unknown_in, is_whole,
 }
 import ./core/sets { FieldSet, agreed_fields, agreement, has, is_within, members, within }
 import ./core/spelling { Correction }
@@ -56,7 +57,7 @@ pub type Design {
   pub readonly rows: List<List<Text>>,
   pub readonly approved: List<Pair> = [],
   // The same pairs, so that `approve` needn't look through them.
-  approved_set: Set<Pair> = Set(),
+  approved_set: PairSet,
   // Those that changed something. A count couldn't tell apart two copies of a design, each of which
   // has had a correction of its own.
   corrections: List<Correction> = [],
@@ -67,7 +68,7 @@ pub type Design {
   claim every pair in @approved {
     is_whole(@names, pair) and all_allow(@names, @rules, pair.first, pair.second)
   }
-  claim every pair: Pair { @approved_set.has(pair) == @approved.has(pair) }
+  claim @approved_set.is_of(@approved)
   claim every row in @rows { is_drawn_from(@samples, row) }
   claim are_used_in_order(@samples, @rows)
   claim are_distinct(@names) and @samples.size == @names.size

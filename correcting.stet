@@ -62,8 +62,12 @@ pub fn Design.correct(edit self, name: Text, wrong: Text, right: Text) fails Pro
   @samples[field] = distinct(@samples[field].map(value => correction.of_value(value)))
   @sample_sets[field] = Set.of(@samples[field])
   @rows = rows
-  @approved_set = distinct_pairs(@approved.map(pair => correction.of_pair(pair)))
-  @approved = @approved_set.keys()
+  @approved_set = PairSet()
+  for pair in replace(edit @approved, []) {
+    corrected = correction.of_pair(pair)
+    if @approved_set.add(corrected) { @approved.push(corrected) }
+  }
+
   proof samples_stay_in_order(before, correction, @samples, @rows)
   @corrections.push(correction)
 }
@@ -171,19 +175,6 @@ fn Design.check_stays_possible(self, first: [Text], second: [Text], correction: 
     )
     fail :would_break(@rules[at], Pair { first, second })
   }
-}
-
-// Keeps each pair where it first appears, with its rows in either order.
-fn distinct_pairs(pairs: [Pair]) -> Set<Pair> {
-  claim are_among(pairs, result.keys()) and every pair in result.keys() { pairs.has(pair) }
-  claim every at, pair in result.keys() { not rule.is_among(pair, result.keys()[..at]) }
-
-  var kept = Set<Pair>()
-  for pair in pairs {
-    if not kept.has(flipped(pair)) { kept.add(pair) }
-  }
-
-  kept
 }
 
 // Whether a value is one of a field's samples, or is in that field of the table or an approved

@@ -77,7 +77,7 @@ pub fn Design.new(fields: [Field], rules: [Rule]) -> Design fails Problem {
   dependencies = naming.all_numbered(names, rules)
   rows = table.build(names, samples, closed, dependencies)
   sample_sets = samples.map(values => Set.of(values))
-  Design { names, samples, sample_sets, closed, rules, dependencies, rows }
+  Design { names, samples, sample_sets, closed, rules, dependencies, rows, approved_set: PairSet() }
 }
 
 // Gives a field more samples, for the next time that the table is rebuilt.

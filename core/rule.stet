@@ -39,21 +39,6 @@ pub fn Pair.is_same_as(self, other: Pair) -> Bool {
   self == other or (@first == other.second and @second == other.first)
 }
 
-pub fn flipped(pair: Pair) -> Pair { Pair { first: pair.second, second: pair.first } }
-
-// Whether two lists have the same pairs, whatever their order or that of their rows.
-pub fn are_same_pairs(a: [Pair], b: [Pair]) -> Bool {
-  claim result == (are_among(a, b) and are_among(b, a))
-
-  a == b or both_ways(a) == both_ways(b)
-}
-
-fn both_ways(pairs: [Pair]) -> Set<Pair> {
-  claim every pair: Pair { result.has(pair) == is_among(pair, pairs) }
-
-  Set.of(pairs + pairs.map(pair => flipped(pair)))
-}
-
 // The package's claims are written in terms of these definitions.
 
 pub spec fn is_among(pair: Pair, pairs: [Pair]) -> Bool {
