@@ -21,7 +21,7 @@ pub fn Design.approve(edit self, pair: Pair) fails Problem {
   claim @differs_only_in_approvals(old self)
 
   @check_is_possible(pair)
-  if @approved_set.add(pair) { @approved.push(pair) }
+  @index.add_approval(edit @approved, pair)
 }
 
 // Takes back an approval, and returns false if the pair hadn't been approved.
@@ -30,10 +30,7 @@ pub fn Design.withdraw(edit self, pair: Pair) -> Bool {
   claim @approved == (old @approved).filter(each => not each.is_same_as(pair))
   claim @differs_only_in_approvals(old self)
 
-  was_approved = @approved_set.has(pair)
-  @approved.retain(each => not each.is_same_as(pair))
-  @approved_set.remove(pair)
-  was_approved
+  @index.remove_approval(edit @approved, pair)
 }
 
 fn Design.check_is_possible(self, pair: Pair) fails Problem {
@@ -58,7 +55,7 @@ pub spec fn Design.is_broken_by(self, declared: Rule, pair: Pair) -> Bool {
 }
 
 pub spec fn Design.differs_only_in_approvals(self, before: Design) -> Bool {
-  identical(self, Design { ..before, approved: @approved, approved_set: @approved_set })
+  @differs_only_in_data(before) and @samples == before.samples
 }
 
 pub spec fn Design.allows_approved(self, asked: Rule) -> Bool {

@@ -23,9 +23,10 @@ import ./core/demand { are_ample, are_two_enough, can_be_met, counted, is_due }
 import ./core/dependency { Dependency, all_permit, closure, escapes, permits }
 import ./core/exactness
 import ./core/gaps
+import ./core/index { Index }
 import ./core/inquiry { Inquiry }
 import ./core/naming { are_named }
-import ./core/pair_set { PairSet, are_same_pairs }
+import ./core/pair_set { are_same_pairs }
 import ./core/problem
 import ./core/proposals
 import ./core/quoting { need_quotes, quoted, with_controls_escaped }
@@ -47,8 +48,6 @@ pub type Design {
   // The fields' names and samples, in the order of the table's columns.
   pub readonly names: List<Text>,
   pub readonly samples: List<List<Text>>,
-  // The same samples, so that `add_samples` needn't look through them.
-  sample_sets: List<Set<Text>>,
   // The names of the closed fields, in the same order.
   pub readonly closed: List<Text>,
   pub readonly rules: List<Rule>,
@@ -56,8 +55,8 @@ pub type Design {
   // The Armstrong table for those rules.
   pub readonly rows: List<List<Text>>,
   pub readonly approved: List<Pair> = [],
-  // The same pairs, so that `approve` needn't look through them.
-  approved_set: PairSet,
+  // Makes every change to `samples` and `approved`, and finds what they have without a search.
+  index: Index,
   // Those that changed something. A count couldn't tell apart two copies of a design, each of which
   // has had a correction of its own.
   corrections: List<Correction> = [],
@@ -68,14 +67,15 @@ pub type Design {
   claim every pair in @approved {
     is_whole(@names, pair) and all_allow(@names, @rules, pair.first, pair.second)
   }
-  claim @approved_set.is_of(@approved)
   claim every row in @rows { is_drawn_from(@samples, row) }
   claim are_used_in_order(@samples, @rows)
   claim are_distinct(@names) and @samples.size == @names.size
   claim every values in @samples { are_distinct(values) }
-  claim @sample_sets.size == @samples.size and every at, values in @samples {
-    every value: Text { @sample_sets[at].has(value) == values.has(value) }
-  }
-
+  claim @index.is_of(@samples, @approved)
   claim are_named(@names, @dependencies, @rules)
   claim shows_every_gap(@rows, @names.size, @dependencies)
+
+// Whether nothing has changed but the samples and the approvals. The index only follows those.
+spec fn Design.differs_only_in_data(self, before: Design) -> Bool {
+  identical(self, Design { ..before, samples: @samples, approved: @approved, index: @index })
+}

@@ -59,15 +59,11 @@ pub fn Design.correct(edit self, name: Text, wrong: Text, right: Text) fails Pro
   }
 
   spec before = self
-  @samples[field] = distinct(@samples[field].map(value => correction.of_value(value)))
-  @sample_sets[field] = Set.of(@samples[field])
+  samples = distinct(@samples[field].map(value => correction.of_value(value)))
+  approved = @approved.map(pair => correction.of_pair(pair))
+  @index.replace_samples(edit @samples, field, samples)
+  @index.replace_approvals(edit @approved, approved)
   @rows = rows
-  @approved_set = PairSet()
-  for pair in replace(edit @approved, []) {
-    corrected = correction.of_pair(pair)
-    if @approved_set.add(corrected) { @approved.push(corrected) }
-  }
-
   proof samples_stay_in_order(before, correction, @samples, @rows)
   @corrections.push(correction)
 }
@@ -193,10 +189,9 @@ internal spec fn Design.is_corrected_from(self, before: Design, correction: Corr
   identical(self, Design {
     ..before,
     samples: @samples,
-    sample_sets: @sample_sets,
     rows: @rows,
     approved: @approved,
-    approved_set: @approved_set,
+    index: @index,
     corrections: @corrections,
   })
     and @corrections == before.corrections + [correction]

@@ -76,8 +76,8 @@ pub fn Design.new(fields: [Field], rules: [Rule]) -> Design fails Problem {
   closed = fields.filter(field => field.is_closed).map(field => field.name)
   dependencies = naming.all_numbered(names, rules)
   rows = table.build(names, samples, closed, dependencies)
-  sample_sets = samples.map(values => Set.of(values))
-  Design { names, samples, sample_sets, closed, rules, dependencies, rows, approved_set: PairSet() }
+  index = Index(samples)
+  Design { names, samples, closed, rules, dependencies, rows, index }
 }
 
 // Gives a field more samples, for the next time that the table is rebuilt.
@@ -107,22 +107,20 @@ pub fn Design.add_samples(edit self, name: Text, values: [Text]) fails Problem {
 
   claim @has_only_gained_samples(old self)
 
-  at = naming.position(@names, name)
-  edit own = @samples[at]
-  edit known = @sample_sets[at]
-  spec earlier = own
-  proof keeps_distinct_values(own)
-  proof keeps_the_start(own, values)
+  field = naming.position(@names, name)
+  spec earlier = @samples[field]
+  proof keeps_distinct_values(earlier)
+  proof keeps_the_start(earlier, values)
   for done, value in values {
-    invariant own == without_repeats(earlier + values[..done])
-    invariant every each: Text { known.has(each) == own.has(each) }
+    invariant @samples[field] == without_repeats(earlier + values[..done])
 
-    if known.add(value) { own.push(value) }
+    @index.add_sample(edit @samples, field, value)
   }
 }
 
 pub spec fn Design.has_only_gained_samples(self, before: Design) -> Bool {
-  identical(self, Design { ..before, samples: @samples, sample_sets: @sample_sets })
+  @differs_only_in_data(before)
+    and @approved == before.approved
     and every at, values in before.samples { values.size <= @samples[at].size }
 }
 
