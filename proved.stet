@@ -1,5 +1,7 @@
 // Laws about several calls. This file is only here for its proofs, and users can't import it.
-import ./armstrong { Answer, Design, Field, Pair, Question, Rule, is_least, without_repeats }
+import ./armstrong {
+  Answer, Design, Field, Pair, Question, Rule, closed_of, is_least, names_of, samples_of,
+}
 import ./core/demand { are_supplied, counted, supplying_meets }
 import ./core/dependency { Dependency }
 import ./core/naming
@@ -220,21 +222,11 @@ pub fn answer_after_corrections(
   not is_changed
 }
 
-spec fn names_of(fields: [Field]) -> [Text] { fields.map(field => field.name) }
-
-spec fn closed_of(fields: [Field]) -> [Text] {
-  fields.filter(field => field.is_closed).map(field => field.name)
-}
-
 proof fn marks_are_found(fields: [Field]) {
   require are_distinct(names_of(fields))
   claim every at, field in fields {
     demand.flags(names_of(fields), closed_of(fields))[at] == field.is_closed
   }
-}
-
-spec fn samples_of(fields: [Field]) -> [List<Text>] {
-  fields.map(field => without_repeats(field.samples))
 }
 
 spec fn are_no_poorer(refilled: [Field], fields: [Field]) -> Bool {
