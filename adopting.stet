@@ -38,33 +38,53 @@ pub fn Design.adopt(edit self, added: Rule) fails Problem {
     }
   }
 
-  claim if is_known(@names, added) and @allows_approved(added) {
-    all_gaps = gaps.find(@names.size, old @dependencies + [naming.numbered(@names, added)])
-    if are_ample(@samples, all_gaps) { succeeds and @rows.size <= 1 + all_gaps.size }
-  }
-
+  // Ample samples always make a short table, and plenty in some fields lets the rest do with two.
   claim if is_known(@names, added) and @allows_approved(added) {
     numbered = old @dependencies + [naming.numbered(@names, added)]
-    if are_two_enough(counted(@samples), gaps.find(@names.size, numbered).size, numbered) {
-      succeeds
-    }
+    all_gaps = gaps.find(@names.size, numbered)
+    (if are_ample(@samples, all_gaps) { succeeds and @rows.size <= 1 + all_gaps.size })
+      and if are_two_enough(counted(@samples), all_gaps.size, numbered) { succeeds }
   }
 
   dependency = naming.numbered(@names, added)
-  dependencies = @dependencies + [dependency]
-  determined = closure(@dependencies, dependency.given, @names.size)
-  proof closure_decides(self, dependency, added, determined)
   if @approved.first_where(pair => added.forbids(@names, pair.first, pair.second)) is some(pair) {
+    proof forbidding_is_new(self, added, pair)
     fail :forbids_approved(pair)
   }
 
+  dependencies = @dependencies + [dependency]
   @rows = table.build(@names, @samples, @closed, dependencies) catch e {
     // A merge can leave fewer samples than a new table needs, though the old one is still right.
-    if not determined[dependency.target] { fail e }
+    if not @already_implies(dependency) { fail e }
     proof table_stays_exact(self, dependency, added)
     @rows
   }
 
   @dependencies = dependencies
   @rules.push(added)
+}
+
+// Whether a dependency follows from the declared rules.
+fn Design.already_implies(self, dependency: Dependency) -> Bool {
+  proved require is_about(dependency, @names.size)
+  claim every asked: Rule {
+    if naming.is_named(@names, dependency, asked) { result == follows(@names, asked, @rules) }
+  }
+
+  claim if result {
+    every same: FieldSet {
+      if all_permit(@dependencies, same) { permits(dependency, same) }
+    }
+  }
+
+  determined = closure(@dependencies, dependency.given, @names.size)
+  prove every asked: Rule {
+    if naming.is_named(@names, dependency, asked) {
+      determined[dependency.target] == follows(@names, asked, @rules)
+    }
+  } by {
+    closure_decides(self, dependency, asked, determined)
+  }
+
+  determined[dependency.target]
 }

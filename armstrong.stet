@@ -20,7 +20,7 @@ must only panic explicitly
 import unicode
 import ./core/choices
 import ./core/demand { are_ample, are_two_enough, can_be_met, counted, is_due }
-import ./core/dependency { Dependency, all_permit, closure, escapes, permits }
+import ./core/dependency { Dependency, all_permit, closure, escapes, is_about, permits }
 import ./core/exactness
 import ./core/gaps
 import ./core/index { Index }
