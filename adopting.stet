@@ -42,7 +42,7 @@ pub fn Design.adopt(edit self, added: Rule) fails Problem {
   claim if is_known(@names, added) and @allows_approved(added) {
     numbered = old @dependencies + [naming.numbered(@names, added)]
     all_gaps = gaps.find(@names.size, numbered)
-    (if are_ample(@samples, all_gaps) { succeeds and @rows.size <= 1 + all_gaps.size })
+    (if are_ample(counted(@samples), all_gaps) { succeeds and @rows.size <= 1 + all_gaps.size })
       and if are_two_enough(counted(@samples), all_gaps.size, numbered) { succeeds }
   }
 

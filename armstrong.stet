@@ -35,8 +35,9 @@ import ./core/rule {
   is_unknown_in, is_whole,
 }
 import ./core/sets { FieldSet, agreed_fields, agreement, has, is_within, members, within }
+import ./core/shortfall { are_real }
 import ./core/spelling { Correction }
-import ./core/table { are_real, are_used_in_order, is_drawn_from, shows_every_gap }
+import ./core/table { are_used_in_order, is_drawn_from, shows_every_gap }
 
 pub type Rule = rule.Rule
 pub type Pair = rule.Pair

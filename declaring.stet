@@ -30,8 +30,9 @@ pub fn Design.new(fields: [Field], rules: [Rule]) -> Design fails Problem {
   claim if succeeds or fails :too_few_samples(_) {
     numbered = naming.all_numbered(listed, rules)
     all_gaps = gaps.find(listed.size, numbered)
-    (if are_ample(supplied, all_gaps) { succeeds and result.rows.size <= 1 + all_gaps.size })
-      and if are_two_enough(counted(supplied), all_gaps.size, numbered) { succeeds }
+    (if are_ample(counted(supplied), all_gaps) {
+      succeeds and result.rows.size <= 1 + all_gaps.size
+    }) and if are_two_enough(counted(supplied), all_gaps.size, numbered) { succeeds }
   }
 
   names = fields.map(field => field.name)

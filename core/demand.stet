@@ -50,8 +50,8 @@ pub spec fn is_met(needs: [Size], counts: [Int]) -> Bool {
 
 // Whether each field has one sample, and another for each gap that lacks it. That's enough to give
 // every gap a row of its own, so this measure owes nothing to the search.
-pub spec fn are_ample(samples: [List<Text>], all_gaps: [FieldSet]) -> Bool {
-  every field, values in samples { values.size >= 1 + gaps.count_without(all_gaps, field) }
+pub spec fn are_ample(counts: [Int], all_gaps: [FieldSet]) -> Bool {
+  every field, count in counts { count >= 1 + gaps.count_without(all_gaps, field) }
 }
 
 // Whether a field varies, and has samples enough to give each gap two rows of its own.

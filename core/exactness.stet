@@ -1,12 +1,10 @@
 // The proof that a table which obeys the declared rules, and shows every gap, is an Armstrong
 // table. Nothing here runs.
-import ./dependency { Dependency, all_permit }
-import ./gaps { cover, separates }
+import ./dependency { Dependency }
+import ./gaps { cover }
 import ./naming { all_mean_the_same, are_named }
 import ./pattern { Pattern, shows }
-import ./rule {
-  AnyPair, Rule, agree_on, all_allow, allows, are_distinct, follows, holds, is_armstrong,
-}
+import ./rule { AnyPair, Rule, all_allow, allows, are_distinct, follows, holds, is_armstrong }
 import ./sets { FieldSet, agreement, has, within }
 
 // Whether each two rows agree in the same fields as they do in the pattern.

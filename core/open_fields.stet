@@ -7,7 +7,7 @@ import ./dependency { Dependency, is_about }
 import ./sparing
 
 // What each table that the package can find asks of the samples.
-pub data Tables {
+pub data Demands {
   // How many values each attempt has in each field.
   attempts: List<List<Size>>,
   // These two decide what the last resort needs.
@@ -15,15 +15,20 @@ pub data Tables {
   dependencies: List<Dependency>,
 } where gap_count <= Size.max_items()
 
-pub spec fn Tables.are_for(self, field_count: Int) -> Bool {
+pub spec fn Demands.are_for(self, field_count: Int) -> Bool {
   (every dependency in @dependencies { is_about(dependency, field_count) })
     and every needs in @attempts { needs.size == field_count }
+}
+
+// Whether there are attempts, and these counts are too few for each.
+pub spec fn Demands.are_beyond(self, counts: [Int]) -> Bool {
+  @attempts.size > 0 and every needs in @attempts { not is_met(needs, counts) }
 }
 
 // This is a condition of the claims below, and not a `proved require`. One that speaks of the
 // attempts would have an importer's proofs assume that they return, and those couldn't lift a
 // guard.
-pub spec fn Tables.are_all(self, field_count: Size) -> Bool {
+pub spec fn Demands.are_all(self, field_count: Size) -> Bool {
   demand.gaps_counted(field_count, @dependencies) == @gap_count and every attempt: Size {
     demand.needed(attempt, field_count, @dependencies) == @attempts.get(attempt)
   }
@@ -31,7 +36,7 @@ pub spec fn Tables.are_all(self, field_count: Size) -> Bool {
 
 // Returns needs that get a table with no value to spare, and ask nothing of a closed field. It's
 // none if there are no such needs.
-pub fn Tables.least_needs(self, counts: [Int], is_closed: [Bool]) -> List<Size>? {
+pub fn Demands.least_needs(self, counts: [Int], is_closed: [Bool]) -> List<Size>? {
   proved require @are_for(counts.size) and is_closed.size == counts.size
   proved require every count in counts { count >= 0 }
   claim if @are_all(counts.size) {
@@ -71,7 +76,7 @@ pub fn Tables.least_needs(self, counts: [Int], is_closed: [Bool]) -> List<Size>?
 }
 
 // Of the requests that would get a table, returns the one that asks for the fewest values.
-fn Tables.nearest_enough(self, requests: [List<Size>], counts: [Int]) -> List<Size>? {
+fn Demands.nearest_enough(self, requests: [List<Size>], counts: [Int]) -> List<Size>? {
   proved require @are_for(counts.size) and every needs in requests { needs.size == counts.size }
   claim if result is some(needs) { requests.has(needs) }
   claim if @are_all(counts.size) {
@@ -108,7 +113,7 @@ fn only_open(needs: [Size], is_closed: [Bool]) -> List<Size> {
 }
 
 // Lowers each need as far as it can go. Fewer samples never gain a table, so one pass will do.
-fn Tables.trimmed(self, take needs: List<Size>, counts: [Int]) -> List<Size> {
+fn Demands.trimmed(self, take needs: List<Size>, counts: [Int]) -> List<Size> {
   proved require @are_for(counts.size) and needs.size == counts.size
   proved require every count in counts { count >= 0 }
   spec is_fit = @are_all(counts.size) and can_be_met(raised(counts, old needs), @dependencies)
@@ -141,7 +146,7 @@ fn Tables.trimmed(self, take needs: List<Size>, counts: [Int]) -> List<Size> {
 }
 
 // Takes values off one field's need for as long as there would still be a table.
-fn Tables.lowered(self, take needs: List<Size>, field: Size, counts: [Int]) -> List<Size> {
+fn Demands.lowered(self, take needs: List<Size>, field: Size, counts: [Int]) -> List<Size> {
   proved require @are_for(counts.size) and needs.size == counts.size and field < counts.size
   proved require counts[field] >= 0
   spec is_fit = @are_all(counts.size) and can_be_met(raised(counts, old needs), @dependencies)
@@ -170,7 +175,7 @@ fn Tables.lowered(self, take needs: List<Size>, field: Size, counts: [Int]) -> L
 }
 
 // Whether there would be a table, once each field had what it needs.
-fn Tables.is_enough(self, needs: [Size], counts: [Int]) -> Bool {
+fn Demands.is_enough(self, needs: [Size], counts: [Int]) -> Bool {
   proved require @are_for(counts.size) and needs.size == counts.size
   claim if @are_all(counts.size) { result == can_be_met(raised(counts, needs), @dependencies) }
 
@@ -185,7 +190,7 @@ fn supplied(counts: [Int], needs: [Size]) -> List<Int> {
   List.filled_by(counts.size, field => max(counts[field], needs[field]))
 }
 
-fn fits(used: [Size], counts: [Int]) -> Bool {
+pub fn fits(used: [Size], counts: [Int]) -> Bool {
   proved require used.size == counts.size
   claim result == is_met(used, counts)
 

@@ -1,7 +1,7 @@
 // A table of numbers in place of sample values, which grows by a row at a time and always obeys its
 // dependencies.
 import ./dependency { Dependency, all_permit, is_about, overlap_is_permitted }
-import ./sets { FieldSet, agreed_fields, agreement, has }
+import ./sets { FieldSet, agreed_fields, agreement }
 
 // For each field, the position of one of its samples.
 pub type Row = List<Size>

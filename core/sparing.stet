@@ -7,7 +7,7 @@ import ./demand { are_two_enough, is_met, is_plentiful }
 import ./dependency { Dependency, all_permit, closure, is_about, is_constant }
 import ./gaps { are_permitted }
 import ./pattern { Pattern, Row, shows }
-import ./sets { FieldSet, agreed_fields, agreement, has, within }
+import ./sets { FieldSet, agreement, has, within }
 
 // The fields that are in neither set are the scarce ones.
 type Supply { constant: FieldSet, plentiful: FieldSet }
