@@ -36,6 +36,7 @@ import ./core/rule {
 }
 import ./core/sets { FieldSet, agreed_fields, agreement, has, is_within, members, within }
 import ./core/shortfall { are_real }
+import ./core/showing { cross_off, is_shown }
 import ./core/spelling { Correction }
 import ./core/table { are_used_in_order, is_drawn_from, shows_every_gap }
 

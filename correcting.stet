@@ -98,7 +98,9 @@ fn Design.check_stays_exact(self, rows: [List<Text>], correction: Correction) fa
 
   // Rows only come to agree in the corrected field, so a gap that's lost is one of that field's.
   all_gaps = gaps.find(@names.size, @dependencies)
-  if unshown(all_gaps, rows) is some(gap) {
+  var unshown = Set.of(all_gaps)
+  _ = cross_off(edit unshown, rows)
+  if all_gaps.first_where(each => unshown.has(each)) is some(gap) {
     dependency = Dependency { given: members(gap), target: correction.field }
     hidden = naming.named(@names, dependency)
     proof lost_gap_is_hidden(self, correction, rows, gap, dependency, hidden)
@@ -106,34 +108,6 @@ fn Design.check_stays_exact(self, rows: [List<Text>], correction: Correction) fa
   }
 
   proof merging_is_exact(self, all_gaps, rows)
-}
-
-// Returns one of the sets in which no two of the rows agree exactly, if there are any.
-fn unshown(wanted: [FieldSet], rows: [List<Text>]) -> FieldSet? {
-  proved require every a in rows {
-    every b in rows { a.size == b.size }
-  }
-
-  claim if result is some(set) {
-    wanted.has(set) and not is_shown(set, rows, rows.size)
-  } else {
-    every set in wanted { is_shown(set, rows, rows.size) }
-  }
-
-  var left = Set.of(wanted)
-  for first, a in rows {
-    for second in first + 1..rows.size {
-      invariant every set in wanted {
-        left.has(set)
-          != (is_shown(set, rows, first)
-            or any other in first + 1..second { agreement(a, rows[other]) == set })
-      }
-
-      _ = left.swap_remove(agreed_fields(a, rows[second]))
-    }
-  }
-
-  wanted.first_where(set => left.has(set))
 }
 
 // Two rows that come to agree in the corrected field may have to agree in others too.

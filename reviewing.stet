@@ -96,28 +96,9 @@ pub fn Design.unreviewed(self) -> List<Example> {
     _ = open.swap_remove(agreed_fields(pair.first, pair.second))
   }
 
-  var examples = List<Example>()
-  for first, a in @rows {
-    invariant @is_listing(examples, open)
-    invariant every done in 0..first {
-      every other in done + 1..@rows.size { not open.has(agreement(@rows[done], @rows[other])) }
-    }
-
-    for second in first + 1..@rows.size {
-      invariant @is_listing(examples, open)
-      invariant every done in 0..first {
-        every other in done + 1..@rows.size { not open.has(agreement(@rows[done], @rows[other])) }
-      }
-
-      invariant every other in first + 1..second { not open.has(agreement(a, @rows[other])) }
-
-      if open.swap_remove(agreed_fields(a, @rows[second])) {
-        examples.push(@example_at(first, second))
-      }
-    }
-  }
-
+  examples = cross_off(edit open, @rows).map(found => @example_at(found.0, found.1))
   prove every set: FieldSet { not open.has(set) }
+  prove @is_listing(examples)
   proof nothing_is_overlooked(self, all_gaps, examples)
   prove every example in examples { @can_be_forbidden(example) } by {
     open_gap_can_be_forbidden(self, example)

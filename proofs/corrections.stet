@@ -11,13 +11,6 @@ spec fn Design.is_obeyed_by(self, rows: [List<Text>]) -> Bool {
   }
 }
 
-// Whether one of the first `done` rows agrees with a later row in just `set`.
-spec fn is_shown(set: [Bool], rows: [List<Text>], done: Int) -> Bool {
-  any first in 0..min(done, rows.size) {
-    any second in first + 1..rows.size { agreement(rows[first], rows[second]) == set }
-  }
-}
-
 // If the table lacks one of the spellings, then each two rows agree just where they did.
 proof fn renaming_is_exact(design: Design, correction: Correction, rows: [List<Text>]) {
   require correction.field < design.names.size, correction.turns_table(design.rows, rows)

@@ -14,15 +14,14 @@ spec fn is_listed(set: [Bool], examples: [Example]) -> Bool {
   any example in examples { agreement(example.pair.first, example.pair.second) == set }
 }
 
-// Whether each open gap either has one of `examples` or is `left`, and nothing else is.
-spec fn Design.is_listing(self, examples: [Example], left: Set<FieldSet>) -> Bool {
+// Whether each open gap has just one of `examples`, and nothing else has any.
+spec fn Design.is_listing(self, examples: [Example]) -> Bool {
   (every example in examples {
-    same = agreement(example.pair.first, example.pair.second)
-    @is_in_table(example) and @is_open_gap(same) and not left.has(same)
+    @is_in_table(example) and @is_open_gap(agreement(example.pair.first, example.pair.second))
   })
     and examples.all_distinct(example => agreement(example.pair.first, example.pair.second))
     and every set: FieldSet {
-      @is_open_gap(set) == (left.has(set) or is_listed(set, examples))
+      if @is_open_gap(set) { is_listed(set, examples) }
     }
 }
 
