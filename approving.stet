@@ -50,6 +50,19 @@ fn Design.check_is_possible(self, pair: Pair) fails Problem {
   }
 }
 
+// Returns the fields in which each approved pair agrees. Whether a rule allows the pair depends on
+// nothing else.
+fn Design.approved_agreements(self) -> List<FieldSet> {
+  claim are_agreements(result, @approved)
+
+  @approved.map(pair => agreed_fields(pair.first, pair.second))
+}
+
+spec fn are_agreements(sets: [List<Bool>], pairs: [Pair]) -> Bool {
+  sets.size == pairs.size
+    and every at, pair in pairs { sets[at] == agreement(pair.first, pair.second) }
+}
+
 pub spec fn Design.is_broken_by(self, declared: Rule, pair: Pair) -> Bool {
   @rules.has(declared) and not allows(@names, declared, pair.first, pair.second)
 }

@@ -163,7 +163,7 @@ fn Design.next_step(self, rejected: Pair, take inquiry: Inquiry) -> Step {
   }
 
   spec before = inquiry
-  approved = @approved.map(each => agreed_fields(each.first, each.second))
+  approved = @approved_agreements()
   next = inquiry.advance(@dependencies, approved, @names.size)
 
   // The steps that need no question keep the rule fair to the approvals, and true if it was.

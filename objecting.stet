@@ -47,7 +47,7 @@ pub fn Design.object_to(self, pair: Pair, limit: Limit = 100) -> List<Proposal> 
 
   @check_is_possible(pair)
   rejected = agreed_fields(pair.first, pair.second)
-  approved = @approved.map(each => agreed_fields(each.first, each.second))
+  approved = @approved_agreements()
   candidates = proposals.find(@dependencies, rejected, approved, limit)
   proof remedies_are_found(self, pair, approved, candidates)
   if candidates.is_empty() {

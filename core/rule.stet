@@ -1,6 +1,7 @@
 // Rules and pairs of rows as the designer writes them, and what they mean. `names` is always the
 // design's field names, in the order of the table's columns.
 import ./quoting { need_quotes, quoted, with_controls_escaped }
+import ./sets { agreement }
 
 // Two rows that agree on all the `given` fields have to agree on the field that they determine.
 // If none are given, that field has the same value in every row.
@@ -98,6 +99,14 @@ pub spec fn AnyPair.obeys(self, names: [Text], rules: [Rule]) -> Bool {
   @first.size == names.size
     and @second.size == names.size
     and all_allow(names, rules, @first, @second)
+}
+
+// Returns two rows that agree in just the fields in `same`.
+pub spec fn pair_agreeing_in(same: [Bool]) -> AnyPair {
+  claim result.first.size == same.size and result.second.size == same.size
+  claim agreement(result.first, result.second) == same
+
+  AnyPair { first: same.map(_ => "x"), second: same.map(is_in => if is_in { "x" } else { "y" }) }
 }
 
 // A rule follows if no two rows, whatever their values, can break it and obey the declared ones.

@@ -38,12 +38,8 @@ proof fn closure_decides(
     }
   } else {
     // Two rows that agree in just the closure obey the declared rules, and break this one.
-    pair = rule.AnyPair {
-      first: determined.map(_ => "x"),
-      second: determined.map(is_same => if is_same { "x" } else { "y" }),
-    }
-
-    prove agreement(pair.first, pair.second) == determined
+    pair = rule.pair_agreeing_in(determined)
+    prove pair.obeys(design.names, design.rules)
   }
 }
 

@@ -1,11 +1,6 @@
 // Lemmas that carry the claims about proposals from numbered fields over to named ones.
 part of armstrong
 
-spec fn are_agreements(sets: [List<Bool>], pairs: [Pair]) -> Bool {
-  sets.size == pairs.size
-    and every at, pair in pairs { sets[at] == agreement(pair.first, pair.second) }
-}
-
 proof fn fair_is_remedy(
   design: Design,
   pair: Pair,

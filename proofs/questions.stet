@@ -80,12 +80,7 @@ proof fn varying_have_two_samples(design: Design, same: FieldSet) {
   require same.size == design.names.size, all_permit(design.dependencies, same)
   claim every at, values in design.samples { same[at] or values.size >= 2 }
 
-  pair = rule.AnyPair {
-    first: same.map(_ => "x"),
-    second: same.map(is_same => if is_same { "x" } else { "y" }),
-  }
-
-  prove agreement(pair.first, pair.second) == same
+  pair = rule.pair_agreeing_in(same)
   naming.all_mean_the_same(design.names, design.dependencies, design.rules, pair.first, pair.second)
   prove every at, values in design.samples { same[at] or values.size >= 2 } by {
     constant = Rule { given: [], determines: design.names[at] }
