@@ -86,22 +86,22 @@ pub fn Design.unreviewed(self) -> List<Example> {
   claim result.all_distinct(example => agreement(example.pair.first, example.pair.second))
 
   all_gaps = gaps.find(@names.size, @dependencies)
-  var open = Set.of(all_gaps)
+  var unsettled = Set.of(all_gaps)
   for at, pair in @approved {
     invariant every set: FieldSet {
-      open.has(set)
+      unsettled.has(set)
         == (gaps.is_gap(set, @names.size, @dependencies) and not is_settled(set, @approved[..at]))
     }
 
-    _ = open.swap_remove(agreed_fields(pair.first, pair.second))
+    _ = unsettled.swap_remove(agreed_fields(pair.first, pair.second))
   }
 
-  examples = cross_off(edit open, @rows).map(found => @example_at(found.0, found.1))
-  prove every set: FieldSet { not open.has(set) }
+  examples = cross_off(edit unsettled, @rows).map(found => @example_at(found.0, found.1))
+  prove every set: FieldSet { not unsettled.has(set) }
   prove @is_listing(examples)
   proof nothing_is_overlooked(self, all_gaps, examples)
   prove every example in examples { @can_be_forbidden(example) } by {
-    open_gap_can_be_forbidden(self, example)
+    unsettled_gap_can_be_forbidden(self, example)
   }
 
   examples

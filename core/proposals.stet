@@ -14,7 +14,7 @@ pub spec fn is_fair(dependency: Dependency, rejected: [Bool], approved: [FieldSe
 
 // Whether some fair dependency has this target. One does unless an approved pair also differs
 // there, while agreeing wherever the rejected pair does.
-pub spec fn is_open(target: Int, rejected: [Bool], approved: [FieldSet]) -> Bool {
+pub spec fn can_be_blamed(target: Int, rejected: [Bool], approved: [FieldSet]) -> Bool {
   not has(rejected, target)
     and every same in approved { has(same, target) or not within(rejected, same) }
 }
@@ -26,8 +26,8 @@ pub spec fn determines_all(declared: [Dependency], given: [Size], rejected: [Boo
   }
 }
 
-// Returns a cautious candidate for each open target, and then up to `limit` bold ones, shortest
-// first.
+// Returns a cautious candidate for each target that can be blamed, and then up to `limit` bold
+// ones, shortest first.
 pub fn find(
   declared: [Dependency],
   rejected: FieldSet,
@@ -41,7 +41,7 @@ pub fn find(
 
   claim every candidate in result { is_fair(candidate.dependency, rejected, approved) }
   claim every target in 0..rejected.size {
-    if is_open(target, rejected, approved) {
+    if can_be_blamed(target, rejected, approved) {
       any candidate in result {
         candidate.is_cautious and candidate.dependency.target == target
       }
@@ -67,12 +67,12 @@ pub fn find(
   for target in 0..rejected.size {
     invariant every at, each in targets {
       each < target
-        and is_open(each, rejected, approved)
+        and can_be_blamed(each, rejected, approved)
         and every earlier in targets[..at] { earlier < each }
     }
 
     invariant every done in 0..target {
-      if is_open(done, rejected, approved) { targets.has(done) }
+      if can_be_blamed(done, rejected, approved) { targets.has(done) }
     }
 
     if rejected[target] { continue }

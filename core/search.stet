@@ -14,7 +14,7 @@ import ./sets { FieldSet, agreed_fields, agreement }
 const max_trades = 16
 
 // A pattern, and the gaps that it has yet to show.
-type Draft { pattern: Pattern, open: List<FieldSet> }
+type Draft { pattern: Pattern, unshown: List<FieldSet> }
 
 pub fn build(count: Size, dependencies: [Dependency], gaps: [FieldSet], plan: Plan) -> Pattern {
   proved require every dependency in dependencies { is_about(dependency, count) }
@@ -29,21 +29,21 @@ pub fn build(count: Size, dependencies: [Dependency], gaps: [FieldSet], plan: Pl
   }
 
   // Rows that are nearly alike go first, since they often show the smaller gaps between them.
-  var open = gaps.sorted_by(gap => gap.count(is_in => not is_in))
+  var unshown = gaps.sorted_by(gap => gap.count(is_in => not is_in))
   var rng = random.new(plan.seed else 0)
-  if plan.seed is not none { rng.shuffle(edit open) }
+  if plan.seed is not none { rng.shuffle(edit unshown) }
 
-  var draft = Draft { pattern: Pattern.new(count, dependencies), open }
-  while draft.open.first() is some(gap) {
+  var draft = Draft { pattern: Pattern.new(count, dependencies), unshown }
+  while draft.unshown.first() is some(gap) {
     invariant draft.pattern.used.size == count and draft.pattern.dependencies == dependencies
-    invariant are_permitted(draft.open, count, dependencies)
-    invariant every each in gaps { draft.open.has(each) or shows(draft.pattern.rows, each) }
+    invariant are_permitted(draft.unshown, count, dependencies)
+    invariant every each in gaps { draft.unshown.has(each) or shows(draft.pattern.rows, each) }
     invariant if plan.spared.is_empty() {
       draft.most_rows() <= 1 + gaps.size
         and every field in 0..count { draft.most_values(field) <= 1 + count_without(gaps, field) }
     }
 
-    decreases draft.open.size
+    decreases draft.unshown.size
 
     var partners = copy draft.pattern.rows
     if plan.seed is not none { rng.shuffle(edit partners) }
@@ -53,21 +53,21 @@ pub fn build(count: Size, dependencies: [Dependency], gaps: [FieldSet], plan: Pl
   draft.pattern
 }
 
-// Whether `after` is `before` with more rows, and has only closed gaps that it shows.
+// Whether `after` is `before` with more rows, and has only crossed off gaps that it shows.
 spec fn extends(after: Draft, before: Draft) -> Bool {
   after.pattern.dependencies == before.pattern.dependencies
     and after.pattern.used.size == before.pattern.used.size
     and (every row in before.pattern.rows { after.pattern.rows.has(row) })
-    and after.open.size <= before.open.size
-    and (every gap in after.open { before.open.has(gap) })
-    and every gap in before.open { after.open.has(gap) or shows(after.pattern.rows, gap) }
+    and after.unshown.size <= before.unshown.size
+    and (every gap in after.unshown { before.unshown.has(gap) })
+    and every gap in before.unshown { after.unshown.has(gap) or shows(after.pattern.rows, gap) }
 }
 
-// The most that a draft could come to, if each of its open gaps took a fresh row.
-spec fn Draft.most_rows(self) -> Int { @pattern.rows.size + @open.size }
+// The most that a draft could come to, if each of its unshown gaps took a fresh row.
+spec fn Draft.most_rows(self) -> Int { @pattern.rows.size + @unshown.size }
 
 spec fn Draft.most_values(self, field: Int) -> Int {
-  (@pattern.used.get(field) else 0) + count_without(@open, field)
+  (@pattern.used.get(field) else 0) + count_without(@unshown, field)
 }
 
 spec fn costs_no_more(after: Draft, before: Draft) -> Bool {
@@ -77,13 +77,13 @@ spec fn costs_no_more(after: Draft, before: Draft) -> Bool {
 }
 
 spec fn Draft.can_show(self, gap: FieldSet) -> Bool {
-  @open.has(gap) and gap.size == @pattern.used.size and all_permit(@pattern.dependencies, gap)
+  @unshown.has(gap) and gap.size == @pattern.used.size and all_permit(@pattern.dependencies, gap)
 }
 
 fn Draft.best_showing(self, gap: FieldSet, partners: [Row], plan: Plan) -> Draft {
   proved require plan.is_for(gap.size) and @can_show(gap)
   proved require partners.size > 0 and every partner in partners { @pattern.rows.has(partner) }
-  claim extends(result, self) and result.open.size < @open.size
+  claim extends(result, self) and result.unshown.size < @unshown.size
   claim if plan.spared.is_empty() { costs_no_more(result, self) }
 
   var options = partners.map(partner => @showing(gap, partner, plan))
@@ -100,14 +100,14 @@ fn Draft.cost(self, plan: Plan) -> (i128, Int, Int, i128) {
   (
     plan.spared.sum(field => i128(@pattern.used[field])),
     @pattern.rows.size,
-    @open.size,
+    @unshown.size,
     @pattern.used.sum(count => i128(count)),
   )
 }
 
 fn Draft.showing(self, gap: FieldSet, partner: Row, plan: Plan) -> Draft {
   proved require plan.is_for(gap.size) and @can_show(gap) and @pattern.rows.has(partner)
-  claim extends(result, self) and result.open.size < @open.size
+  claim extends(result, self) and result.unshown.size < @unshown.size
   claim costs_no_more(result, self)
 
   @with_row(thrifty_row(@pattern, partner, gap, plan.traded))
@@ -117,31 +117,34 @@ fn Draft.showing(self, gap: FieldSet, partner: Row, plan: Plan) -> Draft {
 // fields, and that can leave the second free to reuse a value that no earlier partner would allow.
 fn Draft.showing_apart(self, gap: FieldSet, opposite: Row, plan: Plan) -> Draft? {
   proved require plan.is_for(gap.size) and @can_show(gap) and @pattern.rows.has(opposite)
-  claim if result is some(after) { extends(after, self) and after.open.size < @open.size }
+  claim if result is some(after) { extends(after, self) and after.unshown.size < @unshown.size }
 
   constant = closure(@pattern.dependencies, [], gap.size)
   partner = thrifty_row(@pattern, opposite, constant, plan.traded)
   if @pattern.rows.has(partner) { return none }
   between = @with_row(partner)
-  if between.open.has(gap) { between.showing(gap, partner, plan) } else { between }
+  if between.unshown.has(gap) { between.showing(gap, partner, plan) } else { between }
 }
 
 fn Draft.with_row(self, row: Row) -> Draft {
   proved require @pattern.admits(row)
   claim extends(result, self) and result.pattern.rows.has(row)
-  claim every gap in @open { result.open.has(gap) or result.open.size < @open.size }
-  claim every other in @pattern.rows {
-    if @open.has(agreement(row, other)) { result.open.size < @open.size }
+  claim every gap in @unshown {
+    result.unshown.has(gap) or result.unshown.size < @unshown.size
   }
 
   claim every other in @pattern.rows {
-    if @open.has(agreement(row, other)) { costs_no_more(result, self) }
+    if @unshown.has(agreement(row, other)) { result.unshown.size < @unshown.size }
+  }
+
+  claim every other in @pattern.rows {
+    if @unshown.has(agreement(row, other)) { costs_no_more(result, self) }
   }
 
   shown = Set.of(@pattern.rows.map(other => agreed_fields(row, other)))
   var pattern = copy @pattern
   pattern.push(row)
-  Draft { pattern, open: @open.filter(gap => not shown.has(gap)) }
+  Draft { pattern, unshown: @unshown.filter(gap => not shown.has(gap)) }
 }
 
 // Returns a row that agrees with `partner` on just `gap`, and reuses what it can in `fields`.

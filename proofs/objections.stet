@@ -24,7 +24,7 @@ proof fn remedies_are_found(
 ) {
   require are_agreements(approved, design.approved), is_whole(design.names, pair)
   require every target in 0..design.names.size {
-    if proposals.is_open(target, agreement(pair.first, pair.second), approved) {
+    if proposals.can_be_blamed(target, agreement(pair.first, pair.second), approved) {
       any candidate in candidates {
         candidate.is_cautious and candidate.dependency.target == target
       }
@@ -47,12 +47,12 @@ proof fn remedies_are_found(
     }
   } by {
     if design.names.find(remedy.determines) is some(target) {
-      remedy_is_open(design, pair, approved, remedy, target)
+      remedy_target_can_be_blamed(design, pair, approved, remedy, target)
     }
   }
 }
 
-proof fn remedy_is_open(
+proof fn remedy_target_can_be_blamed(
   design: Design,
   pair: Pair,
   approved: [List<Bool>],
@@ -63,7 +63,7 @@ proof fn remedy_is_open(
   require design.is_remedy(remedy, pair),
     target < design.names.size,
     design.names[target] == remedy.determines
-  claim proposals.is_open(target, agreement(pair.first, pair.second), approved)
+  claim proposals.can_be_blamed(target, agreement(pair.first, pair.second), approved)
 }
 
 proof fn determining_all_is_cautious(
@@ -102,7 +102,7 @@ proof fn determining_all_is_cautious(
 proof fn shields_suffice(design: Design, pair: Pair, approved: [List<Bool>], shields: [Pair]) {
   require are_agreements(approved, design.approved), is_whole(design.names, pair)
   require every target in 0..design.names.size {
-    not proposals.is_open(target, agreement(pair.first, pair.second), approved)
+    not proposals.can_be_blamed(target, agreement(pair.first, pair.second), approved)
   }
 
   require every each: Pair {
@@ -116,7 +116,7 @@ proof fn shields_suffice(design: Design, pair: Pair, approved: [List<Bool>], shi
       any each in shields { each.first[target] != each.second[target] }
     }
   } by {
-    prove not proposals.is_open(target, agreement(pair.first, pair.second), approved)
+    prove not proposals.can_be_blamed(target, agreement(pair.first, pair.second), approved)
   }
 
   prove every asked: Rule {

@@ -6,7 +6,7 @@ spec fn is_settled(set: [Bool], approved: [Pair]) -> Bool {
   any pair in approved { agreement(pair.first, pair.second) == set }
 }
 
-spec fn Design.is_open_gap(self, set: [Bool]) -> Bool {
+spec fn Design.is_unsettled_gap(self, set: [Bool]) -> Bool {
   gaps.is_gap(set, @names.size, @dependencies) and not is_settled(set, @approved)
 }
 
@@ -14,25 +14,25 @@ spec fn is_listed(set: [Bool], examples: [Example]) -> Bool {
   any example in examples { agreement(example.pair.first, example.pair.second) == set }
 }
 
-// Whether each open gap has just one of `examples`, and nothing else has any.
+// Whether each unsettled gap has just one of `examples`, and nothing else has any.
 spec fn Design.is_listing(self, examples: [Example]) -> Bool {
   (every example in examples {
-    @is_in_table(example) and @is_open_gap(agreement(example.pair.first, example.pair.second))
+    @is_in_table(example) and @is_unsettled_gap(agreement(example.pair.first, example.pair.second))
   })
     and examples.all_distinct(example => agreement(example.pair.first, example.pair.second))
     and every set: FieldSet {
-      if @is_open_gap(set) { is_listed(set, examples) }
+      if @is_unsettled_gap(set) { is_listed(set, examples) }
     }
 }
 
-spec fn Design.lists_open_gaps(self, all_gaps: [FieldSet], examples: [Example]) -> Bool {
+spec fn Design.lists_unsettled_gaps(self, all_gaps: [FieldSet], examples: [Example]) -> Bool {
   (every field in 0..@names.size { gaps.cover(all_gaps, @names.size, @dependencies, field) })
     and (every example in examples { @is_in_table(example) })
     and every gap in all_gaps { is_settled(gap, @approved) or is_listed(gap, examples) }
 }
 
 proof fn nothing_is_overlooked(design: Design, all_gaps: [FieldSet], examples: [Example]) {
-  require design.lists_open_gaps(all_gaps, examples)
+  require design.lists_unsettled_gaps(all_gaps, examples)
   claim every missing: Rule {
     if design.could_be_missing(missing) { design.is_broken_in(missing, examples) }
   }
@@ -61,7 +61,7 @@ proof fn wider_gap_is_listed(
   pair: rule.AnyPair,
   target: Size,
 ) {
-  require design.lists_open_gaps(all_gaps, examples), design.allows_approved(missing)
+  require design.lists_unsettled_gaps(all_gaps, examples), design.allows_approved(missing)
   require pair.obeys(design.names, design.rules),
     not allows(design.names, missing, pair.first, pair.second)
   require target < design.names.size, design.names[target] == missing.determines
@@ -81,10 +81,10 @@ proof fn wider_gap_is_listed(
 }
 
 // An approved pair that broke this rule would agree on all of the gap, and so be just the gap.
-proof fn open_gap_can_be_forbidden(design: Design, example: Example) {
+proof fn unsettled_gap_can_be_forbidden(design: Design, example: Example) {
   spec gap = agreement(example.pair.first, example.pair.second)
 
-  require design.is_in_table(example), design.is_open_gap(gap)
+  require design.is_in_table(example), design.is_unsettled_gap(gap)
 
   claim design.can_be_forbidden(example)
 
