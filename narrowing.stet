@@ -146,13 +146,13 @@ pub fn Design.answer(edit self, question: Question, answer: Answer) -> Step fail
   if answer is :fine { @approve(question.pair) }
 
   // The package's own proof can do without this, but an importer's can't.
-  proof answering_spares(self, question, inquiry)
+  proof answering_allows_approved(self, question, inquiry)
   @next_step(question.rejected, inquiry)
 }
 
 fn Design.next_step(self, rejected: Pair, take inquiry: Inquiry) -> Step {
   proved require is_whole(@names, rejected) and is_narrowing(inquiry, @names, @rules, rejected)
-  proved require @is_spared_by(inquiry)
+  proved require @approvals_obey(inquiry)
   claim @is_fair_step(result, rejected, @names[(old inquiry).blamed])
   claim if result is :question(next) {
     every field in next.inquiry.untried { (old inquiry).untried.has(field) }
@@ -167,7 +167,7 @@ fn Design.next_step(self, rejected: Pair, take inquiry: Inquiry) -> Step {
   next = inquiry.advance(@dependencies, approved, @names.size)
 
   // The steps that need no question keep the rule fair to the approvals, and true if it was.
-  proof advancing_spares(self, before, inquiry, approved)
+  proof advancing_allows_approved(self, before, inquiry, approved)
   prove every truth: List<Rule> {
     if @is_true_of(truth) and is_right(before, @names, truth) { is_right(inquiry, @names, truth) }
   } by {
@@ -328,8 +328,8 @@ pub spec fn Design.is_on_track(self, step: Step, truth: [Rule]) -> Bool {
 
 // Whether a rule follows from `truth`, and wouldn't without any one of its given fields.
 pub spec fn is_least(names: [Text], found: Rule, truth: [Rule]) -> Bool {
-  follows(names, found, truth) and every spared in found.given {
-    not follows(names, Rule { ..found, given: found.given.filter(name => name != spared) }, truth)
+  follows(names, found, truth) and every dropped in found.given {
+    not follows(names, Rule { ..found, given: found.given.filter(name => name != dropped) }, truth)
   }
 }
 

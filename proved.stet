@@ -171,7 +171,7 @@ pub fn narrow_with_any_answers(
 }
 
 // If the approvals, the blame and every answer are true of some rules, then the finished rule
-// follows from those, and has no field to spare.
+// follows from those, and has no needless field.
 pub fn narrow_with_true_answers(
   edit design: Design,
   pair: Pair,

@@ -2,7 +2,7 @@
 // of the sets which lack that target.
 //
 // There can be very many, so a choice is never compared with another. It's grown a field at a time,
-// and dropped as soon as it has a field to spare, as in Murakami and Uno's algorithm MMCS. Only the
+// and dropped as soon as it has a needless field, as in Murakami and Uno's algorithm MMCS. Only the
 // first few are wanted, so it's also dropped once it's too long to be among those.
 import ./dependency { Dependency, escapes, permits }
 import ./sets { FieldSet, has, members }
@@ -21,8 +21,8 @@ type Choice {
   allowed: List<Size>,
   // The sets that have all of `given`, and lack the target.
   inside: List<Size>,
-  // For each given field, the sets that lack the target and only that one. A field with none could
-  // be spared.
+  // For each given field, the sets that lack the target and only that one. A field with none is
+  // needless.
   reasons: List<List<Size>>,
 }
 
@@ -109,7 +109,7 @@ fn Search.advance(edit self, request: Request, most: Size) -> Size {
     given = choice.given.sorted()
     if given != except { @found.push(Dependency { given, target: choice.target }) }
 
-    // Holding up to twice the limit spares a sort for each one that's found.
+    // Holding up to twice the limit saves a sort for each one that's found.
     if @found.size / 2 >= limit {
       @found = first_of(@found, limit)
       @longest = @found[limit - 1].given.size
@@ -140,7 +140,8 @@ fn Choice.finishing_fields(self, sets: [FieldSet]) -> List<Size> {
   @allowed.filter(field => @inside.all(at => not sets[at][field]))
 }
 
-// Adds a field in each way that gets the choice out of `same`, and leaves it none to spare.
+// Adds a field in each way that gets the choice out of `same`, and makes none of its fields
+// needless.
 fn Choice.widened(self, same: FieldSet, sets: [FieldSet]) -> List<Choice> {
   proved require @is_for(sets) and any each in sets { each == same }
   claim every wider in result {

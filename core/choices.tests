@@ -28,7 +28,7 @@ test "the choices are the first that trying every one finds" (
     subsets.sorted()
       .filter(
         given => escapes_all(given, own)
-          and not given.any(spare => escapes_all(given.filter(field => field != spare), own))
+          and not given.any(dropped => escapes_all(given.filter(field => field != dropped), own))
       )
       .map(given => Dependency { given, target })
   })

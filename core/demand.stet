@@ -21,7 +21,7 @@ pub fn of_attempt(attempt: Size, count: Size, dependencies: [Dependency]) -> Lis
   search.build(count, dependencies, wanted, plan.for_attempt(attempt, count, wanted.size)).used
 }
 
-// Asks for the same in a way that spares the claims from assuming that every attempt returns.
+// Asks for the same in such a way that the claims needn't assume that every attempt returns.
 pub spec fn needed(attempt: Size, count: Size, dependencies: [Dependency]) -> List<Size>? {
   if of_attempt(attempt, count, dependencies) returns some(needs) { return needs }
   none

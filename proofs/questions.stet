@@ -11,12 +11,12 @@ spec fn is_narrowing(inquiry: Inquiry, names: [Text], rules: [Rule], rejected: P
 }
 
 // Whether the rule so far allows a pair that agrees in just `same`.
-spec fn spares(inquiry: Inquiry, same: [Bool]) -> Bool {
+spec fn rule_allows(inquiry: Inquiry, same: [Bool]) -> Bool {
   has(same, inquiry.blamed) or escapes(inquiry.standing, same)
 }
 
-spec fn Design.is_spared_by(self, inquiry: Inquiry) -> Bool {
-  every each in @approved { spares(inquiry, agreement(each.first, each.second)) }
+spec fn Design.approvals_obey(self, inquiry: Inquiry) -> Bool {
+  every each in @approved { rule_allows(inquiry, agreement(each.first, each.second)) }
 }
 
 // Whether a pair agrees in the other suspects, and in nothing that they don't determine.
@@ -34,16 +34,21 @@ spec fn tries(pair: Pair, inquiry: Inquiry, suspect: Int, names: [Text], rules: 
     }
 }
 
-proof fn advancing_spares(design: Design, before: Inquiry, after: Inquiry, approved: [FieldSet]) {
-  require after.comes_from(before, design.dependencies, approved), design.is_spared_by(before)
-  claim design.is_spared_by(after)
+proof fn advancing_allows_approved(
+  design: Design,
+  before: Inquiry,
+  after: Inquiry,
+  approved: [FieldSet],
+) {
+  require after.comes_from(before, design.dependencies, approved), design.approvals_obey(before)
+  claim design.approvals_obey(after)
 
   // An approved pair obeys the declared rules, so it agrees in whatever was dropped as determined.
-  prove every each in design.approved { spares(after, agreement(each.first, each.second)) }
+  prove every each in design.approved { rule_allows(after, agreement(each.first, each.second)) }
 }
 
 // No earlier approval needs the suspect that was tried, and the question's own pair differs in it.
-proof fn answering_spares(design: Design, question: Question, after: Inquiry) {
+proof fn answering_allows_approved(design: Design, question: Question, after: Inquiry) {
   require after.blamed == question.inquiry.blamed, design.names == question.names
   require every field in question.inquiry.standing {
     field == question.tried or after.standing.has(field)
@@ -54,9 +59,9 @@ proof fn answering_spares(design: Design, question: Question, after: Inquiry) {
       or (each == question.pair and after.standing.has(question.tried))
   }
 
-  claim design.is_spared_by(after)
+  claim design.approvals_obey(after)
 
-  prove every each in design.approved { spares(after, agreement(each.first, each.second)) }
+  prove every each in design.approved { rule_allows(after, agreement(each.first, each.second)) }
 }
 
 proof fn closure_tries(design: Design, pair: Pair, inquiry: Inquiry, suspect: Size) {

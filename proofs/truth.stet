@@ -1,11 +1,11 @@
-// The proof that true answers narrow a pair down to a true rule, with no field to spare. `truth` is
+// The proof that true answers narrow a pair down to a true rule, with no needless field. `truth` is
 // all the rules that really hold, declared or not.
 part of armstrong
 
 // Whether the rule so far is true, and each suspect that has been kept is needed.
 spec fn is_right(inquiry: Inquiry, names: [Text], truth: [Rule]) -> Bool {
   (every pair: rule.AnyPair {
-    if pair.obeys(names, truth) { spares(inquiry, agreement(pair.first, pair.second)) }
+    if pair.obeys(names, truth) { rule_allows(inquiry, agreement(pair.first, pair.second)) }
   })
     and every field in inquiry.standing {
       inquiry.untried.has(field) or is_needed(field, inquiry, names, truth)
@@ -69,7 +69,7 @@ proof fn true_drop_is_right(question: Question, after: Inquiry, truth: [Rule]) {
   asked = Rule { given: question.shared, determines: question.blamed }
   shared_means_within(question.names, question.pair, asked, after.blamed)
   prove every pair: rule.AnyPair {
-    if pair.obeys(question.names, truth) { spares(after, agreement(pair.first, pair.second)) }
+    if pair.obeys(question.names, truth) { rule_allows(after, agreement(pair.first, pair.second)) }
   } by {
     prove allows(question.names, asked, pair.first, pair.second)
     same = agreement(pair.first, pair.second)
@@ -115,7 +115,7 @@ proof fn advancing_is_right(
   claim is_right(after, design.names, truth)
 
   prove every pair: rule.AnyPair {
-    if pair.obeys(design.names, truth) { spares(after, agreement(pair.first, pair.second)) }
+    if pair.obeys(design.names, truth) { rule_allows(after, agreement(pair.first, pair.second)) }
   }
 }
 
@@ -124,10 +124,10 @@ proof fn finished_is_least(names: [Text], inquiry: Inquiry, found: Rule, truth: 
   require inquiry.untried.is_empty(), is_right(inquiry, names, truth)
   claim is_least(names, found, truth)
 
-  prove every at, spared in found.given {
-    not follows(names, Rule { ..found, given: found.given.filter(name => name != spared) }, truth)
+  prove every at, dropped in found.given {
+    not follows(names, Rule { ..found, given: found.given.filter(name => name != dropped) }, truth)
   } by {
-    shorter = Rule { ..found, given: found.given.filter(name => name != spared) }
+    shorter = Rule { ..found, given: found.given.filter(name => name != dropped) }
     prove every pair: rule.AnyPair {
       if pair.obeys(names, truth)
           and inquiry.needs(inquiry.standing[at], agreement(pair.first, pair.second)) {

@@ -126,7 +126,7 @@ fn compare(start: Design, wrong: Pair, blamed: Text, answers: [Answer]) {
 }
 
 // This designer declares only some of the rules that they know, and answers truly.
-test "true answers find true rules with no field to spare, until none is missing" (
+test "true answers find true rules with no needless field, until none is missing" (
   declared: Few<Drawn>,
   forgotten: Few<Drawn>,
   vouches: Bool,
@@ -156,8 +156,8 @@ test "true answers find true rules with no field to spare, until none is missing
 
     :finished(found) = step else panic("there are no more questions")
     expect model.follows(found, truth)
-    for spared in found.given {
-      expect not determined(found.given.filter(name => name != spared), truth).has(blamed)
+    for dropped in found.given {
+      expect not determined(found.given.filter(name => name != dropped), truth).has(blamed)
     }
 
     design.adopt(found)

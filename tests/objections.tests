@@ -123,7 +123,7 @@ test "proposals agree with trying every rule" (
     expect design.object_to(rejected, limit) == found.first_items(found.size - bold.size + limit)
   }
 
-  // The bold rules are the other remedies that use no constant field, and have no field to spare.
+  // The bold rules are the other remedies that use no constant field, and have no needless field.
   varying = model.shared(rejected.first, rejected.second)
     .filter(name => not model.follows(rule("", name), rules))
   usable =

@@ -11,7 +11,7 @@ test "an approval settles the pairs that share the same fields, whatever their v
   expect design.unreviewed().is_empty()
 }
 
-test "the unreviewed pairs break every rule that could be missing, with none to spare" (
+test "the unreviewed pairs break every rule that could be missing, and each is needed" (
   drawn: [Drawn],
   approvals: [[Bool; 5]],
 ) {

@@ -13,15 +13,15 @@ fn rules_over_three() -> List<Rule> {
   )
 }
 
-// Tries each way to add some of `spare` to `rows` that keeps the true rules and breaks the false.
+// Tries each way to add some of `unused` to `rows` that keeps the true rules and breaks the false.
 fn can_complete(
   rows: [List<Text>],
-  spare: [List<Text>],
+  unused: [List<Text>],
   true_rules: [Rule],
   false_rules: [Rule],
 ) -> Bool {
   if false_rules.all(each => not model.holds(each, rows)) { return true }
-  usable = spare.filter(
+  usable = unused.filter(
     row => rows.all(other => true_rules.all(each => not model.breaks(each, row, other)))
   )
   if false_rules.any(each => model.holds(each, rows + usable)) { return false }
