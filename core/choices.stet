@@ -44,7 +44,7 @@ pub fn shortest_permitting(
   }
 
   claim result.size <= limit
-  claim every found in result { is_answer(found, fields, targets, sets) }
+  claim every found in result { meets_request(found, fields, targets, sets) }
 
   if limit == 0 { return [] }
   request = Request { fields, targets, sets, except, limit }
@@ -182,7 +182,7 @@ spec fn Search.is_for(self, request: Request) -> Bool {
       and targets.has(choice.target)
       and every field: Size { not choice.uses(field) or fields.has(field) }
   })
-    and (every each in @found { is_answer(each, fields, targets, sets) })
+    and (every each in @found { meets_request(each, fields, targets, sets) })
     // However many are left out, few are held.
     and @found.size < 2 * limit
 }
@@ -201,7 +201,9 @@ spec fn Choice.is_for(self, sets: [FieldSet]) -> Bool {
     }
 }
 
-pub spec fn is_answer(
+// Whether a dependency determines one of the `targets` from some of the `fields`, and permits all
+// the `sets`.
+pub spec fn meets_request(
   found: Dependency,
   fields: [Size],
   targets: [Size],

@@ -149,10 +149,16 @@ pub spec fn raised(counts: [Int], needs: [Size]) -> [Int] {
 pub spec fn is_just_enough(needs: [Size], counts: [Int], dependencies: [Dependency]) -> Bool {
   needs.size == counts.size
     and can_be_met(raised(counts, needs), dependencies)
-    and every field in 0..counts.size { is_least(needs, field, counts, dependencies) }
+    and every field in 0..counts.size { cannot_be_lowered(needs, field, counts, dependencies) }
 }
 
-pub spec fn is_least(needs: [Size], field: Int, counts: [Int], dependencies: [Dependency]) -> Bool {
+// Whether a field already has what it needs, or there would be no table with one value fewer.
+pub spec fn cannot_be_lowered(
+  needs: [Size],
+  field: Int,
+  counts: [Int],
+  dependencies: [Dependency],
+) -> Bool {
   0 <= field < min(needs.size, counts.size)
     and (needs[field] <= counts[field]
       or not can_be_met(raised(counts, needs).with_item_at(field, needs[field] - 1), dependencies))

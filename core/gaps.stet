@@ -95,7 +95,7 @@ pub fn find(count: Size, dependencies: [Dependency]) -> List<FieldSet> {
 }
 
 // The order mustn't depend on how the dependencies were written, since it steers the search. If it
-// did, a rule that already follows could change the table, and be refused for a shortage.
+// did, rules that say the same could give different tables.
 fn merged(by_field: [List<FieldSet>]) -> List<FieldSet> {
   claim result.all_distinct(gap => gap)
   claim every gap in result {

@@ -1,7 +1,7 @@
 // Works out how many samples the open fields would need, if the closed ones got no more.
 import ./demand {
-  can_be_met, can_open_fields_help, is_just_enough, is_least, is_met, more_never_hurts, raised,
-  spares_closed,
+  can_be_met, can_open_fields_help, is_just_enough, cannot_be_lowered, is_met, more_never_hurts,
+  raised, spares_closed,
 }
 import ./dependency { Dependency, is_about }
 import ./sparing
@@ -124,13 +124,13 @@ fn Demands.trimmed(self, take needs: List<Size>, counts: [Int]) -> List<Size> {
   for field in 0..counts.size {
     invariant if is_fit {
       can_be_met(raised(counts, needs), @dependencies)
-        and every done in 0..field { is_least(needs, done, counts, @dependencies) }
+        and every done in 0..field { cannot_be_lowered(needs, done, counts, @dependencies) }
     }
 
     spec before = needs
     needs = @lowered(needs, field, counts)
     prove every done in 0..field {
-      if is_fit { is_least(needs, done, counts, @dependencies) }
+      if is_fit { cannot_be_lowered(needs, done, counts, @dependencies) }
     } by {
       if counts[done] < needs[done] {
         more_never_hurts(
@@ -153,7 +153,7 @@ fn Demands.lowered(self, take needs: List<Size>, field: Size, counts: [Int]) -> 
   claim result.size == counts.size
   claim if is_fit {
     can_be_met(raised(counts, result), @dependencies)
-      and is_least(result, field, counts, @dependencies)
+      and cannot_be_lowered(result, field, counts, @dependencies)
   }
 
   claim every at, need in result {
