@@ -13,16 +13,16 @@ pub data Demands {
   // These two decide what the last resort needs.
   gap_count: Size,
   dependencies: List<Dependency>,
-} where gap_count <= Size.max_items()
+} where attempts.size > 0, gap_count <= Size.max_items()
 
 pub spec fn Demands.are_for(self, field_count: Int) -> Bool {
   (every dependency in @dependencies { is_about(dependency, field_count) })
     and every needs in @attempts { needs.size == field_count }
 }
 
-// Whether there are attempts, and these counts are too few for each.
+// Whether these counts are too few for each attempt.
 pub spec fn Demands.are_beyond(self, counts: [Int]) -> Bool {
-  @attempts.size > 0 and every needs in @attempts { not is_met(needs, counts) }
+  every needs in @attempts { not is_met(needs, counts) }
 }
 
 // This is a condition of the claims below, and not a `proved require`. One that speaks of the

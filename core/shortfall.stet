@@ -26,14 +26,17 @@ fn nearest_of(demands: Demands, names: [Text], samples: [List<Text>]) -> List<Sh
   claim are_real(result, names, samples)
   claim if demands.are_all(names.size) { is_nearest(result, names, samples, demands.dependencies) }
 
-  misses = demands.attempts.map(needs => shortages(names, samples, needs))
-  nearest = misses.find_min_by(
-    lacking => (lacking.sum(each => i128(each.needs - each.has)), lacking.size)
-  ) else panic("there's always a first attempt")
-  prove every lacking in misses { total(misses[nearest]) <= total(lacking) }
-  prove every at, needs in demands.attempts { total(misses[at]) == values_lacking(needs, samples) }
-  proof least_lacking_is_nearest(demands, nearest, misses[nearest], names, samples)
-  misses[nearest]
+  least = demands.attempts.find_min_by(needs => distance(shortages(names, samples, needs)))
+    else panic("there's always a first attempt")
+  lacking = shortages(names, samples, demands.attempts[least])
+  proof least_lacking_is_nearest(demands, least, lacking, names, samples)
+  lacking
+}
+
+fn distance(lacking: [Shortage]) -> (i128, Int) {
+  claim result.0 == total(lacking)
+
+  (lacking.sum(each => i128(each.needs - each.has)), lacking.size)
 }
 
 // Returns the nearest shortage, unless it names a closed field and the open ones could do instead.
