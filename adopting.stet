@@ -48,7 +48,6 @@ pub fn Design.adopt(edit self, added: Rule) fails Problem {
 
   dependency = naming.numbered(@names, added)
   if @approved.first_where(pair => added.forbids(@names, pair.first, pair.second)) is some(pair) {
-    proof forbidding_is_new(self, added, pair)
     fail :forbids_approved(pair)
   }
 

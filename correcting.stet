@@ -45,11 +45,7 @@ pub fn Design.correct(edit self, name: Text, wrong: Text, right: Text) fails Pro
   if wrong == right { return }
 
   correction = Correction { field, wrong, right }
-  for at, pair in @approved {
-    invariant every done in @approved[..at] { @stays_possible(done.first, done.second, correction) }
-
-    @check_stays_possible(pair.first, pair.second, correction)
-  }
+  for pair in @approved { @check_stays_possible(pair.first, pair.second, correction) }
 
   rows = @rows.map(row => correction.of_row(row))
   if @rows.any(row => row[field] == wrong) and @rows.any(row => row[field] == right) {

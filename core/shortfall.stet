@@ -110,8 +110,4 @@ proof fn least_lacking_is_nearest(
   }
 
   claim if demands.are_all(names.size) { is_nearest(lacking, names, samples, demands.dependencies) }
-
-  prove if demands.are_all(names.size) {
-    demand.needed(least, samples.size, demands.dependencies) == demands.attempts[least]
-  }
 }

@@ -130,7 +130,6 @@ fn first_fitting(counts: [Int], dependencies: [Dependency], wanted: [FieldSet]) 
   var attempts = List<List<Size>>()
   for attempt in 0..plan.attempt_count(counts.size, wanted.size) {
     invariant attempts.size == attempt and (attempt == 0 or not are_ample(counts, wanted))
-    invariant every needs in attempts { needs.size == counts.size and not is_met(needs, counts) }
     invariant if are_the_gaps {
       every done, needs in attempts { demand.needed(done, counts.size, dependencies) == needs }
     }
@@ -143,12 +142,6 @@ fn first_fitting(counts: [Int], dependencies: [Dependency], wanted: [FieldSet]) 
 
     if fits(pattern.used, counts) { return :fitting(pattern) }
     attempts.push(pattern.used)
-  }
-
-  prove every attempt: Size {
-    if are_the_gaps and attempt >= attempts.size {
-      demand.needed(attempt, counts.size, dependencies) is none
-    }
   }
 
   :too_costly(Demands { attempts, gap_count: wanted.size, dependencies })

@@ -1,14 +1,6 @@
 // The proof that a rule which already follows can be told by its closure, and needs no new table.
 part of armstrong
 
-// An approved pair obeys the declared rules, so a rule that forbids one doesn't follow from those.
-proof fn forbidding_is_new(design: Design, added: Rule, pair: Pair) {
-  require design.approved.has(pair), not allows(design.names, added, pair.first, pair.second)
-  claim not follows(design.names, added, design.rules)
-
-  prove rule.AnyPair { first: pair.first, second: pair.second }.obeys(design.names, design.rules)
-}
-
 // `determined` is the closure of the rule's given fields.
 proof fn closure_decides(
   design: Design,
