@@ -23,5 +23,5 @@ pub fn first_proposal(design: Design, pair: armstrong.Pair) -> Rule {
 END
 
 stet run src/main.stet > printed
-{ block 2; echo; } | diff - printed
+block 2 | diff - printed
 stet prove
