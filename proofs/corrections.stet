@@ -154,5 +154,11 @@ proof fn first_appearances_keep_order(values: [Text]) {
     }
   }
 
-  if not values.is_empty() { first_appearances_keep_order(values[..values.size - 1]) }
+  if not values.is_empty() {
+    start = values[..values.size - 1]
+    first_appearances_keep_order(start)
+
+    // The package's own proof can do without this, but an importer's can't.
+    keeps_each_value(start)
+  }
 }

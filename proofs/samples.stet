@@ -19,3 +19,8 @@ proof fn keeps_distinct_values(values: [Text]) {
 
   if not values.is_empty() { keeps_distinct_values(values[..values.size - 1]) }
 }
+
+proof fn keeps_each_value(values: [Text]) {
+  claim every value in values { without_repeats(values).has(value) }
+  claim every value in without_repeats(values) { values.has(value) }
+}
